@@ -1,0 +1,21 @@
+# Notes
+
+## Open questions about the spec
+- **Which studies?** The spec doesn't say. A study here has two independent groups, a control and a
+  treatment, and asks whether they differ. Paired, one-sample and non-inferiority designs are left out.
+- **Which tests will the study use?** We assume Student's t test for means, Fisher's exact test for
+  proportions and the exact conditional Poisson test for rates. Exact tests don't hold for clustered
+  data, so every clustered study is planned for a t test with a design effect.
+- **Which size is the answer when power zigzags?** We give the smallest that reaches the power, and
+  note the larger ones that don't. The other choice was the first size after the last dip.
+- **Do whole clusters drop out?** We assume that they don't. Observations drop out one by one, at
+  random, and as often in both groups.
+
+## Rules that must always hold
+1. The sizes that I'm given reach the power that I asked for, even after dropouts.
+2. My groups are whole numbers, exactly in my ratio, and made of whole clusters.
+3. I'm not asked to enroll more than I need: no smaller study of my design reaches the power.
+4. If a larger size was checked and falls short, I'm told.
+5. If my target can't be reached, I'm told so, and I'm never handed a plan that misses it.
+6. Each adjustment that was made to my study comes with a note.
+7. An input that makes no sense is refused by name, and never turned into a number.
