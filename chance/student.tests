@@ -1,0 +1,50 @@
+// The expected values were worked out to 40 digits with mpmath, by another method: incomplete beta
+// functions, and their Poisson mixture.
+
+test "critical values match the reference" {
+  (alpha, degrees, expected) = each(
+    (0.025, 2, 4.302652729749464),
+    (0.025, 10, 2.228138851986275),
+    (0.05, 30, 1.697260886593958),
+    (0.4999, 7, 0.000259746030902545),
+    (0.025, 126, 1.978970601990629),
+    (2.5e-8, 1000, 5.493451386781466),
+    (1e-100, 3, 2.225769823822442e33),
+    (1e-100, 200, 41.6042835769317),
+  )
+  expect critical_value(alpha, degrees).is_near(expected, expected * 1e-11)
+}
+
+test "noncentral tails match the reference" {
+  (t, degrees, noncentrality, expected) = each(
+    (4.3, 2, 1.0, 0.09141676364200076),
+    (4.3, 2, 6.0, 0.836068737549243),
+    (2.2, 10, 0.0, 0.02622053422467658),
+    (2.2, 10, 3.0, 0.779290035944357),
+    (1.98, 126, 2.8, 0.7932096388270442),
+    (31.0, 2, 40.0, 0.8103384403356117),
+    (12.0, 5, 9.0, 0.2772397736287649),
+    (5.5, 1000, 7.0, 0.9319065984028668),
+    (0.01, 3, 0.5, 0.6882100737531166),
+    (1.96, 100_000, 2.8, 0.7995449188145105),
+  )
+  expect noncentral_tail(t, degrees, noncentrality).is_near(expected, 1e-13)
+}
+
+test "with no effect, the power is the level" {
+  alpha = each(0.4, 0.025, 1e-6)
+  expect power(0.0, each(2, 3, 17, 81, 5000, 1_000_000_000_000), alpha).is_near(alpha, 1e-13)
+}
+
+test "a huge study has the power of a z test" {
+  expect power(1.959963984540054 + 0.8416212335729143, 1_000_000_000_000, 0.025).is_near(0.8, 1e-11)
+}
+
+test "a steep drop matches the closed form for 2 degrees of freedom" {
+  // When Z is negligible, T > t just when S < noncentrality / t, and S² is exponential.
+  expect noncentral_tail(1e30, 2, 1.5e30).is_near(1.0 - F64(-2.25).exp(), 1e-13)
+}
+
+test "an overwhelming effect is always detected" {
+  expect power(each(1e3, F64.infinity()), each(2, 500), 0.025) == 1.0
+}
