@@ -1,0 +1,25 @@
+// Turns a valid study into the chance that its test detects a difference.
+
+part of samplesize
+
+// Only a significant result in the direction of the difference counts as detecting it.
+fn Study.chance(self, difference: F64, groups: Groups) -> F64 {
+  match @outcome {
+    :means(deviation) => @t_test_chance(difference.abs() / deviation, groups)
+  }
+}
+
+fn Study.tail_alpha(self) -> F64 {
+  match @sides {
+    :one => @alpha
+    :two => @alpha / 2.0
+  }
+}
+
+fn Study.t_test_chance(self, effect: F64, groups: Groups) -> F64 {
+  // A group of one shows nothing of its own spread.
+  if groups.control < 2 or groups.treatment < 2 { return 0.0 }
+
+  standard_error = (1.0 / F64(groups.control) + 1.0 / F64(groups.treatment)).sqrt()
+  student.power(effect / standard_error, groups.total() - 2, @tail_alpha())
+}

@@ -1,0 +1,55 @@
+// How a caller describes a study, and which descriptions make sense.
+
+part of samplesize
+
+// A comparison of a treatment group with a control group.
+pub data Study {
+  outcome: Outcome,
+  // The significance level of the test.
+  alpha: F64 = 0.05,
+  sides: Sides = :two,
+}
+
+// What's measured on each observation.
+pub type Outcome =
+  // A number, which varies as much in one group as in the other.
+  | means(standard_deviation: F64)
+
+// A two-sided test spends half of alpha on each direction. A one-sided test spends it all on the
+// direction of the difference.
+pub type Sides = one | two
+
+// How many observations are in each group.
+pub data Groups { control: Int, treatment: Int }
+
+pub fn Groups.total(self) -> Int { @control + @treatment }
+
+// The most observations that a study can have. Beyond it, the tables of exact counts would take
+// gigabytes.
+pub const max_count = 1_000_000_000_000
+
+// Below this level, the square of a critical value would come close to overflowing.
+const min_alpha = 1e-100
+
+// Each test here is written so that a NaN fails it.
+fn Study.check(self) fails Problem {
+  match @outcome {
+    :means(deviation) => demand(deviation > 0.0 and deviation.is_finite(), :standard_deviation)
+  }
+
+  demand(min_alpha <= @alpha < 0.5, :alpha)
+}
+
+fn Study.check_difference(self, difference: F64) fails Problem {
+  match @outcome {
+    :means(_) => demand(difference.is_finite(), :difference)
+  }
+}
+
+fn check_groups(groups: Groups) fails Problem {
+  demand(groups.control >= 1 and 1 <= groups.treatment <= max_count - groups.control, :groups)
+}
+
+fn demand(is_valid: Bool, input: Input) fails Problem {
+  if not is_valid { fail :invalid(input) }
+}

@@ -1,0 +1,6 @@
+import samplesize { Groups, Study }
+
+// A study of means whose differences are in standard deviations.
+pub const means = Study { outcome: :means(standard_deviation: 1.0) }
+
+pub fn groups(control: Int, treatment: Int) -> Groups { Groups { control, treatment } }

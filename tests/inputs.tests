@@ -1,0 +1,26 @@
+import samplesize { Problem, Study, max_count, power }
+import ./helpers { groups, means }
+
+const nan = F64.nan()
+const infinity = F64.infinity()
+
+test "a bad standard deviation is refused" {
+  study = Study { outcome: :means(each(0.0, -1.0, nan, infinity)) }
+  expect power(study, 1.0, groups(9, 9)) fails :invalid(:standard_deviation)
+}
+
+test "a bad alpha is refused" {
+  study = Study { ..means, alpha: each(0.0, -0.05, 1e-101, 0.5, 5.0, nan) }
+  expect power(study, 1.0, groups(9, 9)) fails :invalid(:alpha)
+}
+
+test "a difference that isn't finite is refused" {
+  expect power(means, each(nan, infinity, -infinity), groups(9, 9)) fails :invalid(:difference)
+}
+
+test "empty or oversized groups are refused" {
+  size = each(0, -1, max_count, Int.max_value(), Int.min_value())
+  expect power(means, 1.0, each(groups(size, 9), groups(9, size))) fails :invalid(:groups)
+}
+
+expect "{Problem.invalid(:alpha)}" == "alpha must be at least 1e-100 and below 0.5"
