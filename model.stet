@@ -2,6 +2,11 @@
 
 part of samplesize
 
+fn Study.point_at(self, difference: F64, steps: Int) -> Point {
+  groups = @groups_at(steps)
+  Point { groups, power: @chance(difference, groups) }
+}
+
 // Only a significant result in the direction of the difference counts as detecting it.
 fn Study.chance(self, difference: F64, groups: Groups) -> F64 {
   match @outcome {

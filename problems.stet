@@ -2,13 +2,25 @@
 
 part of samplesize
 
-pub type Problem = invalid(Input)
+pub type Problem = invalid(Input) | unreachable(Obstacle)
+
+// What stands between a valid study and its target power.
+pub type Obstacle =
+  // No size can detect a difference of 0.
+  | no_difference
+  // Even the smallest groups that the design allows are more than the total.
+  | no_room(smallest: Groups)
+  // Every size up to the limit falls short.
+  | size_limit(largest: Point)
 
 // Something that a caller gives, and the rule that it has to meet.
 pub table Input      | rule: Str {
   standard_deviation | "the standard deviation must be positive and finite"
   difference         | "the difference must be finite"
   alpha              | "alpha must be at least 1e-100 and below 0.5"
+  target_power       | "the target power must be above alpha and below 1"
+  ratio              | "each part of the ratio must be at least 1, and their sum can't pass 10^12"
+  total              | "the total must be from 1 to 10^12"
   groups             | "each group must have an observation, and the total can't pass 10^12"
 }
 
@@ -16,6 +28,18 @@ pub Problem is Shown {
   fn text(self) -> Text {
     match self {
       :invalid(input) => input.rule
+      :unreachable(obstacle) => "the target power can't be reached: {obstacle}"
+    }
+  }
+}
+
+pub Obstacle is Shown {
+  fn text(self) -> Text {
+    match self {
+      :no_difference => "there's no difference to detect"
+      :no_room(smallest) => "the total has no room for the smallest groups, which are {smallest}"
+      :size_limit(largest) =>
+        "the largest groups within max_total, {largest.groups}, give {power_text(largest.power)}"
     }
   }
 }

@@ -3,12 +3,35 @@
 
 pub module
 
-part study, problems, model
+part study, answers, problems, allocation, model
 
 import ./chance/student
+import ./search/sizes
 
-// Returns the chance that a study which enrolls these groups detects the difference, which is the
-// treatment's value minus the control's.
+// How far `plan` searches unless it's told otherwise.
+pub const default_max_total = 100_000_000
+
+// Returns the smallest study that detects the difference with the target power. The difference is
+// the treatment's value minus the control's. It fails as `:unreachable` if no study of at most
+// `max_total` observations will do.
+pub fn plan(study: Study, difference: F64, max_total: Int = default_max_total) -> Plan
+    fails Problem {
+  study.check()
+  study.check_difference(difference)
+  demand(1 <= max_total <= max_count, :total)
+  if difference == 0.0 { fail :unreachable(:no_difference) }
+
+  last = study.steps_within(max_total)
+  steps = sizes.smallest(
+    last,
+    steps => study.point_at(difference, steps).power >= study.target_power,
+  ) else fail :unreachable(:size_limit(study.point_at(difference, last)))
+  Point { groups, power } = study.point_at(difference, steps)
+  Plan { groups, difference, power }
+}
+
+// Returns the chance that a study which enrolls these groups detects the difference. The groups
+// needn't be in the study's ratio.
 pub fn power(study: Study, difference: F64, groups: Groups) -> F64 fails Problem {
   study.check()
   study.check_difference(difference)

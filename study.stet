@@ -5,9 +5,12 @@ part of samplesize
 // A comparison of a treatment group with a control group.
 pub data Study {
   outcome: Outcome,
+  // The chance of detection that's wanted.
+  target_power: F64 = 0.8,
   // The significance level of the test.
   alpha: F64 = 0.05,
   sides: Sides = :two,
+  ratio: Ratio = Ratio { control: 1, treatment: 1 },
 }
 
 // What's measured on each observation.
@@ -19,10 +22,19 @@ pub type Outcome =
 // direction of the difference.
 pub type Sides = one | two
 
+// The relative sizes of the groups. For half as many again on the treatment, write 2 and 3.
+pub data Ratio { control: Int, treatment: Int }
+
 // How many observations are in each group.
 pub data Groups { control: Int, treatment: Int }
 
 pub fn Groups.total(self) -> Int { @control + @treatment }
+
+pub Groups is Shown {
+  fn text(self) -> Text {
+    "{@control.with_commas()} control and {@treatment.with_commas()} treatment"
+  }
+}
 
 // The most observations that a study can have. Beyond it, the tables of exact counts would take
 // gigabytes.
@@ -38,6 +50,8 @@ fn Study.check(self) fails Problem {
   }
 
   demand(min_alpha <= @alpha < 0.5, :alpha)
+  demand(@alpha < @target_power < 1.0, :target_power)
+  demand(is_valid_pair(@ratio.control, @ratio.treatment), :ratio)
 }
 
 fn Study.check_difference(self, difference: F64) fails Problem {
@@ -47,7 +61,11 @@ fn Study.check_difference(self, difference: F64) fails Problem {
 }
 
 fn check_groups(groups: Groups) fails Problem {
-  demand(groups.control >= 1 and 1 <= groups.treatment <= max_count - groups.control, :groups)
+  demand(is_valid_pair(groups.control, groups.treatment), :groups)
+}
+
+fn is_valid_pair(control: Int, treatment: Int) -> Bool {
+  control >= 1 and 1 <= treatment <= max_count - control
 }
 
 fn demand(is_valid: Bool, input: Input) fails Problem {

@@ -1,6 +1,8 @@
-import samplesize { Groups, Study }
+import samplesize { Groups, Ratio, Study }
 
 // A study of means whose differences are in standard deviations.
 pub const means = Study { outcome: :means(standard_deviation: 1.0) }
 
 pub fn groups(control: Int, treatment: Int) -> Groups { Groups { control, treatment } }
+
+pub fn ratio(control: Int, treatment: Int) -> Ratio { Ratio { control, treatment } }

@@ -1,5 +1,5 @@
-import samplesize { Problem, Study, max_count, power }
-import ./helpers { groups, means }
+import samplesize { Problem, Study, max_count, plan, power }
+import ./helpers { groups, means, ratio }
 
 const nan = F64.nan()
 const infinity = F64.infinity()
@@ -21,6 +21,21 @@ test "a difference that isn't finite is refused" {
 test "empty or oversized groups are refused" {
   size = each(0, -1, max_count, Int.max_value(), Int.min_value())
   expect power(means, 1.0, each(groups(size, 9), groups(9, size))) fails :invalid(:groups)
+}
+
+test "a bad target power is refused" {
+  study = Study { ..means, target_power: each(0.0, 0.05, 1.0, 80.0, nan) }
+  expect plan(study, 1.0) fails :invalid(:target_power)
+}
+
+test "a bad ratio is refused" {
+  share = each(0, -1, max_count, Int.max_value(), Int.min_value())
+  study = Study { ..means, ratio: each(ratio(share, 1), ratio(1, share)) }
+  expect plan(study, 1.0) fails :invalid(:ratio)
+}
+
+test "a bad limit is refused" {
+  expect plan(means, 1.0, max_total: each(0, -1, max_count + 1)) fails :invalid(:total)
 }
 
 expect "{Problem.invalid(:alpha)}" == "alpha must be at least 1e-100 and below 0.5"

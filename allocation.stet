@@ -1,0 +1,21 @@
+// The group sizes that a study's design allows. They're the multiples of one step.
+
+part of samplesize
+
+// Returns the smallest groups that are in the study's ratio.
+fn Study.step(self) -> Groups {
+  divisor = @ratio.control.gcd(@ratio.treatment)
+  Groups { control: @ratio.control / divisor, treatment: @ratio.treatment / divisor }
+}
+
+fn Study.groups_at(self, steps: Int) -> Groups {
+  step = @step()
+  Groups { control: step.control * steps, treatment: step.treatment * steps }
+}
+
+// Returns how many steps fit in a total, which is at least one.
+fn Study.steps_within(self, total: Int) -> Int fails Problem {
+  step = @step()
+  if total < step.total() { fail :unreachable(:no_room(step)) }
+  total / step.total()
+}
