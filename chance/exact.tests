@@ -1,0 +1,84 @@
+// The plain versions here try every pair of counts, and share no code with the real ones.
+
+fn ln_choose(n: Int, k: Int) -> F64 {
+  F64(n + 1).ln_gamma() - F64(k + 1).ln_gamma() - F64(n - k + 1).ln_gamma()
+}
+
+fn plain_binomial(n: Int, k: Int, p: F64) -> F64 {
+  ln_choose(n, k).exp() * p.powi(k) * (1.0 - p).powi(n - k)
+}
+
+fn plain_fisher(low: Arm, high: Arm, alpha: F64) -> F64 {
+  var power = 0.0
+  for total in 0..=low.size + high.size {
+    var p_value = 0.0
+    for y in reverse max(0, total - low.size)..min(total, high.size) + 1 {
+      x = total - y
+      p_value += (
+        ln_choose(low.size, x) + ln_choose(high.size, y) - ln_choose(low.size + high.size, total)
+      ).exp()
+      if p_value > alpha * (1.0 + 1e-10) { break }
+      power += plain_binomial(low.size, x, low.mean) * plain_binomial(high.size, y, high.mean)
+    }
+  }
+
+  power
+}
+
+fn arm(size: Size, mean: F64) -> Arm { Arm { size, mean } }
+
+type Few = Int where 1 <= it <= 60
+type Percent = Int where 0 <= it <= 100
+
+table Level | alpha: F64 {
+  loose     | 0.4
+  usual     | 0.05
+  half      | 0.025
+  strict    | 1e-9
+}
+
+test "Fisher's power agrees with trying every table" (
+  m: Few,
+  n: Few,
+  p: Percent,
+  q: Percent,
+  level: Level,
+) {
+  low = arm(m, F64(min(p, q)) / 100.0)
+  high = arm(n, F64(max(p, q)) / 100.0)
+  expect fisher(low, high, level.alpha).actual.is_near(plain_fisher(low, high, level.alpha), 1e-11)
+}
+
+test "it agrees on groups whose tables leave out both tails" {
+  (low, high, alpha) = each(
+    (arm(400, 0.4), arm(500, 0.5), 0.025),
+    (arm(600, 0.2), arm(300, 0.7), 1e-45),
+    (arm(900, 0.98), arm(700, 0.999), 0.005),
+    (arm(400, 0.1), arm(400, 0.9), 0.025),
+  )
+  expect fisher(high, low, alpha).actual.is_near(plain_fisher(low, high, alpha), 1e-10)
+}
+
+test "a p-value of exactly alpha is significant" {
+  expect fisher(arm(3, 0.0), arm(3, 1.0), 0.05).actual == 1.0
+  expect fisher(arm(3, 0.0), arm(3, 1.0), 0.049999).actual == 0.0
+}
+
+test "with no difference, the ceiling is alpha" (m: Few, n: Few, p: Percent, level: Level) {
+  power = fisher(arm(m, F64(p) / 100.0), arm(n, F64(p) / 100.0), level.alpha)
+  expect power.ceiling.is_near(level.alpha, 1e-11) and power.actual <= power.ceiling
+}
+
+test "a ceiling is above every smaller study's power" (
+  m: Few,
+  n: Few,
+  p: Percent,
+  q: Percent,
+  level: Level,
+) {
+  smaller = fisher(arm(m, F64(p) / 100.0), arm(n, F64(q) / 100.0), level.alpha)
+  for (more_m, more_n) in [(m + 1, n), (m, n + 1)] {
+    larger = fisher(arm(more_m, F64(p) / 100.0), arm(more_n, F64(q) / 100.0), level.alpha)
+    expect smaller.actual <= smaller.ceiling <= larger.ceiling + 1e-12
+  }
+}
