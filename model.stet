@@ -4,15 +4,23 @@ part of samplesize
 
 fn Study.point_at(self, difference: F64, steps: Int) -> Point {
   groups = @groups_at(steps)
-  Point { groups, power: @chance(difference, groups) }
+  Point { groups, power: @chance(difference, groups).actual }
 }
 
 // Only a significant result in the direction of the difference counts as detecting it.
-fn Study.chance(self, difference: F64, groups: Groups) -> F64 {
+fn Study.chance(self, difference: F64, groups: Groups) -> Power {
   match @outcome {
-    :means(deviation) => @t_test_chance(difference.abs() / deviation, groups)
+    :means(deviation) => steady(@t_test_chance(difference.abs() / deviation, groups))
+    :proportions(control) => exact.fisher(
+      Arm { size: groups.control, mean: control },
+      Arm { size: groups.treatment, mean: control + difference },
+      @tail_alpha(),
+    )
   }
 }
+
+// A t test's power never falls as a study grows, so it's its own ceiling.
+fn steady(power: F64) -> Power { Power { actual: power, ceiling: power } }
 
 fn Study.tail_alpha(self) -> F64 {
   match @sides {

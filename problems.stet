@@ -14,14 +14,16 @@ pub type Obstacle =
   | size_limit(largest: Point)
 
 // Something that a caller gives, and the rule that it has to meet.
-pub table Input      | rule: Str {
-  standard_deviation | "the standard deviation must be positive and finite"
-  difference         | "the difference must be finite"
-  alpha              | "alpha must be at least 1e-100 and below 0.5"
-  target_power       | "the target power must be above alpha and below 1"
-  ratio              | "each part of the ratio must be at least 1, and their sum can't pass 10^12"
-  total              | "the total must be from 1 to 10^12"
-  groups             | "each group must have an observation, and the total can't pass 10^12"
+pub table Input        | rule: Str {
+  standard_deviation   | "the standard deviation must be positive and finite"
+  difference           | "the difference must be finite"
+  control_proportion   | "the control's proportion must be from 0 to 1"
+  treatment_proportion | "the control's proportion plus the difference must be from 0 to 1"
+  alpha                | "alpha must be at least 1e-100 and below 0.5"
+  target_power         | "the target power must be above alpha and below 1"
+  ratio                | "each part of the ratio must be at least 1, and their sum can't pass 10^12"
+  total                | "the total must be from 1 to 10^12"
+  groups               | "each group must have an observation, and the total can't pass 10^12"
 }
 
 pub Problem is Shown {

@@ -5,6 +5,7 @@ pub module
 
 part study, answers, problems, allocation, model
 
+import ./chance/exact { Arm, Power }
 import ./chance/student
 import ./search/sizes
 
@@ -22,10 +23,13 @@ pub fn plan(study: Study, difference: F64, max_total: Int = default_max_total) -
   if difference == 0.0 { fail :unreachable(:no_difference) }
 
   last = study.steps_within(max_total)
-  steps = sizes.smallest(
+  found = sizes.smallest(
     last,
-    steps => study.point_at(difference, steps).power >= study.target_power,
-  ) else fail :unreachable(:size_limit(study.point_at(difference, last)))
+    reaches: steps => study.chance(difference, study.groups_at(steps)).actual >= study.target_power,
+    is_hopeless: steps => study.chance(difference, study.groups_at(steps)).ceiling
+      < study.target_power,
+  )
+  steps = found else fail :unreachable(:size_limit(study.point_at(difference, last)))
   Point { groups, power } = study.point_at(difference, steps)
   Plan { groups, difference, power }
 }
@@ -36,5 +40,5 @@ pub fn power(study: Study, difference: F64, groups: Groups) -> F64 fails Problem
   study.check()
   study.check_difference(difference)
   check_groups(groups)
-  study.chance(difference, groups)
+  study.chance(difference, groups).actual
 }

@@ -17,6 +17,8 @@ pub data Study {
 pub type Outcome =
   // A number, which varies as much in one group as in the other.
   | means(standard_deviation: F64)
+  // Whether something happens. `control` is its chance in the control group.
+  | proportions(control: F64)
 
 // A two-sided test spends half of alpha on each direction. A one-sided test spends it all on the
 // direction of the difference.
@@ -47,6 +49,7 @@ const min_alpha = 1e-100
 fn Study.check(self) fails Problem {
   match @outcome {
     :means(deviation) => demand(deviation > 0.0 and deviation.is_finite(), :standard_deviation)
+    :proportions(control) => demand(0.0 <= control <= 1.0, :control_proportion)
   }
 
   demand(min_alpha <= @alpha < 0.5, :alpha)
@@ -57,6 +60,7 @@ fn Study.check(self) fails Problem {
 fn Study.check_difference(self, difference: F64) fails Problem {
   match @outcome {
     :means(_) => demand(difference.is_finite(), :difference)
+    :proportions(control) => demand(0.0 <= control + difference <= 1.0, :treatment_proportion)
   }
 }
 

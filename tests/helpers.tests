@@ -3,6 +3,8 @@ import samplesize { Groups, Ratio, Study }
 // A study of means whose differences are in standard deviations.
 pub const means = Study { outcome: :means(standard_deviation: 1.0) }
 
+pub fn proportions(control: F64) -> Study { Study { outcome: :proportions(control) } }
+
 pub fn groups(control: Int, treatment: Int) -> Groups { Groups { control, treatment } }
 
 pub fn ratio(control: Int, treatment: Int) -> Ratio { Ratio { control, treatment } }

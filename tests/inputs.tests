@@ -1,5 +1,5 @@
 import samplesize { Problem, Study, max_count, plan, power }
-import ./helpers { groups, means, ratio }
+import ./helpers { groups, means, proportions, ratio }
 
 const nan = F64.nan()
 const infinity = F64.infinity()
@@ -7,6 +7,11 @@ const infinity = F64.infinity()
 test "a bad standard deviation is refused" {
   study = Study { outcome: :means(each(0.0, -1.0, nan, infinity)) }
   expect power(study, 1.0, groups(9, 9)) fails :invalid(:standard_deviation)
+}
+
+test "a proportion outside 0 to 1 is refused, in either group" {
+  expect plan(proportions(each(-0.1, 1.1, nan)), 0.1) fails :invalid(:control_proportion)
+  expect plan(proportions(0.3), each(-0.31, 0.71, nan)) fails :invalid(:treatment_proportion)
 }
 
 test "a bad alpha is refused" {
