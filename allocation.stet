@@ -19,3 +19,10 @@ fn Study.steps_within(self, total: Int) -> Int fails Problem {
   if total < step.total() { fail :unreachable(:no_room(step)) }
   total / step.total()
 }
+
+// Returns the most steps whose power can be worked out, which is at least one.
+fn Study.countable_steps(self, difference: F64) -> Int fails Problem {
+  steps = @countable_total(difference) / @step().total()
+  if steps == 0 { fail :too_many_events }
+  steps
+}

@@ -16,6 +16,11 @@ fn Study.chance(self, difference: F64, groups: Groups) -> Power {
       Arm { size: groups.treatment, mean: control + difference },
       @tail_alpha(),
     )
+    :rates(control, exposure) => exact.poisson(
+      Arm { size: groups.control, mean: control * exposure },
+      Arm { size: groups.treatment, mean: (control + difference) * exposure },
+      @tail_alpha(),
+    )
   }
 }
 

@@ -2,7 +2,11 @@
 
 part of samplesize
 
-pub type Problem = invalid(Input) | unreachable(Obstacle)
+pub type Problem =
+  | invalid(Input)
+  | unreachable(Obstacle)
+  // The answer would take counting more than `max_count` events, so it isn't known.
+  | too_many_events
 
 // What stands between a valid study and its target power.
 pub type Obstacle =
@@ -19,6 +23,9 @@ pub table Input        | rule: Str {
   difference           | "the difference must be finite"
   control_proportion   | "the control's proportion must be from 0 to 1"
   treatment_proportion | "the control's proportion plus the difference must be from 0 to 1"
+  control_rate         | "the control's rate must be finite and not negative"
+  treatment_rate       | "the control's rate plus the difference must be finite and not negative"
+  exposure             | "the exposure must be positive and finite"
   alpha                | "alpha must be at least 1e-100 and below 0.5"
   target_power         | "the target power must be above alpha and below 1"
   ratio                | "each part of the ratio must be at least 1, and their sum can't pass 10^12"
@@ -31,6 +38,7 @@ pub Problem is Shown {
     match self {
       :invalid(input) => input.rule
       :unreachable(obstacle) => "the target power can't be reached: {obstacle}"
+      :too_many_events => "the study would have more than 10^12 events, which is too many to count"
     }
   }
 }

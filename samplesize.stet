@@ -22,14 +22,19 @@ pub fn plan(study: Study, difference: F64, max_total: Int = default_max_total) -
   demand(1 <= max_total <= max_count, :total)
   if difference == 0.0 { fail :unreachable(:no_difference) }
 
-  last = study.steps_within(max_total)
+  allowed = study.steps_within(max_total)
+  last = min(allowed, study.countable_steps(difference))
   found = sizes.smallest(
     last,
     reaches: steps => study.chance(difference, study.groups_at(steps)).actual >= study.target_power,
     is_hopeless: steps => study.chance(difference, study.groups_at(steps)).ceiling
       < study.target_power,
   )
-  steps = found else fail :unreachable(:size_limit(study.point_at(difference, last)))
+  steps = found else {
+    if last < allowed { fail :too_many_events }
+    fail :unreachable(:size_limit(study.point_at(difference, last)))
+  }
+
   Point { groups, power } = study.point_at(difference, steps)
   Plan { groups, difference, power }
 }
@@ -40,5 +45,6 @@ pub fn power(study: Study, difference: F64, groups: Groups) -> F64 fails Problem
   study.check()
   study.check_difference(difference)
   check_groups(groups)
+  if groups.total() > study.countable_total(difference) { fail :too_many_events }
   study.chance(difference, groups).actual
 }

@@ -19,6 +19,9 @@ pub type Outcome =
   | means(standard_deviation: F64)
   // Whether something happens. `control` is its chance in the control group.
   | proportions(control: F64)
+  // How many times something happens. `control` is the control group's events per unit of time,
+  // and `exposure` is how many of those units each observation is watched for.
+  | rates(control: F64, exposure: F64)
 
 // A two-sided test spends half of alpha on each direction. A one-sided test spends it all on the
 // direction of the difference.
@@ -38,8 +41,8 @@ pub Groups is Shown {
   }
 }
 
-// The most observations that a study can have. Beyond it, the tables of exact counts would take
-// gigabytes.
+// The most observations that a study can have, and the most events that it can expect. Beyond it,
+// the tables of exact counts would take gigabytes.
 pub const max_count = 1_000_000_000_000
 
 // Below this level, the square of a critical value would come close to overflowing.
@@ -50,6 +53,10 @@ fn Study.check(self) fails Problem {
   match @outcome {
     :means(deviation) => demand(deviation > 0.0 and deviation.is_finite(), :standard_deviation)
     :proportions(control) => demand(0.0 <= control <= 1.0, :control_proportion)
+    :rates(control, exposure) => {
+      demand(control >= 0.0 and control.is_finite(), :control_rate)
+      demand(exposure > 0.0 and exposure.is_finite(), :exposure)
+    }
   }
 
   demand(min_alpha <= @alpha < 0.5, :alpha)
@@ -61,6 +68,19 @@ fn Study.check_difference(self, difference: F64) fails Problem {
   match @outcome {
     :means(_) => demand(difference.is_finite(), :difference)
     :proportions(control) => demand(0.0 <= control + difference <= 1.0, :treatment_proportion)
+    :rates(control, _) =>
+      demand(control + difference >= 0.0 and (control + difference).is_finite(), :treatment_rate)
+  }
+}
+
+// Returns the largest total that can be worked out, for its observations and for their events.
+fn Study.countable_total(self, difference: F64) -> Int {
+  :rates(control, exposure) = @outcome else return max_count
+  events_each = max(control, control + difference) * exposure
+  if events_each <= 1.0 {
+    max_count
+  } else {
+    (F64(max_count) / events_each).to_int_clamped(0, max_count)
   }
 }
 

@@ -11,6 +11,10 @@ pub fn binomial(trials: Size, chance: F64) -> Counts {
   tabulate(0, trials, F64(trials) * chance, negligible, k => F64(trials - k) / F64(k + 1) * odds)
 }
 
+pub fn poisson(mean: F64) -> Counts {
+  tabulate(0, 1 << 53, mean, negligible, k => mean / F64(k + 1))
+}
+
 // Builds the table outward from the mean, until the counts are `cutoff` times as likely as it is.
 // `growth(k)` is the chance of k + 1 over the chance of k. Using only those ratios avoids
 // factorials, and their rounding.

@@ -12,6 +12,11 @@ test "a certain outcome has only one count" {
   expect binomial(7, 1.0).exactly(7) == 1.0
 }
 
+test "a Poisson count has the chances of its formula" {
+  expect poisson(0.0).exactly(0) == 1.0
+  expect poisson(2.5).exactly(3).is_near(F64(-2.5).exp() * 2.5 * 2.5 * 2.5 / 6.0, 1e-15)
+}
+
 test "a large binomial keeps its mean and variance in a short table" {
   table = binomial(100_000_000, 0.3)
   var mean = 0.0, variance = 0.0

@@ -19,8 +19,21 @@ pub data Power { actual: F64, ceiling: F64 }
 // Returns the power of Fisher's one-sided test, in the direction of the true difference.
 pub fn fisher(a: Arm, b: Arm, alpha: F64) -> Power {
   (low, high) = if a.mean <= b.mean { (a, b) } else { (b, a) }
-  null = Null { low_size: low.size, high_size: high.size }
+  null = Null { low_size: low.size, high_size: high.size, can_recur: false }
   power(null, counts.binomial(low.size, low.mean), counts.binomial(high.size, high.mean), alpha)
+}
+
+// Returns the power of the one-sided conditional test of two Poisson rates, in the direction of the
+// true difference.
+pub fn poisson(a: Arm, b: Arm, alpha: F64) -> Power {
+  (low, high) = if a.mean <= b.mean { (a, b) } else { (b, a) }
+  null = Null { low_size: low.size, high_size: high.size, can_recur: true }
+  power(
+    null,
+    counts.poisson(F64(low.size) * low.mean),
+    counts.poisson(F64(high.size) * high.mean),
+    alpha,
+  )
 }
 
 // Sums the chances of the significant outcomes, a count of the low group at a time.
@@ -51,8 +64,9 @@ fn power(null: Null, low: Counts, high: Counts, alpha: F64) -> Power {
   Power { actual: detected / total, ceiling: (detected + borderline) / total }
 }
 
-// How events would be shared out if the groups didn't differ.
-data Null { low_size: Size, high_size: Size }
+// How events would be shared out if the groups didn't differ. A group's share of them is binomial
+// if an observation's events can recur, and hypergeometric if it has at most one.
+data Null { low_size: Size, high_size: Size, can_recur: Bool }
 
 // A borderline outcome, as the events in each group. Under the null and given their total, it has
 // the chance `chance`, and the more lopsided outcomes together have the chance `beyond`.
@@ -60,13 +74,15 @@ data Border { low: Int, high: Int, chance: F64, beyond: F64 }
 
 // Returns how many observations of each group could have the next event, after these.
 fn Null.open(self, low: Int, high: Int) -> (F64, F64) {
+  if @can_recur { return (F64(@low_size), F64(@high_size)) }
   (F64(@low_size - low), F64(@high_size - high))
 }
 
 fn Null.border_at(self, total: Int, level: F64) -> Border {
   mean = F64(total) * F64(@high_size) / F64(@low_size + @high_size)
-  least = max(0, total - @low_size)
-  shares = counts.tabulate(least, min(total, @high_size), mean, level * counts.negligible, high => {
+  least = if @can_recur { 0 } else { max(0, total - @low_size) }
+  most = if @can_recur { total } else { min(total, @high_size) }
+  shares = counts.tabulate(least, most, mean, level * counts.negligible, high => {
     (low_open, high_open) = @open(total - high - 1, high)
     F64(total - high) * high_open / (F64(high + 1) * low_open)
   })

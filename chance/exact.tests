@@ -25,6 +25,30 @@ fn plain_fisher(low: Arm, high: Arm, alpha: F64) -> F64 {
   power
 }
 
+fn plain_count(k: Int, mean: F64) -> F64 {
+  if mean == 0.0 {
+    return if k == 0 { 1.0 } else { 0.0 }
+  }
+
+  (F64(k) * mean.ln() - mean - F64(k + 1).ln_gamma()).exp()
+}
+
+fn plain_poisson(low: Arm, high: Arm, alpha: F64) -> F64 {
+  low_events = F64(low.size) * low.mean
+  high_events = F64(high.size) * high.mean
+  var power = 0.0
+  for total in 0..(low_events + high_events).to_int_clamped() * 2 + 40 {
+    var p_value = 0.0
+    for y in reverse 0..total + 1 {
+      p_value += plain_binomial(total, y, F64(high.size) / F64(low.size + high.size))
+      if p_value > alpha * (1.0 + 1e-10) { break }
+      power += plain_count(total - y, low_events) * plain_count(y, high_events)
+    }
+  }
+
+  power
+}
+
 fn arm(size: Size, mean: F64) -> Arm { Arm { size, mean } }
 
 type Few = Int where 1 <= it <= 60
@@ -59,26 +83,60 @@ test "it agrees on groups whose tables leave out both tails" {
   expect fisher(high, low, alpha).actual.is_near(plain_fisher(low, high, alpha), 1e-10)
 }
 
-test "a p-value of exactly alpha is significant" {
-  expect fisher(arm(3, 0.0), arm(3, 1.0), 0.05).actual == 1.0
-  expect fisher(arm(3, 0.0), arm(3, 1.0), 0.049999).actual == 0.0
-}
-
-test "with no difference, the ceiling is alpha" (m: Few, n: Few, p: Percent, level: Level) {
-  power = fisher(arm(m, F64(p) / 100.0), arm(n, F64(p) / 100.0), level.alpha)
-  expect power.ceiling.is_near(level.alpha, 1e-11) and power.actual <= power.ceiling
-}
-
-test "a ceiling is above every smaller study's power" (
+test "the Poisson test's power agrees with trying every pair" (
   m: Few,
   n: Few,
   p: Percent,
   q: Percent,
   level: Level,
 ) {
-  smaller = fisher(arm(m, F64(p) / 100.0), arm(n, F64(q) / 100.0), level.alpha)
-  for (more_m, more_n) in [(m + 1, n), (m, n + 1)] {
-    larger = fisher(arm(more_m, F64(p) / 100.0), arm(more_n, F64(q) / 100.0), level.alpha)
+  low = arm(m, F64(min(p, q)) / 80.0)
+  high = arm(n, F64(max(p, q)) / 80.0)
+  expect poisson(low, high, level.alpha).actual
+    .is_near(plain_poisson(low, high, level.alpha), 1e-11)
+}
+
+test "it agrees on rates whose tables leave out both tails" {
+  (low, high) = (arm(20, 9.0), arm(25, 11.0))
+  expect poisson(high, low, 0.025).actual.is_near(plain_poisson(low, high, 0.025), 1e-10)
+}
+
+test "a p-value of exactly alpha is significant" {
+  expect fisher(arm(3, 0.0), arm(3, 1.0), 0.05).actual == 1.0
+  expect fisher(arm(3, 0.0), arm(3, 1.0), 0.049999).actual == 0.0
+}
+
+type Kind = proportions | rates
+
+fn Kind.power(self, m: Int, p: Percent, n: Int, q: Percent, level: Level) -> Power {
+  (a, b) = (arm(m, F64(p) / 100.0), arm(n, F64(q) / 100.0))
+  match self {
+    :proportions => fisher(a, b, level.alpha)
+    :rates => poisson(a, b, level.alpha)
+  }
+}
+
+test "with no difference, the ceiling is alpha" (
+  kind: Kind,
+  m: Few,
+  n: Few,
+  p: Percent,
+  level: Level,
+) {
+  power = kind.power(m, p, n, p, level)
+  expect power.ceiling.is_near(level.alpha, 1e-11) and power.actual <= power.ceiling
+}
+
+test "a ceiling is above every smaller study's power" (
+  kind: Kind,
+  m: Few,
+  n: Few,
+  p: Percent,
+  q: Percent,
+  level: Level,
+) {
+  smaller = kind.power(m, p, n, q, level)
+  for larger in [kind.power(m + 1, p, n, q, level), kind.power(m, p, n + 1, q, level)] {
     expect smaller.actual <= smaller.ceiling <= larger.ceiling + 1e-12
   }
 }

@@ -1,18 +1,18 @@
 // The expected sizes come from a separate program that tried every size and every table, with its
 // p-values as exact fractions.
 
-import samplesize { Study, plan }
-import ./helpers { groups, proportions, ratio }
+import samplesize { Study, plan, power }
+import ./helpers { groups, proportions, rates, ratio }
 
 test "sizes for proportions match the reference" {
-  (control, difference, share, size, power) = each(
+  (control, difference, share, size, expected) = each(
     (0.1, 0.2, 1, 69, 0.8072677063847893),
     (0.6, -0.25, 1, 70, 0.8094570409719196),
     (0.2, 0.3, 2, 34, 0.810616673379742),
     (0.0, 0.2, 1, 39, 0.8199867998779663),
   )
   found = plan(Study { ..proportions(control), ratio: ratio(1, share) }, difference)
-  expect found.groups == groups(size, size * share) and found.power.is_near(power, 1e-12)
+  expect found.groups == groups(size, size * share) and found.power.is_near(expected, 1e-12)
 }
 
 test "a size that only just reaches the target is found, though the next five don't" {
@@ -35,4 +35,23 @@ test "a target that's a hair under certainty is reached" {
 
 test "a hopeless difference is reported without trying every size" {
   expect plan(proportions(0.5), 1e-9) fails :unreachable(:size_limit(_))
+}
+
+test "sizes for rates match the reference" {
+  (control, exposure, difference, share, size, expected) = each(
+    (0.5, 1.0, 0.5, 1, 50, 0.8017196081104189),
+    (0.3, 2.0, -0.2, 2, 33, 0.8125854802885861),
+    (0.0, 0.5, 0.2, 1, 80, 0.8087639379203734),
+  )
+  found = plan(Study { ..rates(control, exposure), ratio: ratio(share, 1) }, difference)
+  expect found.groups == groups(size * share, size) and found.power.is_near(expected, 1e-12)
+}
+
+test "a high rate is planned, though max_total observations of it couldn't be counted" {
+  expect plan(rates(50_000.0), 1000.0).groups == groups(1, 1)
+}
+
+test "too many events to count isn't reported as unreachable" {
+  expect plan(rates(1e300, each(1.0, 1e300)), 1e300) fails :too_many_events
+  expect power(rates(1e6), 1.0, groups(600_000, 600_000)) fails :too_many_events
 }

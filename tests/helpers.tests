@@ -5,6 +5,10 @@ pub const means = Study { outcome: :means(standard_deviation: 1.0) }
 
 pub fn proportions(control: F64) -> Study { Study { outcome: :proportions(control) } }
 
+pub fn rates(control: F64, exposure: F64 = 1.0) -> Study {
+  Study { outcome: :rates(control, exposure) }
+}
+
 pub fn groups(control: Int, treatment: Int) -> Groups { Groups { control, treatment } }
 
 pub fn ratio(control: Int, treatment: Int) -> Ratio { Ratio { control, treatment } }

@@ -1,5 +1,5 @@
 import samplesize { Problem, Study, max_count, plan, power }
-import ./helpers { groups, means, proportions, ratio }
+import ./helpers { groups, means, proportions, rates, ratio }
 
 const nan = F64.nan()
 const infinity = F64.infinity()
@@ -12,6 +12,13 @@ test "a bad standard deviation is refused" {
 test "a proportion outside 0 to 1 is refused, in either group" {
   expect plan(proportions(each(-0.1, 1.1, nan)), 0.1) fails :invalid(:control_proportion)
   expect plan(proportions(0.3), each(-0.31, 0.71, nan)) fails :invalid(:treatment_proportion)
+}
+
+test "a bad rate or exposure is refused" {
+  bad = each(-3.0, nan, infinity)
+  expect plan(rates(bad), 1.0) fails :invalid(:control_rate)
+  expect plan(rates(2.0), bad) fails :invalid(:treatment_rate)
+  expect plan(rates(2.0, each(bad, 0.0)), 1.0) fails :invalid(:exposure)
 }
 
 test "a bad alpha is refused" {
