@@ -2,10 +2,15 @@
 
 part of samplesize
 
+fn Ratio.in_lowest_terms(self) -> Ratio {
+  divisor = @control.gcd(@treatment)
+  Ratio { control: @control / divisor, treatment: @treatment / divisor }
+}
+
 // Returns the smallest groups that are in the study's ratio.
 fn Study.step(self) -> Groups {
-  divisor = @ratio.control.gcd(@ratio.treatment)
-  Groups { control: @ratio.control / divisor, treatment: @ratio.treatment / divisor }
+  Ratio { control, treatment } = @ratio.in_lowest_terms()
+  Groups { control, treatment }
 }
 
 fn Study.groups_at(self, steps: Int) -> Groups {

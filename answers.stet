@@ -9,10 +9,32 @@ pub data Plan {
   difference: F64,
   // The chance of detecting that difference with those groups. It's never below the target.
   power: F64,
+  // The analysis that the power is for.
+  test: Test,
+  // The power at smaller and larger sizes, and at this one, in order of size.
+  curve: List<Point>,
+  // The points of the curve that are larger than this plan, and yet fall short of the target.
+  shortfalls: List<Point>,
+  notes: List<Note>,
+}
+
+pub table Test        | title: Str                           | is_exact: Bool {
+  student_t           | "Student's t test"                   | false
+  fisher_exact        | "Fisher's exact test"                | true
+  conditional_poisson | "the exact conditional Poisson test" | true
 }
 
 // The power that some group sizes give.
 pub data Point { groups: Groups, power: F64 }
+
+// Describes the study of this many steps. Its curve stops at `last` steps.
+fn Study.plan_at(self, difference: F64, steps: Int, last: Int) -> Plan {
+  Point { groups, power } = @point_at(difference, steps)
+  curve = @curve(difference, steps, last)
+  shortfalls =
+    curve.filter(point => point.groups.control > groups.control and point.power < @target_power)
+  Plan { groups, difference, power, test: @test(), notes: @notes(shortfalls), curve, shortfalls }
+}
 
 // Rounds down, so that a power which falls short never reads as the target.
 fn power_text(power: F64) -> Text { "{((power * 10_000.0).floor() / 100.0).to_fixed(2)}%" }

@@ -2,6 +2,14 @@
 
 part of samplesize
 
+fn Study.test(self) -> Test {
+  match @outcome {
+    :means(_) => :student_t
+    :proportions(_) => :fisher_exact
+    :rates(_, _) => :conditional_poisson
+  }
+}
+
 fn Study.point_at(self, difference: F64, steps: Int) -> Point {
   groups = @groups_at(steps)
   Point { groups, power: @chance(difference, groups).actual }

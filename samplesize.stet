@@ -3,7 +3,7 @@
 
 pub module
 
-part study, answers, problems, allocation, model
+part study, answers, notes, problems, allocation, model, curve
 
 import ./chance/exact { Arm, Power }
 import ./chance/student
@@ -23,7 +23,8 @@ pub fn plan(study: Study, difference: F64, max_total: Int = default_max_total) -
   if difference == 0.0 { fail :unreachable(:no_difference) }
 
   allowed = study.steps_within(max_total)
-  last = min(allowed, study.countable_steps(difference))
+  countable = study.countable_steps(difference)
+  last = min(allowed, countable)
   found = sizes.smallest(
     last,
     reaches: steps => study.chance(difference, study.groups_at(steps)).actual >= study.target_power,
@@ -35,8 +36,7 @@ pub fn plan(study: Study, difference: F64, max_total: Int = default_max_total) -
     fail :unreachable(:size_limit(study.point_at(difference, last)))
   }
 
-  Point { groups, power } = study.point_at(difference, steps)
-  Plan { groups, difference, power }
+  study.plan_at(difference, steps, countable)
 }
 
 // Returns the chance that a study which enrolls these groups detects the difference. The groups

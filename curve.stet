@@ -1,0 +1,32 @@
+// The power at the sizes around an answer.
+
+part of samplesize
+
+// Returns points in order of size, from near 0 to about twice `steps`. They're a tenth of `steps`
+// apart, except where the power might dip below the target again. There, every size is tried.
+fn Study.curve(self, difference: F64, steps: Int, last: Int) -> List<Point> {
+  spacing = steps.ceil_div(10)
+  var curve = List<Point>()
+  for below in reverse 1..(steps - 1) / spacing + 1 {
+    curve.push(@point_at(difference, steps - below * spacing))
+  }
+
+  look_ahead = @look_ahead(steps)
+  var size = steps, checked_through = steps + look_ahead
+  while size <= last and size <= max(2 * steps, checked_through) {
+    decreases last - size
+
+    point = @point_at(difference, size)
+    curve.push(point)
+    if point.power < @target_power { checked_through = size + max(look_ahead, 1) }
+    size += if size < checked_through { 1 } else { spacing }
+  }
+
+  curve
+}
+
+// Returns how many sizes in a row have to reach the target before the rest are only sampled. The
+// widest dips are for proportions near one half, and last about half the square root of the size.
+fn Study.look_ahead(self, steps: Int) -> Int {
+  if @test().is_exact { 20 + steps.isqrt() } else { 0 }
+}

@@ -1,0 +1,48 @@
+import samplesize { Study, max_count, plan, power }
+import ./helpers { groups, means, proportions, ratio }
+
+test "a smooth curve is evenly spaced through the answer" {
+  found = plan(means, 0.5)
+  expect found.curve.map(point => point.groups.control) == List.filled_by(19, i => 1 + 7 * i)
+  expect found.curve.all(point => point.power == power(means, 0.5, point.groups))
+  expect found.shortfalls.is_empty() and found.notes.is_empty() and found.test == :student_t
+}
+
+test "a curve goes past max_total, and stops at the largest study" {
+  expect plan(means, 0.5, max_total: 128).curve.last()?.groups == groups(127, 127)
+
+  study = Study { ..means, ratio: ratio(2, max_count - 3) }
+  expect plan(study, 9.0, max_total: max_count).curve.size == 1
+}
+
+test "larger sizes that fall short are listed and noted" {
+  found = plan(proportions(0.4), 0.2)
+  expect found.shortfalls.map(point => point.groups.control) == [103, 104, 105, 106, 107]
+  expect found.notes.map(note => "{note}") == [
+    "Power zigzags with size. It falls short at 5 larger sizes, up to 107 control and 107 treatment, "
+      + "and drops as low as 77.49%. Every size checked above that reaches the target.",
+  ]
+}
+
+test "dips that stay above the target aren't noted" {
+  found = plan(proportions(0.1), 0.2)
+  expect found.shortfalls.is_empty() and found.notes.is_empty() and found.test == :fisher_exact
+}
+
+test "no shortfall up to twice the size is missed, where the dips are widest" {
+  gap = each(0.4, 0.3, 0.2, 0.15, 0.12, 0.1)
+  study = Study { ..proportions(0.5 - gap / 2.0), target_power: each(0.3, 0.5, 0.7, 0.8, 0.9) }
+  found = plan(study, gap)
+
+  var short = List<Int>()
+  for size in found.groups.control..2 * found.groups.control {
+    if power(study, gap, groups(size, size)) < study.target_power { short.push(size) }
+  }
+
+  expect found.shortfalls.map(point => point.groups.control) == short
+}
+
+test "unequal groups are noted" {
+  expect plan(Study { ..means, ratio: ratio(4, 6) }, 0.5).notes.map(note => "{note}")
+    == ["The groups are unequal, with exactly 2 control to every 3 treatment."]
+}
