@@ -31,3 +31,18 @@ fn Study.countable_steps(self, difference: F64) -> Int fails Problem {
   if steps == 0 { fail :too_many_events }
   steps
 }
+
+// Returns what's left of the enrolled groups after their expected dropouts.
+fn Study.analyzed(self, enrolled: Groups) -> Groups {
+  Groups {
+    control: remaining(enrolled.control, @dropout),
+    treatment: remaining(enrolled.treatment, @dropout),
+  }
+}
+
+// Part of a dropout counts as a whole one. But 100 * 0.07 is 7.000000000000001 as a float, and
+// that's no reason to lose an eighth.
+fn remaining(enrolled: Int, dropout: F64) -> Int {
+  lost = (F64(enrolled) * dropout * (1.0 - 1e-14)).ceil()
+  enrolled - (lost.to_int(0, enrolled) else panic("the dropout was checked to be below 1"))
+}

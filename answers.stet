@@ -5,6 +5,8 @@ part of samplesize
 pub data Plan {
   // How many observations to enroll.
   groups: Groups,
+  // How many are expected to be left after dropouts.
+  analyzed: Groups,
   // The treatment's value minus the control's.
   difference: F64,
   // The chance of detecting that difference with those groups. It's never below the target.
@@ -24,7 +26,7 @@ pub table Test        | title: Str                           | is_exact: Bool {
   conditional_poisson | "the exact conditional Poisson test" | true
 }
 
-// The power that some group sizes give.
+// The power that enrolling some groups gives.
 pub data Point { groups: Groups, power: F64 }
 
 // Describes the study of this many steps. Its curve stops at `last` steps.
@@ -33,7 +35,17 @@ fn Study.plan_at(self, difference: F64, steps: Int, last: Int) -> Plan {
   curve = @curve(difference, steps, last)
   shortfalls =
     curve.filter(point => point.groups.control > groups.control and point.power < @target_power)
-  Plan { groups, difference, power, test: @test(), notes: @notes(shortfalls), curve, shortfalls }
+  notes = @notes(groups, shortfalls)
+  Plan {
+    groups,
+    analyzed: @analyzed(groups),
+    difference,
+    power,
+    test: @test(),
+    curve,
+    shortfalls,
+    notes,
+  }
 }
 
 // Rounds down, so that a power which falls short never reads as the target.

@@ -16,7 +16,10 @@ fn Study.point_at(self, difference: F64, steps: Int) -> Point {
 }
 
 // Only a significant result in the direction of the difference counts as detecting it.
-fn Study.chance(self, difference: F64, groups: Groups) -> Power {
+fn Study.chance(self, difference: F64, enrolled: Groups) -> Power {
+  groups = @analyzed(enrolled)
+  if groups.control == 0 or groups.treatment == 0 { return steady(0.0) }
+
   match @outcome {
     :means(deviation) => steady(@t_test_chance(difference.abs() / deviation, groups))
     :proportions(control) => exact.fisher(
@@ -32,7 +35,7 @@ fn Study.chance(self, difference: F64, groups: Groups) -> Power {
   }
 }
 
-// A t test's power never falls as a study grows, so it's its own ceiling.
+// A power that never falls as a study grows is its own ceiling.
 fn steady(power: F64) -> Power { Power { actual: power, ceiling: power } }
 
 fn Study.tail_alpha(self) -> F64 {

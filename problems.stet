@@ -29,6 +29,7 @@ pub table Input        | rule: Str {
   alpha                | "alpha must be at least 1e-100 and below 0.5"
   target_power         | "the target power must be above alpha and below 1"
   ratio                | "each part of the ratio must be at least 1, and their sum can't pass 10^12"
+  dropout              | "the dropout must be at least 0 and below 1"
   total                | "the total must be from 1 to 10^12"
   groups               | "each group must have an observation, and the total can't pass 10^12"
 }

@@ -11,6 +11,8 @@ pub data Study {
   alpha: F64 = 0.05,
   sides: Sides = :two,
   ratio: Ratio = Ratio { control: 1, treatment: 1 },
+  // The share of the enrolled observations that's expected to be lost, as in 0.1 for a tenth.
+  dropout: F64 = 0.0,
 }
 
 // What's measured on each observation.
@@ -62,6 +64,7 @@ fn Study.check(self) fails Problem {
   demand(min_alpha <= @alpha < 0.5, :alpha)
   demand(@alpha < @target_power < 1.0, :target_power)
   demand(is_valid_pair(@ratio.control, @ratio.treatment), :ratio)
+  demand(0.0 <= @dropout < 1.0, :dropout)
 }
 
 fn Study.check_difference(self, difference: F64) fails Problem {

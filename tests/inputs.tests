@@ -46,6 +46,10 @@ test "a bad ratio is refused" {
   expect plan(study, 1.0) fails :invalid(:ratio)
 }
 
+test "a bad dropout is refused" {
+  expect plan(Study { ..means, dropout: each(-0.1, 1.0, 15.0, nan) }, 1.0) fails :invalid(:dropout)
+}
+
 test "a bad limit is refused" {
   expect plan(means, 1.0, max_total: each(0, -1, max_count + 1)) fails :invalid(:total)
 }

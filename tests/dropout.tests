@@ -1,0 +1,40 @@
+import samplesize { Study, plan, power }
+import ./helpers { groups, means, proportions, rates, ratio }
+
+test "enough are enrolled to leave what the test needs" {
+  found = plan(Study { ..means, dropout: 0.15 }, 0.5)
+  expect found.groups == groups(76, 76) and found.analyzed == groups(64, 64)
+  expect found.power == plan(means, 0.5).power
+  expect found.notes.map(note => "{note}") == [
+    "The sizes allow for 12 control and 12 treatment dropouts, which leaves 64 control and 64 treatment to analyze.",
+  ]
+}
+
+test "the enrolled groups keep the ratio, even if what's left doesn't" {
+  found = plan(Study { ..means, ratio: ratio(2, 3), dropout: 0.1 }, 0.5)
+  expect found.groups == groups(60, 90) and found.analyzed == groups(54, 81)
+
+  other = plan(Study { ..means, ratio: ratio(1, 2), dropout: 0.3 }, 0.8)
+  expect other.groups == groups(28, 56) and other.analyzed == groups(19, 39)
+}
+
+test "a whole percentage loses exactly what whole numbers say" {
+  percent = each(0..100)
+  study = Study { ..means, dropout: F64(percent) / 100.0 }
+  for enrolled in [100, 300, 333] {
+    left = enrolled * (100 - percent) / 100
+    expect power(study, 0.2, groups(enrolled, enrolled)) == power(means, 0.2, groups(left, left))
+  }
+}
+
+test "an exact test counts only what's left" {
+  found = plan(Study { ..proportions(0.4), dropout: 0.5 }, 0.2)
+  expect found.groups == groups(204, 204)
+  expect found.shortfalls.map(point => point.groups.control) == List.filled_by(10, i => 206 + i)
+  expect plan(Study { ..rates(0.5), dropout: 0.2 }, 0.5).groups == groups(63, 63)
+}
+
+test "a group that's lost altogether detects nothing" {
+  study = Study { ..each(means, proportions(0.0), rates(9.0)), dropout: 0.9 }
+  expect power(study, 1.0, groups(9, each(9, 900))) == 0.0
+}
