@@ -7,10 +7,24 @@ fn Ratio.in_lowest_terms(self) -> Ratio {
   Ratio { control: @control / divisor, treatment: @treatment / divisor }
 }
 
-// Returns the smallest groups that are in the study's ratio.
+fn Ratio.total(self) -> Int { @control + @treatment }
+
+fn Study.cluster_size(self) -> Int { @clusters?.size else 1 }
+
+// Clusters of one are just observations.
+fn Study.is_clustered(self) -> Bool { @cluster_size() > 1 }
+
+fn Study.cluster_counts(self, groups: Groups) -> Groups {
+  Groups {
+    control: groups.control / @cluster_size(),
+    treatment: groups.treatment / @cluster_size(),
+  }
+}
+
+// Returns the smallest groups of whole clusters that are in the study's ratio.
 fn Study.step(self) -> Groups {
   Ratio { control, treatment } = @ratio.in_lowest_terms()
-  Groups { control, treatment }
+  Groups { control: control * @cluster_size(), treatment: treatment * @cluster_size() }
 }
 
 fn Study.groups_at(self, steps: Int) -> Groups {

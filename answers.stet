@@ -24,6 +24,7 @@ pub table Test        | title: Str                           | is_exact: Bool {
   student_t           | "Student's t test"                   | false
   fisher_exact        | "Fisher's exact test"                | true
   conditional_poisson | "the exact conditional Poisson test" | true
+  cluster_t           | "a t test on the clusters"           | false
 }
 
 // The power that enrolling some groups gives.

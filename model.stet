@@ -3,6 +3,8 @@
 part of samplesize
 
 fn Study.test(self) -> Test {
+  if @is_clustered() { return :cluster_t }
+
   match @outcome {
     :means(_) => :student_t
     :proportions(_) => :fisher_exact
@@ -17,21 +19,15 @@ fn Study.point_at(self, difference: F64, steps: Int) -> Point {
 
 // Only a significant result in the direction of the difference counts as detecting it.
 fn Study.chance(self, difference: F64, enrolled: Groups) -> Power {
-  groups = @analyzed(enrolled)
-  if groups.control == 0 or groups.treatment == 0 { return steady(0.0) }
+  analyzed = @analyzed(enrolled)
+  if analyzed.control == 0 or analyzed.treatment == 0 { return steady(0.0) }
 
-  match @outcome {
-    :means(deviation) => steady(@t_test_chance(difference.abs() / deviation, groups))
-    :proportions(control) => exact.fisher(
-      Arm { size: groups.control, mean: control },
-      Arm { size: groups.treatment, mean: control + difference },
-      @tail_alpha(),
-    )
-    :rates(control, exposure) => exact.poisson(
-      Arm { size: groups.control, mean: control * exposure },
-      Arm { size: groups.treatment, mean: (control + difference) * exposure },
-      @tail_alpha(),
-    )
+  control = Arm { size: analyzed.control, mean: @mean_at(0.0) }
+  treatment = Arm { size: analyzed.treatment, mean: @mean_at(difference) }
+  match @test() {
+    :fisher_exact => exact.fisher(control, treatment, @tail_alpha())
+    :conditional_poisson => exact.poisson(control, treatment, @tail_alpha())
+    :student_t | :cluster_t => steady(@t_test_chance(control, treatment, @cluster_counts(enrolled)))
   }
 }
 
@@ -45,10 +41,58 @@ fn Study.tail_alpha(self) -> F64 {
   }
 }
 
-fn Study.t_test_chance(self, effect: F64, groups: Groups) -> F64 {
-  // A group of one shows nothing of its own spread.
-  if groups.control < 2 or groups.treatment < 2 { return 0.0 }
+// The test compares clusters, and an observation that isn't clustered is a cluster of its own.
+fn Study.t_test_chance(self, control: Arm, treatment: Arm, clusters: Groups) -> F64 {
+  // Dropouts can't leave more clusters than observations.
+  left = Groups {
+    control: min(clusters.control, control.size),
+    treatment: min(clusters.treatment, treatment.size),
+  }
 
-  standard_error = (1.0 / F64(groups.control) + 1.0 / F64(groups.treatment)).sqrt()
-  student.power(effect / standard_error, groups.total() - 2, @tail_alpha())
+  // A group of one shows nothing of its own spread.
+  if left.control < 2 or left.treatment < 2 { return 0.0 }
+
+  effect = (treatment.mean - control.mean).abs()
+  error = @standard_error(control, treatment) * @design_effect().sqrt()
+  noncentrality = if effect == 0.0 { 0.0 } else { effect / error }  // The error can be 0 too.
+  student.power(noncentrality, left.total() - 2, @tail_alpha())
 }
+
+// Returns the expected value of one observation, in a group that's this far from the control. A
+// mean is counted from the control's, in standard deviations.
+fn Study.mean_at(self, difference: F64) -> F64 {
+  match @outcome {
+    :means(deviation) => difference / deviation
+    :proportions(control) => control + difference
+    :rates(control, exposure) => (control + difference) * exposure
+  }
+}
+
+// Returns the standard error that the difference would have if the observations were independent.
+// The test pools the groups' variances, which overstates that error if the larger group varies
+// more. Planning for the worse of the two keeps the power from being overstated.
+fn Study.standard_error(self, a: Arm, b: Arm) -> F64 {
+  (spread_a, spread_b) = (@variance(a.mean).sqrt(), @variance(b.mean).sqrt())
+  (root_a, root_b) = (F64(a.size).sqrt(), F64(b.size).sqrt())
+  actual = (spread_a / root_a).hypot(spread_b / root_b)
+  pooled = (spread_a / root_b).hypot(spread_b / root_a)
+  max(actual, pooled)
+}
+
+// Returns the variance of an observation with this expected value.
+fn Study.variance(self, mean: F64) -> F64 {
+  match @outcome {
+    :means(_) => 1.0
+    :proportions(_) => mean * (1.0 - mean)
+    // Counts are Poisson within a cluster, and the differences between clusters come on top.
+    :rates(_, _) => mean / (1.0 - @correlation())
+  }
+}
+
+// This is 1 plus the correlation for each other member of an observation's cluster that's expected
+// to stay. That also covers the uneven clusters which random dropouts leave.
+fn Study.design_effect(self) -> F64 {
+  1.0 + F64(@cluster_size() - 1) * (1.0 - @dropout) * @correlation()
+}
+
+fn Study.correlation(self) -> F64 { @clusters?.correlation else 0.0 }

@@ -5,6 +5,10 @@ part of samplesize
 pub type Note =
   // The groups are a multiple of this ratio, which is in its lowest terms.
   | unequal_groups(Ratio)
+  // Each group is this many whole clusters. They raise the variance by the design effect.
+  | clustered(size: Int, counts: Groups, design_effect: F64)
+  // Clustered proportions or rates were treated as normal, since their counts have no exact test.
+  | approximated
   // The power is for the observations that are expected to be left.
   | dropouts(lost: Groups, analyzed: Groups)
   // Some larger sizes fall short of the target. The plan's `shortfalls` lists them.
@@ -13,6 +17,11 @@ pub type Note =
 fn Study.notes(self, groups: Groups, shortfalls: [Point]) -> List<Note> {
   var notes = List<Note>()
   if @ratio.control != @ratio.treatment { notes.push(:unequal_groups(@ratio.in_lowest_terms())) }
+
+  if @is_clustered() {
+    notes.push(:clustered(@cluster_size(), @cluster_counts(groups), @design_effect()))
+    if @outcome is not :means(_) { notes.push(:approximated) }
+  }
 
   if @dropout > 0.0 {
     analyzed = @analyzed(groups)
@@ -36,6 +45,12 @@ pub Note is Shown {
   fn text(self) -> Text {
     match self {
       :unequal_groups(ratio) => "The groups are unequal, with exactly {ratio.control} control to every {ratio.treatment} treatment."
+      :clustered(size, counts, design_effect) =>
+        "The groups are {counts} clusters of {size.with_commas()}. "
+          + "Clustering multiplies the variance by {design_effect.to_fixed(2)}."
+      :approximated =>
+        "Exact tests don't hold for clusters, so the power is a normal approximation. "
+          + "It's rough if each cluster has few events."
       :dropouts(lost, analyzed) =>
         "The sizes allow for {lost} dropouts, which leaves {analyzed} to analyze."
       :zigzag(count, largest, lowest_power) => "Power zigzags with size. It falls short at {count.with_noun("larger size")}, up to {largest}, "

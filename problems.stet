@@ -29,9 +29,12 @@ pub table Input        | rule: Str {
   alpha                | "alpha must be at least 1e-100 and below 0.5"
   target_power         | "the target power must be above alpha and below 1"
   ratio                | "each part of the ratio must be at least 1, and their sum can't pass 10^12"
+  cluster_size         | "a cluster must have an observation, and one round of the ratio can't pass 10^12"
+  correlation          | "the intracluster correlation must be at least 0 and below 1"
   dropout              | "the dropout must be at least 0 and below 1"
   total                | "the total must be from 1 to 10^12"
   groups               | "each group must have an observation, and the total can't pass 10^12"
+  whole_clusters       | "each group must be a whole number of clusters"
 }
 
 pub Problem is Shown {

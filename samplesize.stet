@@ -40,11 +40,11 @@ pub fn plan(study: Study, difference: F64, max_total: Int = default_max_total) -
 }
 
 // Returns the chance that a study which enrolls these groups detects the difference. The groups
-// needn't be in the study's ratio.
+// needn't be in the study's ratio, but they have to be whole clusters.
 pub fn power(study: Study, difference: F64, groups: Groups) -> F64 fails Problem {
   study.check()
   study.check_difference(difference)
-  check_groups(groups)
+  study.check_groups(groups)
   if groups.total() > study.countable_total(difference) { fail :too_many_events }
   study.chance(difference, groups).actual
 }

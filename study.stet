@@ -11,6 +11,8 @@ pub data Study {
   alpha: F64 = 0.05,
   sides: Sides = :two,
   ratio: Ratio = Ratio { control: 1, treatment: 1 },
+  // Give this if whole clusters, such as schools or clinics, are assigned to the groups.
+  clusters: Clusters? = none,
   // The share of the enrolled observations that's expected to be lost, as in 0.1 for a tenth.
   dropout: F64 = 0.0,
 }
@@ -31,6 +33,10 @@ pub type Sides = one | two
 
 // The relative sizes of the groups. For half as many again on the treatment, write 2 and 3.
 pub data Ratio { control: Int, treatment: Int }
+
+// `size` is how many observations each cluster enrolls. `correlation` is the intracluster
+// correlation: the share of an observation's variance that comes from its cluster.
+pub data Clusters { size: Int, correlation: F64 }
 
 // How many observations are in each group.
 pub data Groups { control: Int, treatment: Int }
@@ -65,6 +71,10 @@ fn Study.check(self) fails Problem {
   demand(@alpha < @target_power < 1.0, :target_power)
   demand(is_valid_pair(@ratio.control, @ratio.treatment), :ratio)
   demand(0.0 <= @dropout < 1.0, :dropout)
+  if @clusters is some(clusters) {
+    demand(1 <= clusters.size <= max_count / @ratio.in_lowest_terms().total(), :cluster_size)
+    demand(0.0 <= clusters.correlation < 1.0, :correlation)
+  }
 }
 
 fn Study.check_difference(self, difference: F64) fails Problem {
@@ -87,8 +97,10 @@ fn Study.countable_total(self, difference: F64) -> Int {
   }
 }
 
-fn check_groups(groups: Groups) fails Problem {
+fn Study.check_groups(self, groups: Groups) fails Problem {
   demand(is_valid_pair(groups.control, groups.treatment), :groups)
+  size = @cluster_size()
+  demand(groups.control % size == 0 and groups.treatment % size == 0, :whole_clusters)
 }
 
 fn is_valid_pair(control: Int, treatment: Int) -> Bool {

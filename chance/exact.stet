@@ -8,7 +8,7 @@
 import ../search/bisection
 import ./counts { Counts }
 
-// A group, with the expected number of events for each of its observations.
+// A group, with the expected value of each of its observations.
 pub data Arm { size: Size, mean: F64 }
 
 // `ceiling` is the power of the test if it also rejected each borderline outcome at random, just

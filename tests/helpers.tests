@@ -1,4 +1,4 @@
-import samplesize { Groups, Ratio, Study }
+import samplesize { Clusters, Groups, Ratio, Study }
 
 // A study of means whose differences are in standard deviations.
 pub const means = Study { outcome: :means(standard_deviation: 1.0) }
@@ -12,3 +12,7 @@ pub fn rates(control: F64, exposure: F64 = 1.0) -> Study {
 pub fn groups(control: Int, treatment: Int) -> Groups { Groups { control, treatment } }
 
 pub fn ratio(control: Int, treatment: Int) -> Ratio { Ratio { control, treatment } }
+
+pub fn clustered(study: Study, size: Int, correlation: F64) -> Study {
+  Study { ..study, clusters: Clusters { size, correlation } }
+}

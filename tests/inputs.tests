@@ -1,5 +1,5 @@
 import samplesize { Problem, Study, max_count, plan, power }
-import ./helpers { groups, means, proportions, rates, ratio }
+import ./helpers { clustered, groups, means, proportions, rates, ratio }
 
 const nan = F64.nan()
 const infinity = F64.infinity()
@@ -48,6 +48,18 @@ test "a bad ratio is refused" {
 
 test "a bad dropout is refused" {
   expect plan(Study { ..means, dropout: each(-0.1, 1.0, 15.0, nan) }, 1.0) fails :invalid(:dropout)
+}
+
+test "bad clusters are refused" {
+  size = each(0, -1, max_count, Int.max_value())
+  expect plan(clustered(means, size, 0.1), 1.0) fails :invalid(:cluster_size)
+  expect plan(clustered(means, 9, each(-0.1, 1.0, nan)), 1.0) fails :invalid(:correlation)
+}
+
+test "part of a cluster is refused" {
+  expect power(clustered(means, 10, 0.1), 1.0, each(groups(55, 50), groups(50, 55))) fails :invalid(
+    :whole_clusters
+  )
 }
 
 test "a bad limit is refused" {

@@ -1,0 +1,56 @@
+import samplesize { Study, plan, power }
+import ./helpers { clustered, groups, means, proportions, rates, ratio }
+
+// The expected values come from a separate program, which worked from the variance of a cluster's
+// mean and not from a design effect.
+test "clustered sizes match the reference" {
+  (study, difference, sizes, expected) = each(
+    (clustered(means, 20, 0.05), 0.4, groups(220, 220), 0.8152520676551),
+    (clustered(rates(0.8, exposure: 2.0), 25, 0.03), -0.2, groups(275, 275), 0.8082531295418),
+    (
+      clustered(Study { ..proportions(0.2), ratio: ratio(1, 2) }, 30, 0.02),
+      0.1,
+      groups(390, 780),
+      0.81084567129544,
+    ),
+    (
+      clustered(Study { ..proportions(0.2), ratio: ratio(2, 1) }, 30, 0.02),
+      0.1,
+      groups(780, 390),
+      0.81084567129544,
+    ),
+  )
+  found = plan(study, difference)
+  expect found.groups == sizes and found.power.is_near(expected, 1e-11) and found.test == :cluster_t
+}
+
+test "every adjustment is noted" {
+  study = Study { ..clustered(proportions(0.2), 30, 0.02), ratio: ratio(1, 2), dropout: 0.1 }
+  expect plan(study, 0.1).notes.map(note => "{note}") == [
+    "The groups are unequal, with exactly 1 control to every 2 treatment.",
+    "The groups are 14 control and 28 treatment clusters of 30. Clustering multiplies the variance by 1.52.",
+    "Exact tests don't hold for clusters, so the power is a normal approximation. It's rough if each cluster has few events.",
+    "The sizes allow for 42 control and 84 treatment dropouts, which leaves 378 control and 756 treatment to analyze.",
+  ]
+}
+
+test "clustered means aren't called approximate" {
+  expect plan(clustered(means, 20, 0.05), 0.4).notes is [:clustered(20, _, _)]
+}
+
+test "clusters of one change nothing" {
+  study = each(means, proportions(0.4), rates(0.5))
+  expect plan(clustered(study, 1, 0.7), 0.2) == plan(study, 0.2)
+}
+
+test "no number of observations makes up for having one cluster in a group" {
+  study = clustered(means, 1000, 0.0)
+  expect power(study, 5.0, groups(1000, 9000)) == 0.0
+  expect plan(study, 5.0).groups == groups(2000, 2000)
+}
+
+test "clustered outcomes that never vary have a power" {
+  study = clustered(proportions(0.0), 10, 0.1)
+  expect power(study, 1.0, groups(20, 20)) == 1.0
+  expect power(study, 0.0, groups(20, 20)) <= study.alpha
+}
