@@ -30,13 +30,14 @@ pub table Test        | title: Str                           | is_exact: Bool {
 // The power that enrolling some groups gives.
 pub data Point { groups: Groups, power: F64 }
 
-// Describes the study of this many steps. Its curve stops at `last` steps.
-fn Study.plan_at(self, difference: F64, steps: Int, last: Int) -> Plan {
+// Describes the study of this many steps. Its curve stops at `last` steps, and `unused` is
+// how much of a given total it leaves over.
+fn Study.plan_at(self, difference: F64, steps: Int, last: Int, unused: Int) -> Plan {
   Point { groups, power } = @point_at(difference, steps)
   curve = @curve(difference, steps, last)
   shortfalls =
     curve.filter(point => point.groups.control > groups.control and point.power < @target_power)
-  notes = @notes(groups, shortfalls)
+  notes = @notes(groups, unused, shortfalls)
   Plan {
     groups,
     analyzed: @analyzed(groups),

@@ -3,6 +3,8 @@
 part of samplesize
 
 pub type Note =
+  // Part of the total that was given doesn't fit the ratio and the clusters.
+  | rounded_down(unused: Int)
   // The groups are a multiple of this ratio, which is in its lowest terms.
   | unequal_groups(Ratio)
   // Each group is this many whole clusters. They raise the variance by the design effect.
@@ -14,8 +16,9 @@ pub type Note =
   // Some larger sizes fall short of the target. The plan's `shortfalls` lists them.
   | zigzag(count: Int, largest: Groups, lowest_power: F64)
 
-fn Study.notes(self, groups: Groups, shortfalls: [Point]) -> List<Note> {
+fn Study.notes(self, groups: Groups, unused: Int, shortfalls: [Point]) -> List<Note> {
   var notes = List<Note>()
+  if unused > 0 { notes.push(:rounded_down(unused)) }
   if @ratio.control != @ratio.treatment { notes.push(:unequal_groups(@ratio.in_lowest_terms())) }
 
   if @is_clustered() {
@@ -44,6 +47,8 @@ fn Study.notes(self, groups: Groups, shortfalls: [Point]) -> List<Note> {
 pub Note is Shown {
   fn text(self) -> Text {
     match self {
+      :rounded_down(unused) =>
+        "The total was rounded down by {unused.with_commas()}, to fit the ratio and any clusters."
       :unequal_groups(ratio) => "The groups are unequal, with exactly {ratio.control} control to every {ratio.treatment} treatment."
       :clustered(size, counts, design_effect) =>
         "The groups are {counts} clusters of {size.with_commas()}. "

@@ -10,12 +10,14 @@ pub type Problem =
 
 // What stands between a valid study and its target power.
 pub type Obstacle =
-  // No size can detect a difference of 0.
+  // No size can detect a difference of 0, which is all that a rate of 0 can fall by.
   | no_difference
   // Even the smallest groups that the design allows are more than the total.
   | no_room(smallest: Groups)
   // Every size up to the limit falls short.
   | size_limit(largest: Point)
+  // Even the largest possible difference falls short.
+  | effect_limit(difference: F64, power: F64)
 
 // Something that a caller gives, and the rule that it has to meet.
 pub table Input        | rule: Str {
@@ -54,6 +56,8 @@ pub Obstacle is Shown {
       :no_room(smallest) => "the total has no room for the smallest groups, which are {smallest}"
       :size_limit(largest) =>
         "the largest groups within max_total, {largest.groups}, give {power_text(largest.power)}"
+      :effect_limit(difference, power) =>
+        "even the largest possible difference, {difference}, gives {power_text(power)}"
     }
   }
 }

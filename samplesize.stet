@@ -7,6 +7,7 @@ part study, answers, notes, problems, allocation, model, curve
 
 import ./chance/exact { Arm, Power }
 import ./chance/student
+import ./search/bisection
 import ./search/sizes
 
 // How far `plan` searches unless it's told otherwise.
@@ -36,7 +37,41 @@ pub fn plan(study: Study, difference: F64, max_total: Int = default_max_total) -
     fail :unreachable(:size_limit(study.point_at(difference, last)))
   }
 
-  study.plan_at(difference, steps, countable)
+  study.plan_at(difference, steps, countable, unused: 0)
+}
+
+// Returns the smallest difference that a study of `total` observations detects with the target
+// power. The plan's groups are the largest that the design allows within that total. It fails as
+// `:unreachable` if no possible difference will do.
+pub fn smallest_effect(study: Study, total: Int, direction: Direction = :increase) -> Plan
+    fails Problem {
+  study.check()
+  demand(1 <= total <= max_count, :total)
+  steps = study.steps_within(total)
+  groups = study.groups_at(steps)
+  limit = study.largest_effect(direction)
+  if limit == 0.0 { fail :unreachable(:no_difference) }
+
+  // The search also stops where there would be too many events to count.
+  found = bisection.first_float(study.first_guess(groups), limit, effect => {
+    tried = direction.sign * effect
+    groups.total() > study.countable_total(tried)
+      or study.chance(tried, groups).actual >= study.target_power
+  })
+
+  effect = found else {
+    largest = direction.sign * limit
+    fail :unreachable(:effect_limit(largest, study.chance(largest, groups).actual))
+  }
+
+  difference = direction.sign * effect
+  if groups.total() > study.countable_total(difference) { fail :too_many_events }
+  study.plan_at(
+    difference,
+    steps,
+    study.countable_steps(difference),
+    unused: total - groups.total(),
+  )
 }
 
 // Returns the chance that a study which enrolls these groups detects the difference. The groups

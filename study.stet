@@ -31,6 +31,12 @@ pub type Outcome =
 // direction of the difference.
 pub type Sides = one | two
 
+// Whether the treatment's value is above or below the control's.
+pub table Direction | sign: F64 {
+  increase          | 1.0
+  decrease          | -1.0
+}
+
 // The relative sizes of the groups. For half as many again on the treatment, write 2 and 3.
 pub data Ratio { control: Int, treatment: Int }
 
@@ -83,6 +89,25 @@ fn Study.check_difference(self, difference: F64) fails Problem {
     :proportions(control) => demand(0.0 <= control + difference <= 1.0, :treatment_proportion)
     :rates(control, _) =>
       demand(control + difference >= 0.0 and (control + difference).is_finite(), :treatment_rate)
+  }
+}
+
+// Returns how far the treatment's value can be from the control's.
+fn Study.largest_effect(self, direction: Direction) -> F64 {
+  match (@outcome, direction) {
+    (:means(_), _) => F64.max_value()
+    (:proportions(control), :increase) => 1.0 - control
+    (:rates(control, _), :increase) => F64.max_value() - control
+    (:proportions(control) | :rates(control, _), :decrease) => control
+  }
+}
+
+// Returns an effect on the outcome's own scale, for a search to start from.
+fn Study.first_guess(self, groups: Groups) -> F64 {
+  match @outcome {
+    :means(deviation) => deviation
+    :proportions(_) => 1.0
+    :rates(_, exposure) => 1.0 / exposure / F64(groups.total())  // This adds one event at most.
   }
 }
 

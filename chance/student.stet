@@ -10,8 +10,8 @@ pub fn power(noncentrality: F64, degrees: Int, alpha: F64) -> F64 {
 
 // Returns the value that a central t exceeds with the chance `alpha`, which is under one half.
 fn critical_value(alpha: F64, degrees: Int) -> F64 {
-  // With 2 degrees of freedom, the tail beyond t is under 1 / t², and more degrees only thin it.
-  bisection.first_float(1.0 / alpha.sqrt(), t => central_tail(t, degrees) <= alpha)
+  bisection.first_float(1.0, F64.max_value(), t => central_tail(t, degrees) <= alpha)
+    else panic("the tail falls to 0")
 }
 
 // Returns P(T > t) for a positive t, with a small relative error even far out in the tail.

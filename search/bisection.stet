@@ -24,14 +24,28 @@ pub fn first_int(low: Int, high: Int, passes: pure fn(Int) -> Bool uses nothing)
   passing
 }
 
-// Does the same for the floats from 0 to `high`, down to the last bit. Positive floats are in the
-// order of their bits, so that takes at most 63 tests at any scale.
-pub fn first_float(high: F64, passes: pure fn(F64) -> Bool uses nothing) -> F64 {
-  require high > 0.0
+// Returns the first float above 0 that passes, down to the last bit, or none if `limit` doesn't. It
+// starts by doubling `guess`, so it never tests a number that's far above both that and the answer.
+pub fn first_float(guess: F64, limit: F64, passes: pure fn(F64) -> Bool uses nothing) -> F64? {
+  require guess > 0.0, limit > 0.0
 
-  claim identical(result, high) or passes(result)
+  claim if result is some(found) { passes(found) }
 
-  from_bits(first_int(0, Int(high.bits()), bits => passes(from_bits(bits))))
+  // Positive floats are in the order of their bits, and adding this to those doubles one.
+  doubling = 1 << 52
+  last = to_bits(limit)
+  var low = 0, high = min(to_bits(guess), last)
+  while not passes(from_bits(high)) {
+    invariant 0 <= low < high <= last
+    decreases last - high
+
+    if high == last { return none }
+    low = high
+    high += min(doubling, last - high)
+  }
+
+  from_bits(first_int(low, high, bits => passes(from_bits(bits))))
 }
 
+fn to_bits(number: F64) -> Int { Int(number.bits()) }
 fn from_bits(bits: Int) -> F64 { F64.from_bits(u64(bits)) }
