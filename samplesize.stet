@@ -3,7 +3,7 @@
 
 pub module
 
-part study, answers, notes, problems, allocation, model, curve
+part study, answers, notes, problems, allocation, model, curve, promises
 
 import ./chance/exact { Arm, Power }
 import ./chance/student
@@ -18,6 +18,15 @@ pub const default_max_total = 100_000_000
 // `max_total` observations will do.
 pub fn plan(study: Study, difference: F64, max_total: Int = default_max_total) -> Plan
     fails Problem {
+  claim if succeeds {
+    identical(result.difference, difference) and reaches_target(study, result)
+  }
+
+  claim if succeeds { fits_design(study, result.groups, max_total) }
+  claim if succeeds {
+    reports_shortfalls(study, result) and notes_adjustments(study, result.notes)
+  }
+
   study.check()
   study.check_difference(difference)
   demand(1 <= max_total <= max_count, :total)
@@ -45,6 +54,16 @@ pub fn plan(study: Study, difference: F64, max_total: Int = default_max_total) -
 // `:unreachable` if no possible difference will do.
 pub fn smallest_effect(study: Study, total: Int, direction: Direction = :increase) -> Plan
     fails Problem {
+  claim if succeeds { reaches_target(study, result) }
+  claim if succeeds { fits_design(study, result.groups, total) }
+  claim if succeeds {
+    reports_shortfalls(study, result) and notes_adjustments(study, result.notes)
+  }
+
+  claim if succeeds {
+    result.notes.any(note => note is :rounded_down(_)) == (result.groups.total() < total)
+  }
+
   study.check()
   demand(1 <= total <= max_count, :total)
   steps = study.steps_within(total)

@@ -1,0 +1,42 @@
+// What every plan promises, in terms of what the caller gave. Only claims use these.
+
+part of samplesize
+
+// The plan's power is the power of its own groups, and it meets the target.
+spec fn reaches_target(study: Study, found: Plan) -> Bool {
+  found.power >= study.target_power
+    and identical(found.power, study.chance(found.difference, found.groups).actual)
+}
+
+spec fn fits_design(study: Study, groups: Groups, total: Int) -> Bool {
+  groups.control >= 1
+    and groups.treatment >= 1
+    and groups.control + groups.treatment <= total
+    and groups.control * study.ratio.treatment == groups.treatment * study.ratio.control
+    and if study.clusters is some(clusters) {
+      clusters.size >= 1
+        and groups.control % clusters.size == 0
+        and groups.treatment % clusters.size == 0
+    } else {
+      true
+    }
+}
+
+// The shortfalls are just the larger points of the curve that miss the target, and they're noted.
+spec fn reports_shortfalls(study: Study, found: Plan) -> Bool {
+  identical(
+    found.shortfalls,
+    found.curve.filter(
+      point => point.groups.control > found.groups.control and point.power < study.target_power
+    ),
+  ) and found.notes.any(note => note is :zigzag(_, _, _)) == (found.shortfalls.size > 0)
+}
+
+spec fn notes_adjustments(study: Study, notes: [Note]) -> Bool {
+  has_clusters = study.clusters is some(clusters) and clusters.size > 1
+  notes.any(note => note is :unequal_groups(_)) == (study.ratio.control != study.ratio.treatment)
+    and notes.any(note => note is :clustered(_, _, _)) == has_clusters
+    and notes.any(note => note is :approximated)
+      == (has_clusters and study.outcome is not :means(_))
+    and notes.any(note => note is :dropouts(_, _)) == (study.dropout > 0.0)
+}
