@@ -17,17 +17,33 @@ fn Study.point_at(self, difference: F64, steps: Int) -> Point {
   Point { groups, power: @chance(difference, groups).actual }
 }
 
+// Returns how many independent units the test compares: clusters, or else observations.
+fn Study.units(self, enrolled: Groups) -> Groups {
+  // Dropouts can't leave more clusters than observations.
+  (clusters, analyzed) = (@cluster_counts(enrolled), @analyzed(enrolled))
+  Groups {
+    control: min(clusters.control, analyzed.control),
+    treatment: min(clusters.treatment, analyzed.treatment),
+  }
+}
+
+// A t test needs two units in each group, since one shows nothing of its group's spread.
+fn Study.can_test(self, enrolled: Groups) -> Bool {
+  units = @units(enrolled)
+  min(units.control, units.treatment) >= if @test().is_exact { 1 } else { 2 }
+}
+
 // Only a significant result in the direction of the difference counts as detecting it.
 fn Study.chance(self, difference: F64, enrolled: Groups) -> Power {
-  analyzed = @analyzed(enrolled)
-  if analyzed.control == 0 or analyzed.treatment == 0 { return steady(0.0) }
+  if not @can_test(enrolled) { return steady(0.0) }
 
+  analyzed = @analyzed(enrolled)
   control = Arm { size: analyzed.control, mean: @mean_at(0.0) }
   treatment = Arm { size: analyzed.treatment, mean: @mean_at(difference) }
   match @test() {
     :fisher_exact => exact.fisher(control, treatment, @tail_alpha())
     :conditional_poisson => exact.poisson(control, treatment, @tail_alpha())
-    :student_t | :cluster_t => steady(@t_test_chance(control, treatment, @cluster_counts(enrolled)))
+    :student_t | :cluster_t => steady(@t_test_chance(control, treatment, @units(enrolled)))
   }
 }
 
@@ -41,21 +57,11 @@ fn Study.tail_alpha(self) -> F64 {
   }
 }
 
-// The test compares clusters, and an observation that isn't clustered is a cluster of its own.
-fn Study.t_test_chance(self, control: Arm, treatment: Arm, clusters: Groups) -> F64 {
-  // Dropouts can't leave more clusters than observations.
-  left = Groups {
-    control: min(clusters.control, control.size),
-    treatment: min(clusters.treatment, treatment.size),
-  }
-
-  // A group of one shows nothing of its own spread.
-  if left.control < 2 or left.treatment < 2 { return 0.0 }
-
+fn Study.t_test_chance(self, control: Arm, treatment: Arm, units: Groups) -> F64 {
   effect = (treatment.mean - control.mean).abs()
   error = @standard_error(control, treatment) * @design_effect().sqrt()
   noncentrality = if effect == 0.0 { 0.0 } else { effect / error }  // The error can be 0 too.
-  student.power(noncentrality, left.total() - 2, @tail_alpha())
+  student.power(noncentrality, units.total() - 2, @tail_alpha())
 }
 
 // Returns the expected value of one observation, in a group that's this far from the control. A

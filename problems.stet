@@ -14,6 +14,8 @@ pub type Obstacle =
   | no_difference
   // Even the smallest groups that the design allows are more than the total.
   | no_room(smallest: Groups)
+  // The total leaves a group empty after dropouts, or leaves a t test one observation or cluster.
+  | too_few(Groups)
   // Every size up to the limit falls short.
   | size_limit(largest: Point)
   // Even the largest possible difference falls short.
@@ -54,6 +56,7 @@ pub Obstacle is Shown {
     match self {
       :no_difference => "there's no difference to detect"
       :no_room(smallest) => "the total has no room for the smallest groups, which are {smallest}"
+      :too_few(groups) => "{groups} leave too few observations or clusters to run the test"
       :size_limit(largest) =>
         "the largest groups within max_total, {largest.groups}, give {power_text(largest.power)}"
       :effect_limit(difference, power) =>

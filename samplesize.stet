@@ -68,6 +68,8 @@ pub fn smallest_effect(study: Study, total: Int, direction: Direction = :increas
   demand(1 <= total <= max_count, :total)
   steps = study.steps_within(total)
   groups = study.groups_at(steps)
+  if not study.can_test(groups) { fail :unreachable(:too_few(groups)) }
+
   limit = study.largest_effect(direction)
   if limit == 0.0 { fail :unreachable(:no_difference) }
 

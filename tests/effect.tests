@@ -35,9 +35,14 @@ test "an effect that's found at a peak comes with the shortfalls after it" {
 
 test "a study that's too small for any effect is unreachable" {
   expect smallest_effect(means, 1) fails :unreachable(:no_room(_))
-  expect smallest_effect(means, 3) fails :unreachable(:effect_limit(_, _))
+  expect smallest_effect(means, 3) fails :unreachable(:too_few(_))
   expect smallest_effect(proportions(0.5), 10) fails :unreachable(:effect_limit(_, _))
   expect smallest_effect(rates(0.01), 200, :decrease) fails :unreachable(:effect_limit(_, _))
+}
+
+test "a rate that no test can be run on is unreachable, and not too large to count" {
+  study = each(clustered(rates(0.0), 2, 0.1), Study { ..rates(1.0), dropout: 0.6 })
+  expect smallest_effect(study, 4) fails :unreachable(:too_few(_))
 }
 
 test "an unreachable effect says how close the largest comes" {

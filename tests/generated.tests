@@ -1,0 +1,114 @@
+// Compares the searches with trying every size, on generated studies.
+
+import samplesize { Direction, Groups, Plan, Problem, Study, plan, power, smallest_effect }
+import ./helpers { clustered, groups, means, proportions, rates, ratio }
+
+type Kind = mean | proportion | rate
+type Twentieths = Int where 0 <= it <= 20
+type Share = Int where 1 <= it <= 4
+
+data Case {
+  kind: Kind,
+  control: Twentieths,
+  treatment: Twentieths,
+  control_share: Share,
+  treatment_share: Share,
+  has_clusters: Bool,
+  cluster_size: Share,
+  dropout_percent: Int where 0 <= it <= 60,
+  target_percent: Int where 6 <= it <= 99,
+  is_one_sided: Bool,
+  total: Int where 1 <= it <= 300,
+}
+
+fn Case.difference(self) -> F64 { F64(@treatment) / 20.0 - F64(@control) / 20.0 }
+
+fn Case.study(self) -> Study {
+  base = match @kind {
+    :mean => Study { outcome: :means(0.5) }
+    :proportion => proportions(F64(@control) / 20.0)
+    :rate => rates(F64(@control) / 20.0, exposure: 2.0)
+  }
+
+  Study {
+    ..if @has_clusters { clustered(base, @cluster_size, 0.1) } else { base },
+    ratio: ratio(@control_share, @treatment_share),
+    dropout: F64(@dropout_percent) / 100.0,
+    target_power: F64(@target_percent) / 100.0,
+    sides: if @is_one_sided { :one } else { :two },
+  }
+}
+
+// Lists every pair of groups that the design allows, from the smallest up.
+fn Case.allowed_groups(self) -> List<Groups> {
+  size = if @has_clusters { @cluster_size } else { 1 }
+  var allowed = List<Groups>()
+  for control in 1..@total {
+    treatment = control * @treatment_share / @control_share
+    is_in_ratio = treatment * @control_share == control * @treatment_share
+    if is_in_ratio
+        and control % size == 0
+        and treatment % size == 0
+        and control + treatment <= @total {
+      allowed.push(groups(control, treatment))
+    }
+  }
+
+  allowed
+}
+
+fn expect_true_curve(study: Study, found: Plan) {
+  expect found.curve.any(point => point.groups == found.groups)
+  for i, point in found.curve {
+    expect point.power == power(study, found.difference, point.groups) and 0.0 <= point.power <= 1.0
+    expect i == 0 or found.curve[i - 1].groups.total() < point.groups.total()
+  }
+}
+
+test "a plan is the first size that reaches the target, and unreachable if none does" (case: Case) {
+  (study, difference) = (case.study(), case.difference())
+  var first: Groups? = none
+  for tried in reverse case.allowed_groups() {
+    if power(study, difference, tried) >= study.target_power { first = tried }
+  }
+
+  if first is some(expected) {
+    found = plan(study, difference, case.total)
+    expect found.groups == expected
+    expect_true_curve(study, found)
+  } else {
+    expect plan(study, difference, case.total) fails :unreachable(_)
+  }
+}
+
+test "the smallest effect uses all the room, and no smaller one is detected" (
+  case: Case,
+  direction: Direction,
+) {
+  study = case.study()
+  largest = case.allowed_groups().last() else {
+    expect smallest_effect(study, case.total, direction) fails :unreachable(:no_room(_))
+    return
+  }
+
+  control = F64(case.control) / 20.0
+  extreme = match (case.kind, direction) {
+    (:mean, _) => 1e4 * direction.sign
+    (_, :decrease) => -control
+    (:proportion, :increase) => 1.0 - control
+    (:rate, :increase) => 1e3
+  }
+
+  if power(study, extreme, largest) < study.target_power {
+    expect smallest_effect(study, case.total, direction) fails :unreachable(_)
+    return
+  }
+
+  found = smallest_effect(study, case.total, direction)
+  expect found.groups == largest and found.difference.sign() == direction.sign
+  for fraction in [0.1, 0.5, 0.9, 0.999999] {
+    expect power(study, found.difference * fraction, largest) < study.target_power
+  }
+
+  expect_true_curve(study, found)
+}
