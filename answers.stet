@@ -20,6 +20,16 @@ pub data Plan {
   notes: List<Note>,
 }
 
+pub Plan is Shown {
+  fn text(self) -> Text {
+    var text = "Enroll {@groups}, {@groups.total().with_commas()} in all.\n"
+      + "That detects a difference of {difference_text(@difference)} with {power_text(@power)} power, by {@test.title}."
+    for note in @notes { text.add("\n- {note}") }
+
+    text
+  }
+}
+
 pub table Test        | title: Str                           | is_exact: Bool {
   student_t           | "Student's t test"                   | false
   fisher_exact        | "Fisher's exact test"                | true
@@ -51,4 +61,16 @@ fn Study.plan_at(self, difference: F64, steps: Int, last: Int, unused: Int) -> P
 }
 
 // Rounds down, so that a power which falls short never reads as the target.
-fn power_text(power: F64) -> Text { "{((power * 10_000.0).floor() / 100.0).to_fixed(2)}%" }
+fn power_text(power: F64) -> Text {
+  nearest = power.round_to(4)
+  shown = if nearest > power { nearest - 0.0001 } else { nearest }
+  "{(shown * 100.0).to_fixed(2)}%"
+}
+
+// Keeps six significant digits.
+fn difference_text(difference: F64) -> Text {
+  (digits, exponent) = difference.abs().decimal_digits() else return "{difference}"
+  dropped = max(0, "{digits}".size - 6)
+  scale = 10.pow(dropped)
+  "{F64.from_decimal((digits + scale / 2) / scale, exponent + dropped).copysign(difference)}"
+}

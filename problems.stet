@@ -59,8 +59,7 @@ pub Obstacle is Shown {
       :too_few(groups) => "{groups} leave too few observations or clusters to run the test"
       :size_limit(largest) =>
         "the largest groups within max_total, {largest.groups}, give {power_text(largest.power)}"
-      :effect_limit(difference, power) =>
-        "even the largest possible difference, {difference}, gives {power_text(power)}"
+      :effect_limit(difference, power) => "even the largest possible difference, {difference_text(difference)}, gives {power_text(power)}"
     }
   }
 }

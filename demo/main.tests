@@ -1,0 +1,13 @@
+import system { FakeLog, FakeStdout }
+
+test "the demo answers each of its questions" {
+  var stdout = FakeStdout.new()
+  code = with Console = edit stdout, Log = FakeLog.new() { main() }
+  lines = stdout.out.utf8_lossy()
+  expect code == 0
+  expect lines.contains("Enroll 360 control and 180 treatment, 540 in all.\n")
+  expect lines.contains("a difference of 0.2 with 80.08% power, by Fisher's exact test.\n- Power")
+  expect lines.count("# falls short\n") == 5
+  expect lines.contains("a difference of -0.2223 with 90.00% power")
+  expect lines.ends_with("150 control and 150 treatment, give 9.50%.\n")
+}
