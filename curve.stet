@@ -25,8 +25,14 @@ fn Study.curve(self, difference: F64, steps: Int, last: Int) -> List<Point> {
   curve
 }
 
-// Returns how many sizes in a row have to reach the target before the rest are only sampled. The
-// widest dips are for proportions near one half, and last about half the square root of the size.
+// Returns how many sizes in a row have to reach the target before the rest are only sampled.
 fn Study.look_ahead(self, steps: Int) -> Int {
-  if @test().is_exact { 20 + steps.isqrt() } else { 0 }
+  match @test() {
+    :student_t | :cluster_t => 0
+    // Its significant outcomes depend only on the ratio, which rounded dropouts move a little.
+    :conditional_poisson => 20
+    // The widest dips are for proportions near one half. At the usual powers, they last about half
+    // the square root of the size.
+    :fisher_exact => 20 + steps.isqrt()
+  }
 }

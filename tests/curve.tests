@@ -1,5 +1,5 @@
 import samplesize { Study, max_count, plan, power }
-import ./helpers { groups, means, proportions, ratio }
+import ./helpers { groups, means, proportions, rates, ratio }
 
 test "a smooth curve is evenly spaced through the answer" {
   found = plan(means, 0.5)
@@ -29,17 +29,32 @@ test "dips that stay above the target aren't noted" {
   expect found.shortfalls.is_empty() and found.notes.is_empty() and found.test == :fisher_exact
 }
 
-test "no shortfall up to twice the size is missed, where the dips are widest" {
-  gap = each(0.4, 0.3, 0.2, 0.15, 0.12, 0.1)
-  study = Study { ..proportions(0.5 - gap / 2.0), target_power: each(0.3, 0.5, 0.7, 0.8, 0.9) }
-  found = plan(study, gap)
-
+// Tries every size from the plan's up to twice that. The ratio has to be 1 to some number.
+fn expect_every_shortfall(study: Study, difference: F64) {
+  found = plan(study, difference)
   var short = List<Int>()
   for size in found.groups.control..2 * found.groups.control {
-    if power(study, gap, groups(size, size)) < study.target_power { short.push(size) }
+    tried = groups(size, size * study.ratio.treatment)
+    if power(study, difference, tried) < study.target_power { short.push(size) }
   }
 
   expect found.shortfalls.map(point => point.groups.control) == short
+}
+
+test "no shortfall up to twice the size is missed, where the dips are widest" {
+  gap = each(0.4, 0.3, 0.2, 0.15, 0.12, 0.1)
+  target_power = each(0.3, 0.5, 0.7, 0.8, 0.9)
+  expect_every_shortfall(Study { ..proportions(0.5 - gap / 2.0), target_power }, gap)
+}
+
+test "nor is one missed for rates, with or without dropouts" {
+  study = Study {
+    ..rates(each(0.05, 0.3)),
+    ratio: ratio(1, each(1, 3)),
+    dropout: each(0.0, 0.03, 0.4),
+  }
+
+  expect_every_shortfall(study, each(-0.05, 0.15))
 }
 
 test "unequal groups are noted" {
