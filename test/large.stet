@@ -1,0 +1,36 @@
+// Plans studies that are too large for the ordinary tests. At these sizes, the exact answers have
+// to be close to the normal approximation with a continuity correction.
+
+import samplesize { Study, max_count }
+
+// This is the sum of the normal points for a two-sided 5% level and 80% power.
+const z = 1.959963984540054 + 0.8416212335729143
+
+type Mismatch { name: Text, found: F64, expected: F64 }
+
+fn compare(name: Str, found: F64, expected: F64, tolerance: F64) {
+  if not found.is_near(expected, tolerance) { fail Mismatch { name, found, expected } }
+}
+
+fn size_for(study: Study, difference: F64) -> F64 {
+  F64(samplesize.plan(study, difference, max_total: max_count).groups.control)
+}
+
+fn main() {
+  means = Study { outcome: :means(standard_deviation: 1.0) }
+  compare("means", size_for(means, 6e-6), 2.0 * z * z / 36e-12 + 1.0, 1.0)
+  compare("effect", samplesize.smallest_effect(means, max_count).difference, z * 2e-6, 1e-15)
+
+  proportions = Study { outcome: :proportions(control: 0.1) }
+  variance = 0.1 * 0.9 + 0.101 * 0.899
+  compare("proportions", size_for(proportions, 0.001), z * z * variance / 1e-6 + 2000.0, 20.0)
+
+  rates = Study { outcome: :rates(control: 100.0, exposure: 1.0) }
+  compare("rates", size_for(rates, 0.05), z * z * 200.05 / 0.0025 + 40.0, 2.0)
+
+  // This is the largest study, and for rates it has nearly the most events.
+  largest = samplesize.Groups { control: max_count / 2, treatment: max_count / 2 }
+  compare("most observations", samplesize.power(proportions, z * 0.6e-6, largest), 0.8, 1e-5)
+  frequent = Study { outcome: :rates(control: 0.81, exposure: 1.0) }
+  compare("most events", samplesize.power(frequent, z * 1.8e-6, largest), 0.8, 1e-5)
+}
