@@ -2,7 +2,7 @@
 // p-values as exact fractions.
 
 import samplesize { Study, plan, power }
-import ./helpers { groups, proportions, rates, ratio }
+import ./helpers { clustered, groups, proportions, rates, ratio }
 
 test "sizes for proportions match the reference" {
   (control, difference, share, size, expected) = each(
@@ -53,5 +53,6 @@ test "a high rate is planned, though max_total observations of it couldn't be co
 
 test "too many events to count isn't reported as unreachable" {
   expect plan(rates(1e300, each(1.0, 1e300)), 1e300) fails :too_many_events
+  expect plan(clustered(rates(1e6), 10, 0.1), 1e-3) fails :too_many_events
   expect power(rates(1e6), 1.0, groups(600_000, 600_000)) fails :too_many_events
 }

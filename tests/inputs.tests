@@ -66,4 +66,16 @@ test "a bad limit is refused" {
   expect plan(means, 1.0, max_total: each(0, -1, max_count + 1)) fails :invalid(:total)
 }
 
-expect "{Problem.invalid(:alpha)}" == "alpha must be at least 1e-100 and below 0.5"
+test "a problem says what's wrong" {
+  (problem, ending) = each(
+    (Problem.invalid(:alpha), "alpha must be at least 1e-100 and below 0.5"),
+    (Problem.too_many_events, "more than 10^12 events, which is too many to count"),
+    (Problem.unreachable(:no_difference), "can't be reached: there's no difference to detect"),
+    (Problem.unreachable(:no_room(groups(4, 7))), "groups, which are 4 control and 7 treatment"),
+    (
+      Problem.unreachable(:too_few(groups(1, 2))),
+      "too few observations or clusters to run the test",
+    ),
+  )
+  expect "{problem}".ends_with(ending)
+}
