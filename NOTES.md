@@ -19,3 +19,16 @@
 5. If my target can't be reached, I'm told so, and I'm never handed a plan that misses it.
 6. Each adjustment that was made to my study comes with a note.
 7. An input that makes no sense is refused by name, and never turned into a number.
+
+## Other rules
+- A ratio is reduced to its lowest terms, so 50:50 is planned as 1:1.
+- Clusters of one are planned as if there were no clusters.
+- A t test needs two observations, or two clusters, in each group. With fewer, its power is 0.
+- A p-value of exactly alpha is significant.
+- Clustered proportions and rates in unequal groups are planned with the larger of the true and the
+  pooled standard error, so their power errs low.
+- Clustered rates are Poisson within a cluster, so an observation's variance is its mean divided by
+  1 minus the correlation.
+- The curve may go past `max_total`. It stops early only at 10^12 observations or events.
+- In text, a power is rounded down to a hundredth of a percent, and a difference to the nearest six
+  digits.
