@@ -6,7 +6,7 @@ import samplesize { Study, max_count }
 // This is the sum of the normal points for a two-sided 5% level and 80% power.
 const z = 1.959963984540054 + 0.8416212335729143
 
-type Mismatch { name: Text, found: F64, expected: F64 }
+data Mismatch { name: Text, found: F64, expected: F64 }
 
 fn compare(name: Str, found: F64, expected: F64, tolerance: F64) {
   if not found.is_near(expected, tolerance) { fail Mismatch { name, found, expected } }
