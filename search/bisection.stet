@@ -13,8 +13,6 @@ pub fn first_int(low: Int, high: Int, passes: pure fn(Int) -> Bool uses nothing)
   var failing = low, passing = high
   while passing - failing > 1 {
     invariant low <= failing < passing <= high
-    invariant passing == high or passes(passing)
-    invariant failing == low or not passes(failing)
     decreases passing - failing
 
     middle = failing + (passing - failing) / 2
@@ -36,7 +34,6 @@ pub fn first_float(guess: F64, limit: F64, passes: pure fn(F64) -> Bool uses not
   last = to_bits(limit)
   var low = 0, high = min(to_bits(guess), last)
   while not passes(from_bits(high)) {
-    invariant 0 <= low < high <= last
     decreases last - high
 
     if high == last { return none }

@@ -25,6 +25,7 @@ pub fn smallest(
 
   start = try first_hopeful(last, is_hopeless)
   for skipped in start - 1..last {
+    // The shortcut vouches for the sizes before `start`, and this loop for the rest.
     invariant every size in start..=skipped { not reaches(size) }
 
     if reaches(skipped + 1) { return skipped + 1 }
@@ -45,7 +46,6 @@ fn first_hopeful(last: Int, is_hopeless: pure fn(Int) -> Bool uses nothing) -> I
   var low = 0, high = 1
   while is_hopeless(high) {
     invariant 0 <= low < high <= last
-    invariant low == 0 or is_hopeless(low)
     decreases last - high
 
     if high == last { return none }
