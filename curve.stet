@@ -5,6 +5,8 @@ part of samplesize
 // Returns points in order of size, from near 0 to about twice `steps`. They're a tenth of `steps`
 // apart, except where the power might dip below the target again. There, every size is tried.
 fn Study.curve(self, difference: F64, steps: Int, last: Int) -> List<Point> {
+  require steps >= 1
+
   spacing = steps.ceil_div(10)
   var curve = List<Point>()
   for below in reverse 1..(steps - 1) / spacing + 1 {

@@ -18,6 +18,7 @@ pub const default_max_total = 100_000_000
 // `max_total` observations will do.
 pub fn plan(study: Study, difference: F64, max_total: Int = default_max_total) -> Plan
     fails Problem {
+  claim terminates
   claim if succeeds {
     identical(result.difference, difference) and reaches_target(study, result)
   }
@@ -54,6 +55,7 @@ pub fn plan(study: Study, difference: F64, max_total: Int = default_max_total) -
 // `:unreachable` if no possible difference will do.
 pub fn smallest_effect(study: Study, total: Int, direction: Direction = :increase) -> Plan
     fails Problem {
+  claim terminates
   claim if succeeds { reaches_target(study, result) }
   claim if succeeds { fits_design(study, result.groups, total) }
   claim if succeeds {
@@ -98,6 +100,8 @@ pub fn smallest_effect(study: Study, total: Int, direction: Direction = :increas
 // Returns the chance that a study which enrolls these groups detects the difference. The groups
 // needn't be in the study's ratio, but they have to be whole clusters.
 pub fn power(study: Study, difference: F64, groups: Groups) -> F64 fails Problem {
+  claim terminates
+
   study.check()
   study.check_difference(difference)
   study.check_groups(groups)
