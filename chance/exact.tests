@@ -1,53 +1,4 @@
-// The plain versions here try every pair of counts, and share no code with the real ones.
-
-fn ln_choose(n: Int, k: Int) -> F64 {
-  F64(n + 1).ln_gamma() - F64(k + 1).ln_gamma() - F64(n - k + 1).ln_gamma()
-}
-
-fn plain_binomial(n: Int, k: Int, p: F64) -> F64 {
-  ln_choose(n, k).exp() * p.powi(k) * (1.0 - p).powi(n - k)
-}
-
-fn plain_fisher(low: Arm, high: Arm, alpha: F64) -> F64 {
-  var power = 0.0
-  for total in 0..=low.size + high.size {
-    var p_value = 0.0
-    for y in reverse max(0, total - low.size)..min(total, high.size) + 1 {
-      x = total - y
-      p_value += (
-        ln_choose(low.size, x) + ln_choose(high.size, y) - ln_choose(low.size + high.size, total)
-      ).exp()
-      if p_value > alpha * (1.0 + 1e-10) { break }
-      power += plain_binomial(low.size, x, low.mean) * plain_binomial(high.size, y, high.mean)
-    }
-  }
-
-  power
-}
-
-fn plain_count(k: Int, mean: F64) -> F64 {
-  if mean == 0.0 {
-    return if k == 0 { 1.0 } else { 0.0 }
-  }
-
-  (F64(k) * mean.ln() - mean - F64(k + 1).ln_gamma()).exp()
-}
-
-fn plain_poisson(low: Arm, high: Arm, alpha: F64) -> F64 {
-  low_events = F64(low.size) * low.mean
-  high_events = F64(high.size) * high.mean
-  var power = 0.0
-  for total in 0..(low_events + high_events).to_int_clamped() * 2 + 40 {
-    var p_value = 0.0
-    for y in reverse 0..total + 1 {
-      p_value += plain_binomial(total, y, F64(high.size) / F64(low.size + high.size))
-      if p_value > alpha * (1.0 + 1e-10) { break }
-      power += plain_count(total - y, low_events) * plain_count(y, high_events)
-    }
-  }
-
-  power
-}
+import ./plain { plain_fisher, plain_poisson }
 
 fn arm(size: Size, mean: F64) -> Arm { Arm { size, mean } }
 

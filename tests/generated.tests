@@ -1,11 +1,20 @@
-// Compares the searches with trying every size, on generated studies.
+// On generated studies, compares the power with a plain model, and the searches with trying every
+// size.
 
 import samplesize { Direction, Groups, Plan, Problem, Study, plan, power, smallest_effect }
 import ./helpers { clustered, groups, means, proportions, rates, ratio }
+import ./model { expect_model_power }
 
 type Kind = mean | proportion | rate
 type Twentieths = Int where 0 <= it <= 20
 type Share = Int where 1 <= it <= 4
+
+table Level | alpha: F64 {
+  usual     | 0.05
+  strict    | 0.01
+  strictest | 0.001
+  loose     | 0.2
+}
 
 data Case {
   kind: Kind,
@@ -17,6 +26,7 @@ data Case {
   cluster_size: Share,
   dropout_percent: Int where 0 <= it <= 60,
   target_percent: Int where 6 <= it <= 99,
+  level: Level,
   is_one_sided: Bool,
   total: Int where 1 <= it <= 300,
 }
@@ -34,7 +44,8 @@ fn Case.study(self) -> Study {
     ..if @has_clusters { clustered(base, @cluster_size, 0.1) } else { base },
     ratio: ratio(@control_share, @treatment_share),
     dropout: F64(@dropout_percent) / 100.0,
-    target_power: F64(@target_percent) / 100.0,
+    target_power: max(F64(@target_percent) / 100.0, @level.alpha + 0.01),
+    alpha: @level.alpha,
     sides: if @is_one_sided { :one } else { :two },
   }
 }
@@ -63,6 +74,13 @@ fn expect_true_curve(study: Study, found: Plan) {
     expect point.power == power(study, found.difference, point.groups) and 0.0 <= point.power <= 1.0
     expect i == 0 or found.curve[i - 1].groups.total() < point.groups.total()
   }
+}
+
+type Few = Int where 1 <= it <= 15
+
+test "the power agrees with the plain model" (case: Case, control: Few, treatment: Few) {
+  size = if case.has_clusters { case.cluster_size } else { 1 }
+  expect_model_power(case.study(), case.difference(), groups(control * size, treatment * size))
 }
 
 test "a plan is the first size that reaches the target, and unreachable if none does" (case: Case) {

@@ -1,0 +1,81 @@
+// Slow versions of each test's power, which share no code with the real ones. Those for the exact
+// tests try every pair of counts.
+
+import ./exact { Arm }
+
+fn ln_choose(n: Int, k: Int) -> F64 {
+  F64(n + 1).ln_gamma() - F64(k + 1).ln_gamma() - F64(n - k + 1).ln_gamma()
+}
+
+fn plain_binomial(n: Int, k: Int, p: F64) -> F64 {
+  ln_choose(n, k).exp() * p.powi(k) * (1.0 - p).powi(n - k)
+}
+
+pub fn plain_fisher(low: Arm, high: Arm, alpha: F64) -> F64 {
+  var power = 0.0
+  for total in 0..=low.size + high.size {
+    var p_value = 0.0
+    for y in reverse max(0, total - low.size)..min(total, high.size) + 1 {
+      x = total - y
+      p_value += (
+        ln_choose(low.size, x) + ln_choose(high.size, y) - ln_choose(low.size + high.size, total)
+      ).exp()
+      if p_value > alpha * (1.0 + 1e-10) { break }
+      power += plain_binomial(low.size, x, low.mean) * plain_binomial(high.size, y, high.mean)
+    }
+  }
+
+  power
+}
+
+fn plain_count(k: Int, mean: F64) -> F64 {
+  if mean == 0.0 {
+    return if k == 0 { 1.0 } else { 0.0 }
+  }
+
+  (F64(k) * mean.ln() - mean - F64(k + 1).ln_gamma()).exp()
+}
+
+pub fn plain_poisson(low: Arm, high: Arm, alpha: F64) -> F64 {
+  low_events = F64(low.size) * low.mean
+  high_events = F64(high.size) * high.mean
+  var power = 0.0
+  for total in 0..(low_events + high_events).to_int_clamped() * 2 + 40 {
+    var p_value = 0.0
+    for y in reverse 0..total + 1 {
+      p_value += plain_binomial(total, y, F64(high.size) / F64(low.size + high.size))
+      if p_value > alpha * (1.0 + 1e-10) { break }
+      power += plain_count(total - y, low_events) * plain_count(y, high_events)
+    }
+  }
+
+  power
+}
+
+// Returns the chance that Z + noncentrality passes t times the estimated standard deviation, by
+// Simpson's rule over the chi distribution of that estimate.
+fn plain_t_tail(t: F64, degrees: Int, noncentrality: F64) -> F64 {
+  v = F64(degrees)
+  ln_scale = (1.0 - v / 2.0) * F64(2).ln() - (v / 2.0).ln_gamma()
+  (pieces, width) = (2000, (v.sqrt() + 8.0) / 2000.0)
+  var sum = 0.0
+  for i in 1..pieces {
+    chi = F64(i) * width
+    density = (ln_scale + (v - 1.0) * chi.ln() - chi * chi / 2.0).exp()
+    passes = ((t * chi / v.sqrt() - noncentrality) / F64(2).sqrt()).erfc() / 2.0
+    sum += density * passes * if i % 2 == 1 { 4.0 } else { 2.0 }
+  }
+
+  sum * width / 3.0
+}
+
+// This is good to 6 places for an alpha of 0.0005 or more.
+pub fn plain_student(noncentrality: F64, degrees: Int, alpha: F64) -> F64 {
+  var low = 0.0, high = 64.0
+  for _ in 0..36 {
+    middle = (low + high) / 2.0
+    if plain_t_tail(middle, degrees, 0.0) > alpha { low = middle } else { high = middle }
+  }
+
+  plain_t_tail(high, degrees, noncentrality)
+}

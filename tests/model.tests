@@ -1,0 +1,86 @@
+// A plain model of `power`, written from README.md and NOTES.md. It shares no code with the
+// package.
+
+import samplesize { Clusters, Groups, Sides, Study, plan, power, smallest_effect }
+import ../chance/exact { Arm }
+import ../chance/plain { plain_fisher, plain_poisson, plain_student }
+import ./helpers { clustered, groups, means, proportions, rates, ratio }
+
+// The study's dropout has to be a whole percentage.
+fn model_power(study: Study, difference: F64, enrolled: Groups) -> F64 {
+  level = if study.sides == :two { study.alpha / 2.0 } else { study.alpha }
+  clusters = study.clusters else Clusters { size: 1, correlation: 0.0 }
+  kept_percent = 100 - (study.dropout * 100.0).round().to_int_clamped()
+  (m, n) = (enrolled.control * kept_percent / 100, enrolled.treatment * kept_percent / 100)
+  if m == 0 or n == 0 { return 0.0 }
+
+  // These are the mean and the variance of an observation in each group.
+  (x, y, x_variance, y_variance) = match study.outcome {
+    :means(deviation) => (0.0, difference, deviation * deviation, deviation * deviation)
+    :proportions(p) =>
+      (p, p + difference, p * (1.0 - p), (p + difference) * (1.0 - (p + difference)))
+    :rates(rate, exposure) => {
+      (before, after) = (rate * exposure, (rate + difference) * exposure)
+      (before, after, before / (1.0 - clusters.correlation), after / (1.0 - clusters.correlation))
+    }
+  }
+
+  if clusters.size == 1 {
+    (control, treatment) = (Arm { size: m, mean: x }, Arm { size: n, mean: y })
+    (low, high) = if x <= y { (control, treatment) } else { (treatment, control) }
+    if study.outcome is :proportions(_) { return plain_fisher(low, high, level) }
+    if study.outcome is :rates(_, _) { return plain_poisson(low, high, level) }
+  }
+
+  control_units = min(enrolled.control / clusters.size, m)
+  treatment_units = min(enrolled.treatment / clusters.size, n)
+  if control_units < 2 or treatment_units < 2 { return 0.0 }
+
+  neighbors = F64((clusters.size - 1) * kept_percent) / 100.0
+  true_variance = x_variance / F64(m) + y_variance / F64(n)
+  pooled_variance =
+    (F64(m) * x_variance + F64(n) * y_variance) / F64(m + n) * (1.0 / F64(m) + 1.0 / F64(n))
+  variance = max(true_variance, pooled_variance) * (1.0 + neighbors * clusters.correlation)
+  noncentrality = if x == y { 0.0 } else { (y - x).abs() / variance.sqrt() }
+  plain_student(noncentrality, control_units + treatment_units - 2, level)
+}
+
+pub fn expect_model_power(study: Study, difference: F64, enrolled: Groups) {
+  expect power(study, difference, enrolled).is_near(model_power(study, difference, enrolled), 1e-6)
+}
+
+// Tries each outcome, with and without clusters, at several levels and with one side or two.
+fn each_test() -> Study {
+  base = each(means, proportions(0.2), rates(0.4, exposure: 0.5))
+  Study {
+    ..each(base, clustered(base, 3, 0.1)),
+    alpha: each(0.01, 0.05, 0.2),
+    sides: each(Sides.all),
+  }
+}
+
+test "every test is run at the study's own alpha and sides" {
+  expect_model_power(each_test(), 0.5, groups(24, 36))
+}
+
+test "both searches reach the target at the study's own alpha and sides, by the model" {
+  study = Study { ..each_test(), ratio: ratio(2, 1), dropout: 0.1 }
+  for found in [plan(study, 0.7), smallest_effect(study, 72)] {
+    expected = model_power(study, found.difference, found.groups)
+    expect found.power.is_near(expected, 1e-6) and expected >= study.target_power - 1e-6
+  }
+}
+
+test "with no difference, no test finds one more often than its share of alpha" {
+  study = each_test()
+  share = if study.sides == :two { 0.5 } else { 1.0 }
+  expect 0.0 < power(study, 0.0, groups(90, 120)) <= study.alpha * share + 1e-12
+}
+
+test "dropouts never leave a group more clusters than observations" {
+  study = Study { ..clustered(means, 2, 0.1), dropout: 0.8 }
+
+  // Five clusters of two leave two observations, and four leave one, which is too few to test.
+  expect_model_power(study, 4.0, each(groups(10, 40), groups(40, 10)))
+  expect power(study, 4.0, each(groups(8, 40), groups(40, 8))) == 0.0
+}
