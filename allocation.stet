@@ -23,11 +23,15 @@ fn Study.cluster_counts(self, groups: Groups) -> Groups {
 
 // Returns the smallest groups of whole clusters that are in the study's ratio.
 fn Study.step(self) -> Groups {
+  claim if has_design(self) { follows_design(self, result) }
+
   Ratio { control, treatment } = @ratio.in_lowest_terms()
   Groups { control: control * @cluster_size(), treatment: treatment * @cluster_size() }
 }
 
 fn Study.groups_at(self, steps: Int) -> Groups {
+  claim if has_design(self) and steps >= 1 { follows_design(self, result) }
+
   step = @step()
   Groups { control: step.control * steps, treatment: step.treatment * steps }
 }

@@ -9,17 +9,18 @@ spec fn reaches_target(study: Study, found: Plan) -> Bool {
 }
 
 spec fn fits_design(study: Study, groups: Groups, total: Int) -> Bool {
+  follows_design(study, groups) and groups.control + groups.treatment <= total
+}
+
+spec fn has_design(study: Study) -> Bool {
+  study.ratio.control >= 1 and study.ratio.treatment >= 1 and (study.clusters?.size else 1) >= 1
+}
+
+spec fn follows_design(study: Study, groups: Groups) -> Bool {
   groups.control >= 1
     and groups.treatment >= 1
-    and groups.control + groups.treatment <= total
     and groups.control * study.ratio.treatment == groups.treatment * study.ratio.control
-    and if study.clusters is some(clusters) {
-      clusters.size >= 1
-        and groups.control % clusters.size == 0
-        and groups.treatment % clusters.size == 0
-    } else {
-      true
-    }
+    and are_whole_clusters(study, groups)
 }
 
 // The shortfalls are just the larger points of the curve that miss the target, and they're noted.

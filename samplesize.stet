@@ -3,7 +3,7 @@
 
 pub module
 
-part study, answers, notes, problems, allocation, model, curve, promises
+part study, answers, notes, problems, allocation, model, curve, promises, refusals
 
 import ./chance/exact { Arm, Power }
 import ./chance/student
@@ -18,7 +18,11 @@ pub const default_max_total = 100_000_000
 // `max_total` observations will do.
 pub fn plan(study: Study, difference: F64, max_total: Int = default_max_total) -> Plan
     fails Problem {
+  spec given = Given { study, difference, total: max_total }
+
   claim terminates
+  claim (fails :invalid(_)) == not given.makes_sense()
+  claim if fails :invalid(input) { given.breaks(input) }
   claim if succeeds {
     identical(result.difference, difference) and reaches_target(study, result)
   }
@@ -55,7 +59,11 @@ pub fn plan(study: Study, difference: F64, max_total: Int = default_max_total) -
 // `:unreachable` if no possible difference will do.
 pub fn smallest_effect(study: Study, total: Int, direction: Direction = :increase) -> Plan
     fails Problem {
+  spec given = Given { study, total }
+
   claim terminates
+  claim (fails :invalid(_)) == not given.makes_sense()
+  claim if fails :invalid(input) { given.breaks(input) }
   claim if succeeds { reaches_target(study, result) }
   claim if succeeds { fits_design(study, result.groups, total) }
   claim if succeeds {
@@ -100,7 +108,11 @@ pub fn smallest_effect(study: Study, total: Int, direction: Direction = :increas
 // Returns the chance that a study which enrolls these groups detects the difference. The groups
 // needn't be in the study's ratio, but they have to be whole clusters.
 pub fn power(study: Study, difference: F64, groups: Groups) -> F64 fails Problem {
+  spec given = Given { study, difference, groups }
+
   claim terminates
+  claim (fails :invalid(_)) == not given.makes_sense()
+  claim if fails :invalid(input) { given.breaks(input) }
 
   study.check()
   study.check_difference(difference)

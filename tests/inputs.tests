@@ -1,33 +1,43 @@
-import samplesize { Problem, Study, max_count, plan, power }
+import samplesize { Direction, Input, Problem, Study, max_count, plan, power, smallest_effect }
 import ./helpers { clustered, groups, means, proportions, rates, ratio }
 
 const nan = F64.nan()
 const infinity = F64.infinity()
 
+fn expect_bad_difference(study: Study, difference: F64, input: Input) {
+  expect plan(study, difference) fails Problem.invalid(input)
+  expect power(study, difference, groups(9, 9)) fails Problem.invalid(input)
+}
+
+fn expect_bad_study(study: Study, input: Input) {
+  expect_bad_difference(study, 0.1, input)
+  expect smallest_effect(study, 100, each(Direction.all)) fails Problem.invalid(input)
+}
+
 test "a bad standard deviation is refused" {
   study = Study { outcome: :means(each(0.0, -1.0, nan, infinity)) }
-  expect power(study, 1.0, groups(9, 9)) fails :invalid(:standard_deviation)
+  expect_bad_study(study, :standard_deviation)
 }
 
 test "a proportion outside 0 to 1 is refused, in either group" {
-  expect plan(proportions(each(-0.1, 1.1, nan)), 0.1) fails :invalid(:control_proportion)
-  expect plan(proportions(0.3), each(-0.31, 0.71, nan)) fails :invalid(:treatment_proportion)
+  expect_bad_study(proportions(each(-0.1, 1.1, nan)), :control_proportion)
+  expect_bad_difference(proportions(0.3), each(-0.31, 0.71, nan), :treatment_proportion)
 }
 
 test "a bad rate or exposure is refused" {
   bad = each(-3.0, nan, infinity)
-  expect plan(rates(bad), 1.0) fails :invalid(:control_rate)
-  expect plan(rates(2.0), bad) fails :invalid(:treatment_rate)
-  expect plan(rates(2.0, each(bad, 0.0)), 1.0) fails :invalid(:exposure)
+  expect_bad_study(rates(bad), :control_rate)
+  expect_bad_difference(rates(2.0), bad, :treatment_rate)
+  expect_bad_study(rates(2.0, each(bad, 0.0)), :exposure)
 }
 
 test "a bad alpha is refused" {
   study = Study { ..means, alpha: each(0.0, -0.05, 1e-101, 0.5, 5.0, nan) }
-  expect power(study, 1.0, groups(9, 9)) fails :invalid(:alpha)
+  expect_bad_study(study, :alpha)
 }
 
 test "a difference that isn't finite is refused" {
-  expect power(means, each(nan, infinity, -infinity), groups(9, 9)) fails :invalid(:difference)
+  expect_bad_difference(means, each(nan, infinity, -infinity), :difference)
 }
 
 test "empty or oversized groups are refused" {
@@ -37,23 +47,23 @@ test "empty or oversized groups are refused" {
 
 test "a bad target power is refused" {
   study = Study { ..means, target_power: each(0.0, 0.05, 1.0, 80.0, nan) }
-  expect plan(study, 1.0) fails :invalid(:target_power)
+  expect_bad_study(study, :target_power)
 }
 
 test "a bad ratio is refused" {
   share = each(0, -1, max_count, Int.max_value(), Int.min_value())
   study = Study { ..means, ratio: each(ratio(share, 1), ratio(1, share)) }
-  expect plan(study, 1.0) fails :invalid(:ratio)
+  expect_bad_study(study, :ratio)
 }
 
 test "a bad dropout is refused" {
-  expect plan(Study { ..means, dropout: each(-0.1, 1.0, 15.0, nan) }, 1.0) fails :invalid(:dropout)
+  expect_bad_study(Study { ..means, dropout: each(-0.1, 1.0, 15.0, nan) }, :dropout)
 }
 
 test "bad clusters are refused" {
   size = each(0, -1, max_count, Int.max_value())
-  expect plan(clustered(means, size, 0.1), 1.0) fails :invalid(:cluster_size)
-  expect plan(clustered(means, 9, each(-0.1, 1.0, nan)), 1.0) fails :invalid(:correlation)
+  expect_bad_study(clustered(means, size, 0.1), :cluster_size)
+  expect_bad_study(clustered(means, 9, each(-0.1, 1.0, nan)), :correlation)
 }
 
 test "part of a cluster is refused" {
