@@ -61,6 +61,8 @@ fn Study.analyzed(self, enrolled: Groups) -> Groups {
 // Part of a dropout counts as a whole one. But 100 * 0.07 is 7.000000000000001 as a float, and
 // that's no reason to lose an eighth.
 fn remaining(enrolled: Int, dropout: F64) -> Int {
+  claim if is_size(enrolled) and 0.0 <= dropout < 1.0 { is_left_of(result, enrolled, dropout) }
+
   lost = (F64(enrolled) * dropout * (1.0 - 1e-14)).ceil()
   enrolled - (lost.to_int(0, enrolled) else panic("the dropout was checked to be below 1"))
 }

@@ -19,6 +19,15 @@ fn Study.point_at(self, difference: F64, steps: Int) -> Point {
 
 // Returns how many independent units the test compares: clusters, or else observations.
 fn Study.units(self, enrolled: Groups) -> Groups {
+  spec left = @analyzed(enrolled)
+  spec size = @clusters?.size else 1
+
+  // The test is never credited with a cluster that wasn't enrolled, or that can't have anyone left.
+  claim result.control <= left.control and result.treatment <= left.treatment
+  claim if follows_design(self, enrolled) {
+    result.control * size <= enrolled.control and result.treatment * size <= enrolled.treatment
+  }
+
   // Dropouts can't leave more clusters than observations.
   (clusters, analyzed) = (@cluster_counts(enrolled), @analyzed(enrolled))
   Groups {

@@ -41,3 +41,23 @@ spec fn notes_adjustments(study: Study, notes: [Note]) -> Bool {
       == (has_clusters and study.outcome is not :means(_))
     and notes.any(note => note is :dropouts(_, _)) == (study.dropout > 0.0)
 }
+
+// Only a study of rates can have too many events to count.
+spec fn is_countable(study: Study, difference: F64, groups: Groups) -> Bool {
+  study.outcome is not :rates(_, _)
+    or groups.control + groups.treatment <= study.countable_total(difference)
+}
+
+// The analyzed groups are those that the power is for, and each has lost its expected dropouts.
+spec fn allows_for_dropouts(study: Study, found: Plan) -> Bool {
+  found.analyzed == study.analyzed(found.groups)
+    and is_left_of(found.analyzed.control, found.groups.control, study.dropout)
+    and is_left_of(found.analyzed.treatment, found.groups.treatment, study.dropout)
+}
+
+// What's left is never more than expected, and at most one fewer, apart from a float's rounding.
+spec fn is_left_of(left: Int, enrolled: Int, dropout: F64) -> Bool {
+  expected = F64(enrolled) * (1.0 - dropout)
+  rounding = F64(enrolled) * 2e-14
+  0 <= left <= enrolled and expected - 1.0 - rounding <= F64(left) <= expected + rounding
+}

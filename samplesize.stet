@@ -28,6 +28,7 @@ pub fn plan(study: Study, difference: F64, max_total: Int = default_max_total) -
   }
 
   claim if succeeds { fits_design(study, result.groups, max_total) }
+  claim if succeeds { allows_for_dropouts(study, result) }
   claim if succeeds {
     reports_shortfalls(study, result) and notes_adjustments(study, result.notes)
   }
@@ -66,6 +67,7 @@ pub fn smallest_effect(study: Study, total: Int, direction: Direction = :increas
   claim if fails :invalid(input) { given.breaks(input) }
   claim if succeeds { reaches_target(study, result) }
   claim if succeeds { fits_design(study, result.groups, total) }
+  claim if succeeds { allows_for_dropouts(study, result) }
   claim if succeeds {
     reports_shortfalls(study, result) and notes_adjustments(study, result.notes)
   }
@@ -113,6 +115,13 @@ pub fn power(study: Study, difference: F64, groups: Groups) -> F64 fails Problem
   claim terminates
   claim (fails :invalid(_)) == not given.makes_sense()
   claim if fails :invalid(input) { given.breaks(input) }
+  claim if given.makes_sense() {
+    if is_countable(study, difference, groups) {
+      succeeds and identical(result, study.chance(difference, groups).actual)
+    } else {
+      fails :too_many_events
+    }
+  }
 
   study.check()
   study.check_difference(difference)
