@@ -43,6 +43,8 @@ pub data Point { groups: Groups, power: F64 }
 // Describes the study of this many steps. Its curve stops at `last` steps, and `unused` is
 // how much of a given total it leaves over.
 fn Study.plan_at(self, difference: F64, steps: Int, last: Int, unused: Int) -> Plan {
+  proved require has_design(self)
+
   Point { groups, power } = @point_at(difference, steps)
   curve = @curve(difference, steps, last)
   shortfalls =

@@ -6,16 +6,34 @@ part of samplesize
 // apart, except where the power might dip below the target again. There, every size is tried.
 fn Study.curve(self, difference: F64, steps: Int, last: Int) -> List<Point> {
   require steps >= 1
+  proved require has_design(self)
+
+  spec stride = @step().control
+
+  claim every point in result { is_true_point(self, difference, point) }
+  claim is_in_order(result)
+  claim if steps <= last {
+    any point in result { point.groups == @groups_at(steps) }
+  }
 
   spacing = steps.ceil_div(10)
   var curve = List<Point>()
   for below in reverse 1..(steps - 1) / spacing + 1 {
+    invariant every point in curve { is_true_point(self, difference, point) }
+    invariant every point in curve { point.groups.control <= stride * (steps - below * spacing) }
+    invariant is_in_order(curve)
+
     curve.push(@point_at(difference, steps - below * spacing))
   }
 
   look_ahead = @look_ahead(steps)
   var size = steps, checked_through = steps + look_ahead
   while size <= last and size <= max(2 * steps, checked_through) {
+    invariant size >= steps
+    invariant every point in curve { is_true_point(self, difference, point) }
+    invariant every point in curve { point.groups.control < stride * size }
+    invariant is_in_order(curve)
+    invariant size == steps or any point in curve { point.groups == @groups_at(steps) }
     decreases last - size
 
     point = @point_at(difference, size)

@@ -61,3 +61,21 @@ spec fn is_left_of(left: Int, enrolled: Int, dropout: F64) -> Bool {
   rounding = F64(enrolled) * 2e-14
   0 <= left <= enrolled and expected - 1.0 - rounding <= F64(left) <= expected + rounding
 }
+
+// A point is a study of this design, with the power of its own groups.
+spec fn is_true_point(study: Study, difference: F64, point: Point) -> Bool {
+  follows_design(study, point.groups)
+    and identical(point.power, study.chance(difference, point.groups).actual)
+}
+
+spec fn is_in_order(points: [Point]) -> Bool {
+  every i in 0..points.size {
+    every j in 0..i { points[j].groups.control < points[i].groups.control }
+  }
+}
+
+spec fn has_true_curve(study: Study, found: Plan) -> Bool {
+  is_in_order(found.curve)
+    and (every point in found.curve { is_true_point(study, found.difference, point) })
+    and (any point in found.curve { point.groups == found.groups })
+}
