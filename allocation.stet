@@ -38,6 +38,10 @@ fn Study.groups_at(self, steps: Int) -> Groups {
 
 // Returns how many steps fit in a total, which is at least one.
 fn Study.steps_within(self, total: Int) -> Int fails Problem {
+  claim if succeeds and has_design(self) {
+    every steps in 1..=result { fits_design(self, @groups_at(steps), total) }
+  }
+
   step = @step()
   if total < step.total() { fail :unreachable(:no_room(step)) }
   total / step.total()

@@ -45,6 +45,11 @@ pub data Point { groups: Groups, power: F64 }
 fn Study.plan_at(self, difference: F64, steps: Int, last: Int, unused: Int) -> Plan {
   proved require has_design(self)
 
+  claim result.groups == @groups_at(steps)
+  claim every note in result.notes {
+    is_true_note(note, self, result, result.groups.control + result.groups.treatment + unused)
+  }
+
   Point { groups, power } = @point_at(difference, steps)
   curve = @curve(difference, steps, last)
   shortfalls =

@@ -79,3 +79,26 @@ spec fn has_true_curve(study: Study, found: Plan) -> Bool {
     and (every point in found.curve { is_true_point(study, found.difference, point) })
     and (any point in found.curve { point.groups == found.groups })
 }
+
+// The numbers in a note are the plan's own. `total` is the one that the call was given.
+spec fn is_true_note(note: Note, study: Study, found: Plan, total: Int) -> Bool {
+  groups = found.groups
+  match note {
+    :rounded_down(unused) => groups.control + groups.treatment + unused == total
+    :unequal_groups(ratio) => ratio.control >= 1
+      and ratio.control * study.ratio.treatment == ratio.treatment * study.ratio.control
+    :clustered(size, counts, design_effect) => study.clusters?.size == size
+      and counts.control * size == groups.control
+      and counts.treatment * size == groups.treatment
+      and identical(design_effect, study.design_effect())
+    :approximated => true
+    :dropouts(lost, analyzed) => analyzed == found.analyzed
+      and lost.control + analyzed.control == groups.control
+      and lost.treatment + analyzed.treatment == groups.treatment
+    :zigzag(count, largest, lowest_power) => count == found.shortfalls.size
+      and (any point in found.shortfalls { point.groups == largest })
+      and (every point in found.shortfalls { point.groups.control <= largest.control })
+      and (any point in found.shortfalls { identical(point.power, lowest_power) })
+      and (every point in found.shortfalls { lowest_power <= point.power })
+  }
+}

@@ -34,6 +34,10 @@ pub fn plan(study: Study, difference: F64, max_total: Int = default_max_total) -
     reports_shortfalls(study, result) and notes_adjustments(study, result.notes)
   }
 
+  claim if succeeds {
+    every note in result.notes { is_true_note(note, study, result, max_total) }
+  }
+
   study.check()
   study.check_difference(difference)
   demand(1 <= max_total <= max_count, :total)
@@ -76,6 +80,10 @@ pub fn smallest_effect(study: Study, total: Int, direction: Direction = :increas
 
   claim if succeeds {
     result.notes.any(note => note is :rounded_down(_)) == (result.groups.total() < total)
+  }
+
+  claim if succeeds {
+    every note in result.notes { is_true_note(note, study, result, total) }
   }
 
   study.check()
