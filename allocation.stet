@@ -25,8 +25,22 @@ fn Study.cluster_counts(self, groups: Groups) -> Groups {
 fn Study.step(self) -> Groups {
   claim if has_design(self) { follows_design(self, result) }
 
+  // The design allows nothing between one multiple and the next.
+  claim if has_design(self) {
+    every groups: Groups {
+      if follows_design(self, groups) { is_multiple(groups, result) }
+    }
+  }
+
   Ratio { control, treatment } = @ratio.in_lowest_terms()
-  Groups { control: control * @cluster_size(), treatment: treatment * @cluster_size() }
+  step = Groups { control: control * @cluster_size(), treatment: treatment * @cluster_size() }
+  prove every groups: Groups {
+    if has_design(self) and follows_design(self, groups) { is_multiple(groups, step) }
+  } by {
+    is_whole_steps(self, step, groups)
+  }
+
+  step
 }
 
 fn Study.groups_at(self, steps: Int) -> Groups {

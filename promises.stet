@@ -102,3 +102,12 @@ spec fn is_true_note(note: Note, study: Study, found: Plan, total: Int) -> Bool 
       and (every point in found.shortfalls { lowest_power <= point.power })
   }
 }
+
+spec fn is_multiple(groups: Groups, step: Groups) -> Bool {
+  if step.control < 1 { return false }
+
+  steps = groups.control / step.control
+  steps >= 1
+    and groups.control == step.control * steps
+    and groups.treatment == step.treatment * steps
+}

@@ -3,7 +3,7 @@
 
 pub module
 
-part study, answers, notes, problems, allocation, model, curve, promises, refusals
+part study, answers, notes, problems, allocation, model, curve, promises, refusals, proofs/ratios
 
 import ./chance/exact { Arm, Power }
 import ./chance/student
