@@ -56,6 +56,12 @@ fn Study.steps_within(self, total: Int) -> Int fails Problem {
     every steps in 1..=result { fits_design(self, @groups_at(steps), total) }
   }
 
+  claim if succeeds and has_design(self) {
+    result * stride(self) <= total < (result + 1) * stride(self)
+  }
+
+  claim if fails and has_design(self) { is_no_room(self, total) }
+
   step = @step()
   if total < step.total() { fail :unreachable(:no_room(step)) }
   total / step.total()
@@ -63,6 +69,14 @@ fn Study.steps_within(self, total: Int) -> Int fails Problem {
 
 // Returns the most steps whose power can be worked out, which is at least one.
 fn Study.countable_steps(self, difference: F64) -> Int fails Problem {
+  spec total = @countable_total(difference)
+
+  claim if succeeds and has_design(self) {
+    result * stride(self) <= total < (result + 1) * stride(self)
+  }
+
+  claim if fails and has_design(self) { is_no_room(self, total) }
+
   steps = @countable_total(difference) / @step().total()
   if steps == 0 { fail :too_many_events }
   steps

@@ -111,3 +111,30 @@ spec fn is_multiple(groups: Groups, step: Groups) -> Bool {
     and groups.control == step.control * steps
     and groups.treatment == step.treatment * steps
 }
+
+// No study of this design reaches the target with at most `total` observations.
+spec fn none_reaches(study: Study, difference: F64, total: Int) -> Bool {
+  every groups: Groups {
+    if fits_design(study, groups, total) {
+      not (study.chance(difference, groups).actual >= study.target_power)
+    }
+  }
+}
+
+// The search skips the sizes up to one whose ceiling is under the target. That none of those
+// reaches it is a fact of statistics, which is tested and not proved.
+spec fn is_shortcut_sound(study: Study, difference: F64, total: Int) -> Bool {
+  every groups: Groups {
+    if fits_design(study, groups, total)
+        and study.chance(difference, groups).ceiling < study.target_power {
+      none_reaches(study, difference, groups.control + groups.treatment)
+    }
+  }
+}
+
+// How many observations each step adds.
+spec fn stride(study: Study) -> Int { study.step().control + study.step().treatment }
+
+spec fn is_no_room(study: Study, total: Int) -> Bool {
+  every groups: Groups { not fits_design(study, groups, total) }
+}

@@ -19,6 +19,7 @@ pub const default_max_total = 100_000_000
 pub fn plan(study: Study, difference: F64, max_total: Int = default_max_total) -> Plan
     fails Problem {
   spec given = Given { study, difference, total: max_total }
+  spec searched = min(max_total, study.countable_total(difference))
 
   claim terminates
   claim (fails :invalid(_)) == not given.makes_sense()
@@ -38,6 +39,19 @@ pub fn plan(study: Study, difference: F64, max_total: Int = default_max_total) -
     every note in result.notes { is_true_note(note, study, result, max_total) }
   }
 
+  // The plan is the smallest, and there's one whenever a size that can be counted would do.
+  claim if given.makes_sense() and is_shortcut_sound(study, difference, searched) {
+    if succeeds {
+      none_reaches(study, difference, result.groups.control + result.groups.treatment - 1)
+    } else if fails :too_many_events {
+      none_reaches(study, difference, searched)
+    } else if fails :unreachable(_) and difference != 0.0 {
+      none_reaches(study, difference, max_total)
+    }
+  }
+
+  claim if fails :too_many_events { study.outcome is :rates(_, _) and searched < max_total }
+
   study.check()
   study.check_difference(difference)
   demand(1 <= max_total <= max_count, :total)
@@ -46,18 +60,65 @@ pub fn plan(study: Study, difference: F64, max_total: Int = default_max_total) -
   allowed = study.steps_within(max_total)
   countable = study.countable_steps(difference)
   last = min(allowed, countable)
-  found = sizes.smallest(
-    last,
-    reaches: steps => study.chance(difference, study.groups_at(steps)).actual >= study.target_power,
-    is_hopeless: steps => study.chance(difference, study.groups_at(steps)).ceiling
-      < study.target_power,
-  )
-  steps = found else {
+  steps = study.fewest_steps(difference, last) else {
     if last < allowed { fail :too_many_events }
     fail :unreachable(:size_limit(study.point_at(difference, last)))
   }
 
   study.plan_at(difference, steps, countable, unused: 0)
+}
+
+// Returns the fewest steps, up to `last`, that reach the target.
+fn Study.fewest_steps(self, difference: F64, last: Int) -> Int? {
+  require last >= 1
+  proved require has_design(self)
+
+  spec step = @step()
+
+  claim if result is some(steps) {
+    1 <= steps <= last and @chance(difference, @groups_at(steps)).actual >= @target_power
+  }
+
+  claim if last * stride(self) <= max_count
+      and is_shortcut_sound(self, difference, last * stride(self)) {
+    none_reaches(self, difference, (result else last + 1) * stride(self) - 1)
+  }
+
+  found = sizes.smallest(
+    last,
+    reaches: steps => @chance(difference, @groups_at(steps)).actual >= @target_power,
+    is_hopeless: steps => @chance(difference, @groups_at(steps)).ceiling < @target_power,
+  )
+  spec is_sound =
+    last * stride(self) <= max_count and is_shortcut_sound(self, difference, last * stride(self))
+  prove if is_sound {
+    every size in 1..=last {
+      if @chance(difference, @groups_at(size)).ceiling < @target_power {
+        every smaller in 1..=size {
+          not (@chance(difference, @groups_at(smaller)).actual >= @target_power)
+        }
+      }
+    }
+  }
+
+  prove if is_sound {
+    every size in 1..(found else last + 1) {
+      not (@chance(difference, @groups_at(size)).actual >= @target_power)
+    }
+  }
+
+  prove every groups: Groups {
+    if is_sound and fits_design(self, groups, (found else last + 1) * stride(self) - 1) {
+      not (@chance(difference, groups).actual >= @target_power)
+    }
+  } by {
+    spec size = groups.control / step.control
+    prove is_multiple(groups, step)
+    prove 1 <= size < (found else last + 1)
+    prove groups == @groups_at(size)
+  }
+
+  found
 }
 
 // Returns the smallest difference that a study of `total` observations detects with the target
