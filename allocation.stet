@@ -60,6 +60,7 @@ fn Study.steps_within(self, total: Int) -> Int fails Problem {
     result * stride(self) <= total < (result + 1) * stride(self)
   }
 
+  claim if succeeds and has_design(self) { is_largest(self, @groups_at(result), total) }
   claim if fails and has_design(self) { is_no_room(self, total) }
 
   step = @step()

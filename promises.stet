@@ -138,3 +138,24 @@ spec fn stride(study: Study) -> Int { study.step().control + study.step().treatm
 spec fn is_no_room(study: Study, total: Int) -> Bool {
   every groups: Groups { not fits_design(study, groups, total) }
 }
+
+// The design allows no larger groups within the total.
+spec fn is_largest(study: Study, groups: Groups, total: Int) -> Bool {
+  fits_design(study, groups, total) and every other: Groups {
+    if fits_design(study, other, total) { other.control <= groups.control }
+  }
+}
+
+spec fn points_toward(direction: Direction, difference: F64) -> Bool {
+  match direction {
+    :increase => difference > 0.0
+    :decrease => difference < 0.0
+  }
+}
+
+// The next float toward 0 is no difference at all, or falls short.
+spec fn is_only_just_detected(study: Study, found: Plan) -> Bool {
+  smaller = bisection.just_below(found.difference.abs())
+  tried = if found.difference > 0.0 { smaller } else { -smaller }
+  smaller == 0.0 or not (study.chance(tried, found.groups).actual >= study.target_power)
+}

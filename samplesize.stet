@@ -147,6 +147,10 @@ pub fn smallest_effect(study: Study, total: Int, direction: Direction = :increas
     every note in result.notes { is_true_note(note, study, result, total) }
   }
 
+  claim if succeeds { is_largest(study, result.groups, total) }
+  claim if succeeds { points_toward(direction, result.difference) }
+  claim if succeeds { is_only_just_detected(study, result) }
+
   study.check()
   demand(1 <= total <= max_count, :total)
   steps = study.steps_within(total)
@@ -158,17 +162,17 @@ pub fn smallest_effect(study: Study, total: Int, direction: Direction = :increas
 
   // The search also stops where there would be too many events to count.
   found = bisection.first_float(study.first_guess(groups), limit, effect => {
-    tried = direction.sign * effect
+    tried = direction.signed(effect)
     groups.total() > study.countable_total(tried)
       or study.chance(tried, groups).actual >= study.target_power
   })
 
   effect = found else {
-    largest = direction.sign * limit
+    largest = direction.signed(limit)
     fail :unreachable(:effect_limit(largest, study.chance(largest, groups).actual))
   }
 
-  difference = direction.sign * effect
+  difference = direction.signed(effect)
   if groups.total() > study.countable_total(difference) { fail :too_many_events }
   study.plan_at(
     difference,

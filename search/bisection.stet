@@ -28,12 +28,17 @@ pub fn first_float(guess: F64, limit: F64, passes: pure fn(F64) -> Bool uses not
   require guess > 0.0, limit > 0.0
 
   claim if result is some(found) { passes(found) }
+  claim if result is some(found) { 0.0 < found <= limit }
+  claim if result is some(found) { just_below(found) == 0.0 or not passes(just_below(found)) }
+  claim if result is none { not passes(limit) }
 
   // Positive floats are in the order of their bits, and adding this to those doubles one.
   doubling = 1 << 52
   last = to_bits(limit)
   var low = 0, high = min(to_bits(guess), last)
   while not passes(from_bits(high)) {
+    invariant 0 <= low < high <= last
+    invariant low == 0 or not passes(from_bits(low))
     decreases last - high
 
     if high == last { return none }
@@ -41,8 +46,16 @@ pub fn first_float(guess: F64, limit: F64, passes: pure fn(F64) -> Bool uses not
     high += min(doubling, last - high)
   }
 
-  from_bits(first_int(low, high, bits => passes(from_bits(bits))))
+  first = first_int(low, high, bits => passes(from_bits(bits)))
+  prove 0 < first <= last <= 0x7ff0_0000_0000_0000
+  prove to_bits(from_bits(first)) == first
+  prove identical(just_below(from_bits(first)), from_bits(first - 1))
+  prove first == 1 or not passes(from_bits(first - 1))
+  from_bits(first)
 }
+
+// The float before a positive one.
+pub spec fn just_below(number: F64) -> F64 { F64.from_bits(number.bits() -% 1) }
 
 fn to_bits(number: F64) -> Int { Int(number.bits()) }
 fn from_bits(bits: Int) -> F64 { F64.from_bits(u64(bits)) }
