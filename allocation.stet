@@ -61,7 +61,7 @@ fn Study.steps_within(self, total: Int) -> Int fails Problem {
   }
 
   claim if succeeds and has_design(self) { is_largest(self, @groups_at(result), total) }
-  claim if fails and has_design(self) { is_no_room(self, total) }
+  claim if fails and has_design(self) { is_no_room(self, total) and is_smallest(self, @step()) }
 
   step = @step()
   if total < step.total() { fail :unreachable(:no_room(step)) }

@@ -135,10 +135,6 @@ spec fn is_shortcut_sound(study: Study, difference: F64, total: Int) -> Bool {
 // How many observations each step adds.
 spec fn stride(study: Study) -> Int { study.step().control + study.step().treatment }
 
-spec fn is_no_room(study: Study, total: Int) -> Bool {
-  every groups: Groups { not fits_design(study, groups, total) }
-}
-
 // The design allows no larger groups within the total.
 spec fn is_largest(study: Study, groups: Groups, total: Int) -> Bool {
   fits_design(study, groups, total) and every other: Groups {

@@ -3,7 +3,8 @@
 
 pub module
 
-part study, answers, notes, problems, allocation, model, curve, promises, refusals, proofs/ratios
+part study, answers, notes, problems, allocation, model, curve
+part promises, refusals, obstacles, proofs/ratios
 
 import ./chance/exact { Arm, Power }
 import ./chance/student
@@ -50,6 +51,7 @@ pub fn plan(study: Study, difference: F64, max_total: Int = default_max_total) -
     }
   }
 
+  claim if fails :unreachable(obstacle) { blocks_plan(obstacle, study, difference, max_total) }
   claim if fails :too_many_events { study.outcome is :rates(_, _) and searched < max_total }
 
   study.check()
@@ -150,6 +152,8 @@ pub fn smallest_effect(study: Study, total: Int, direction: Direction = :increas
   claim if succeeds { is_largest(study, result.groups, total) }
   claim if succeeds { points_toward(direction, result.difference) }
   claim if succeeds { is_only_just_detected(study, result) }
+  claim if fails :unreachable(obstacle) { blocks_effect(obstacle, study, total, direction) }
+  claim if fails :too_many_events { study.outcome is :rates(_, _) }
 
   study.check()
   demand(1 <= total <= max_count, :total)
