@@ -6,6 +6,10 @@
 - **Which tests will the study use?** We assume Student's t test for means, Fisher's exact test for
   proportions and the exact conditional Poisson test for rates. Exact tests don't hold for clustered
   data, so every clustered study is planned for a t test with a design effect.
+- **Will uneven clusters be weighted?** We assume so, and the plan names its test as weighted. A team
+  that runs a plain t test on the means of small clusters with dropouts gets less power than it asked
+  for: 76% for 80% in README.md's example, and 72% with heavy dropouts. The other choice was to plan
+  for the plain test, and ask a team that weights to enroll more than it needs.
 - **Which size is the answer when power zigzags?** We give the smallest that reaches the power, and
   note the larger ones that don't. The other choice was the first size after the last dip.
 - **Do whole clusters drop out?** We assume that they don't. Observations drop out one by one, at

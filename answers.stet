@@ -30,11 +30,13 @@ pub Plan is Shown {
   }
 }
 
+// The test on clusters weights each one's mean by the inverse of its variance. Those weights only
+// differ when dropouts leave the clusters uneven.
 pub table Test        | title: Str                           | is_exact: Bool {
   student_t           | "Student's t test"                   | false
   fisher_exact        | "Fisher's exact test"                | true
   conditional_poisson | "the exact conditional Poisson test" | true
-  cluster_t           | "a t test on the clusters"           | false
+  cluster_t           | "a weighted t test on the clusters"  | false
 }
 
 // The power that enrolling some groups gives.

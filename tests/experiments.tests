@@ -3,11 +3,17 @@
 
 import math
 import random { Rng }
-import samplesize { Clusters, Study, plan }
+import samplesize { Clusters, Plan, Study, plan }
 import ./helpers { clustered, means, proportions, rates, ratio }
 
-// Returns the mean of what's left of one cluster, in a group that's `shift` from the control.
-fn cluster_mean(edit rng: Rng, study: Study, clusters: Clusters, shift: F64) -> F64? {
+// How much each cluster's mean counts in the t test. Its precision is the inverse of its variance.
+type Weighting = equal | precision
+
+data Unit { mean: F64, weight: F64 }
+
+// Returns the mean and the size of what's left of one cluster, in a group that's `shift` from the
+// control.
+fn cluster_mean(edit rng: Rng, study: Study, clusters: Clusters, shift: F64) -> (F64, Int)? {
   share = clusters.correlation
   luck = if rng.chance(0.5) { 1.0 } else { -1.0 }
   var sum = 0.0, count = 0
@@ -29,7 +35,7 @@ fn cluster_mean(edit rng: Rng, study: Study, clusters: Clusters, shift: F64) -> 
     }
   }
 
-  if count == 0 { none } else { sum / F64(count) }
+  if count == 0 { none } else { (sum / F64(count), count) }
 }
 
 fn events(edit rng: Rng, mean: F64) -> F64 {
@@ -43,22 +49,30 @@ fn events(edit rng: Rng, mean: F64) -> F64 {
   count
 }
 
-fn group(edit rng: Rng, study: Study, size: Int, shift: F64) -> List<F64> {
+fn group(edit rng: Rng, study: Study, size: Int, shift: F64, weighting: Weighting) -> List<Unit> {
   clusters = study.clusters else Clusters { size: 1, correlation: 0.0 }
-  var values = List<F64>()
+  var units = List<Unit>()
   for _ in 0..size / clusters.size {
-    if cluster_mean(edit rng, study, clusters, shift) is some(value) { values.push(value) }
+    (mean, count) = cluster_mean(edit rng, study, clusters, shift) else continue
+    variance = clusters.correlation + (1.0 - clusters.correlation) / F64(count)
+    units.push(Unit { mean, weight: if weighting == :equal { 1.0 } else { 1.0 / variance } })
   }
 
-  values
+  units
 }
 
-fn t_statistic(control: [F64], treatment: [F64]) -> F64 {
-  (m, n) = (F64(control.size), F64(treatment.size))
-  (x, y) = (math.sum(control) / m, math.sum(treatment) / n)
-  squares =
-    math.sum_of(control, v => (v - x) * (v - x)) + math.sum_of(treatment, v => (v - y) * (v - y))
-  (y - x) / (squares / (m + n - 2.0) * (1.0 / m + 1.0 / n)).sqrt()
+// Returns a group's total weight, its weighted mean, and its weighted squares about that.
+fn summary(units: [Unit]) -> (F64, F64, F64) {
+  weight = math.sum_of(units, unit => unit.weight)
+  mean = math.sum_of(units, unit => unit.weight * unit.mean) / weight
+  (weight, mean, math.sum_of(units, unit => unit.weight * (unit.mean - mean).powi(2)))
+}
+
+fn t_statistic(control: [Unit], treatment: [Unit]) -> F64 {
+  (m, x, control_squares) = summary(control)
+  (n, y, treatment_squares) = summary(treatment)
+  variance = (control_squares + treatment_squares) / F64(control.size + treatment.size - 2)
+  (y - x) / (variance * (1.0 / m + 1.0 / n)).sqrt()
 }
 
 // Fisher's expansion of the two-sided 5% point of t, which is within 0.001 from 20 degrees up.
@@ -66,6 +80,23 @@ fn critical_t(degrees: Int) -> F64 {
   1.959964 + 2.372271 / F64(degrees) + 2.8225 / F64(degrees * degrees)
 }
 
+fn detection_rate(study: Study, found: Plan, weighting: Weighting) -> F64 {
+  runs = 4000
+  var rng = random.new(1), detections = 0
+  for _ in 0..runs {
+    control = group(edit rng, study, found.groups.control, 0.0, weighting)
+    treatment = group(edit rng, study, found.groups.treatment, found.difference, weighting)
+    t = t_statistic(control, treatment) * found.difference.sign()
+    if t > critical_t(control.size + treatment.size - 2) { detections += 1 }
+  }
+
+  F64(detections) / F64(runs)
+}
+
+// That's three standard errors of the simulation.
+const noise = 0.019
+
+// These have large clusters or none, so their weights are nearly equal either way.
 test "a planned study detects its difference as often as promised" {
   (study, difference) = each(
     (Study { ..means, ratio: ratio(2, 3), dropout: 0.2 }, 0.5),
@@ -74,16 +105,31 @@ test "a planned study detects its difference as often as promised" {
     (clustered(rates(0.8, exposure: 2.0), 10, 0.1), -0.3),
   )
   found = plan(study, difference)
+  expect detection_rate(study, found, each(Weighting.all)).is_near(found.power, noise)
+}
 
-  runs = 4000
-  var rng = random.new(1), detections = 0
-  for _ in 0..runs {
-    control = group(edit rng, study, found.groups.control, 0.0)
-    treatment = group(edit rng, study, found.groups.treatment, difference)
-    t = t_statistic(control, treatment) * difference.sign()
-    if t > critical_t(control.size + treatment.size - 2) { detections += 1 }
-  }
+test "so do small clusters that dropouts leave uneven, by the weighted test" {
+  (study, difference) = each(
+    (Study { ..clustered(means, 2, 0.05), dropout: 0.6 }, 0.5),
+    (Study { ..clustered(means, 4, 0.05), dropout: 0.3 }, 0.4),
+    (Study { ..clustered(means, 9, 0.0), dropout: 0.5 }, 0.5),
+    (Study { ..clustered(proportions(0.3), 3, 0.1), dropout: 0.3 }, 0.2),
+    (Study { ..clustered(rates(2.0), 6, 0.05), dropout: 0.4 }, -0.5),
+  )
+  found = plan(study, difference)
+  expect detection_rate(study, found, :precision).is_near(found.power, noise)
+}
 
-  // That's three standard errors of the simulation.
-  expect (F64(detections) / F64(runs)).is_near(found.power, 0.019)
+test "a high correlation makes the power of uneven clusters err low" {
+  study = Study { ..clustered(means, 4, 0.5), dropout: 0.6 }
+  found = plan(study, 0.5)
+  expect found.power < detection_rate(study, found, :precision) < found.power + 0.05
+}
+
+// README.md gives this example, as the reason that a plan names its test as weighted.
+test "an unweighted test on small, uneven clusters has less power than the plan" {
+  study = Study { ..clustered(means, 4, 0.05), dropout: 0.3 }
+  found = plan(study, 0.4)
+  expect "{found}".contains("with 80.29% power, by a weighted t test on the clusters.")
+  expect detection_rate(study, found, :equal).is_near(0.76, noise)
 }
