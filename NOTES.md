@@ -1,6 +1,11 @@
 # Notes
 
 ## Open questions about the spec
+- **Which dropouts does rule 1 cover?** A plan reaches the power when each group loses its expected
+  number, rounded up, and its note says so. Averaged over random dropouts it can fall short: to 78.4%
+  for 80% at a peak of a zigzag, and to 69% in a tiny study (README.md has both examples). If the
+  spec's "always reach" means that average, those plans are too small. Planning for it would take a
+  sum over every pair of sizes that could be left, at each size that's tried.
 - **Which studies?** The spec doesn't say. A study here has two independent groups, a control and a
   treatment, and asks whether they differ. Paired, one-sample and non-inferiority designs are left out.
 - **Which tests will the study use?** We assume Student's t test for means, Fisher's exact test for
@@ -13,7 +18,8 @@
 - **Which size is the answer when power zigzags?** We give the smallest that reaches the power, and
   note the larger ones that don't. The other choice was the first size after the last dip.
 - **Do whole clusters drop out?** We assume that they don't. Observations drop out one by one, at
-  random, and as often in both groups.
+  random, and as often in both groups. A small cluster can still lose everyone by chance, which is
+  only allowed for in that a group never has more clusters than observations left.
 
 ## Rules that must always hold
 1. The sizes that I'm given reach the power that I asked for, even after dropouts.

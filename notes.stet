@@ -57,7 +57,8 @@ pub Note is Shown {
         "Exact tests don't hold for clusters, so the power is a normal approximation. "
           + "It's rough if each cluster has few events."
       :dropouts(lost, analyzed) =>
-        "The sizes allow for {lost} dropouts, which leaves {analyzed} to analyze."
+        "The sizes allow for {lost} dropouts, which leaves {analyzed} to analyze. "
+          + "The power is for exactly that many."
       :zigzag(count, largest, lowest_power) => "Power zigzags with size. It falls short at {count.with_noun("larger size")}, up to {largest}, "
         + "and drops as low as {power_text(lowest_power)}. Every size checked above that reaches the target."
     }

@@ -7,7 +7,7 @@ fn ln_choose(n: Int, k: Int) -> F64 {
   F64(n + 1).ln_gamma() - F64(k + 1).ln_gamma() - F64(n - k + 1).ln_gamma()
 }
 
-fn plain_binomial(n: Int, k: Int, p: F64) -> F64 {
+pub fn plain_binomial(n: Int, k: Int, p: F64) -> F64 {
   ln_choose(n, k).exp() * p.powi(k) * (1.0 - p).powi(n - k)
 }
 
