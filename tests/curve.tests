@@ -1,4 +1,4 @@
-import samplesize { Study, max_count, plan, power }
+import samplesize { Study, max_count, plan, power, smallest_effect }
 import ./helpers { groups, means, proportions, rates, ratio }
 
 test "a smooth curve is evenly spaced through the answer" {
@@ -55,6 +55,22 @@ test "nor is one missed for rates, with or without dropouts" {
   }
 
   expect_every_shortfall(study, each(-0.05, 0.15))
+}
+
+test "nor in a large study, where a dip can come after more than 20 sizes that reach the target" {
+  study = proportions(0.495)
+  found = smallest_effect(study, 2 * each(20_000, 20_040, 20_140, 20_160))
+  sizes = List.filled_by(400, i => found.groups.control + i)
+  expect found.shortfalls.map(point => point.groups.control)
+    == sizes.filter(size => power(study, found.difference, groups(size, size)) < 0.8)
+}
+
+test "an exact test's curve goes past the total too, to about twice the size" {
+  study = each(proportions(0.4), rates(0.4))
+  size = plan(study, 0.2).groups.control
+  for found in [plan(study, 0.2, max_total: 2 * size), smallest_effect(study, 2 * size)] {
+    expect found.curve.any(point => point.groups.control > size * 19 / 10 - 1)
+  }
 }
 
 test "unequal groups are noted" {

@@ -74,6 +74,17 @@ fn expect_true_curve(study: Study, found: Plan) {
     expect point.power == power(study, found.difference, point.groups) and 0.0 <= point.power <= 1.0
     expect i == 0 or found.curve[i - 1].groups.total() < point.groups.total()
   }
+
+  if found.test.is_exact { expect_looks_ahead(study, found) }
+}
+
+// Every size is on the curve, from the plan's until 20 after the last that falls short.
+fn expect_looks_ahead(study: Study, found: Plan) {
+  step = study.ratio.control / study.ratio.control.gcd(study.ratio.treatment)
+  last_short = found.shortfalls.last()?.groups else found.groups
+  for size in found.groups.control..=last_short.control + 20 * step by step {
+    expect found.curve.any(point => point.groups.control == size)
+  }
 }
 
 type Few = Int where 1 <= it <= 15
