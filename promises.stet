@@ -155,3 +155,13 @@ spec fn is_only_just_detected(study: Study, found: Plan) -> Bool {
   tried = if found.difference > 0.0 { smaller } else { -smaller }
   smaller == 0.0 or not (study.chance(tried, found.groups).actual >= study.target_power)
 }
+
+spec fn names_test(study: Study, named: Test) -> Bool {
+  has_clusters = study.clusters is some(clusters) and clusters.size > 1
+  match named {
+    :student_t => not has_clusters and study.outcome is :means(_)
+    :fisher_exact => not has_clusters and study.outcome is :proportions(_)
+    :conditional_poisson => not has_clusters and study.outcome is :rates(_, _)
+    :cluster_t => has_clusters
+  }
+}

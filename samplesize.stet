@@ -31,7 +31,10 @@ pub fn plan(study: Study, difference: F64, max_total: Int = default_max_total) -
 
   claim if succeeds { fits_design(study, result.groups, max_total) }
   claim if succeeds { allows_for_dropouts(study, result) }
-  claim if succeeds { has_true_curve(study, result) }
+  claim if succeeds {
+    has_true_curve(study, result) and names_test(study, result.test)
+  }
+
   claim if succeeds {
     reports_shortfalls(study, result) and notes_adjustments(study, result.notes)
   }
@@ -136,7 +139,10 @@ pub fn smallest_effect(study: Study, total: Int, direction: Direction = :increas
   claim if succeeds { reaches_target(study, result) }
   claim if succeeds { fits_design(study, result.groups, total) }
   claim if succeeds { allows_for_dropouts(study, result) }
-  claim if succeeds { has_true_curve(study, result) }
+  claim if succeeds {
+    has_true_curve(study, result) and names_test(study, result.test)
+  }
+
   claim if succeeds {
     reports_shortfalls(study, result) and notes_adjustments(study, result.notes)
   }

@@ -56,3 +56,18 @@ test "too many events to count isn't reported as unreachable" {
   expect plan(clustered(rates(1e6), 10, 0.1), 1e-3) fails :too_many_events
   expect power(rates(1e6), 1.0, groups(600_000, 600_000)) fails :too_many_events
 }
+
+test "events are counted up to 10^12, at the higher of the two rates" {
+  // Each observation expects up to 4 events. Clusters make the power quick to work out.
+  (control, difference) = each((1.0, 1.0), (2.0, -1.0))
+  study = clustered(rates(control, exposure: 2.0), 2, 0.1)
+  half = 125_000_000_000
+  expect power(study, difference, groups(half, half)) == 1.0
+  expect power(study, difference, groups(half, half + 2)) fails :too_many_events
+}
+
+test "an exact test can be run on a group of one" {
+  // One event in the one observation has a p-value of 1 in 40, which is half of alpha.
+  expect power(proportions(0.0), 1.0, groups(39, 1)) == 1.0
+  expect power(proportions(0.0), 1.0, groups(38, 1)) == 0.0
+}

@@ -89,3 +89,19 @@ test "a problem says what's wrong" {
   )
   expect "{problem}".ends_with(ending)
 }
+
+test "a refusal's message names its input" {
+  input = each(Input.all)
+  words = match input {
+    :control_proportion => "the control's proportion must"
+    :treatment_proportion => "proportion plus the difference"
+    :control_rate => "the control's rate must"
+    :treatment_rate => "rate plus the difference"
+    :cluster_size => "a cluster must"
+    :groups => "each group must have"
+    :whole_clusters => "whole number of clusters"
+    else => "{input.name.replace("_", " ")} must"
+  }
+
+  expect "{Problem.invalid(input)}".contains(words)
+}

@@ -1,5 +1,5 @@
 import samplesize { Problem, Study, max_count, plan }
-import ./helpers { groups, means, ratio }
+import ./helpers { groups, means, rates, ratio }
 
 test "sizes for means match the published tables" {
   (difference, target_power, size) =
@@ -42,6 +42,16 @@ test "the limit may be met exactly, and one less is unreachable" {
 test "a limit that's below the ratio is unreachable" {
   study = Study { ..means, ratio: ratio(4, 7) }
   expect plan(study, 9.0, max_total: 10) fails Problem.unreachable(:no_room(_))
+}
+
+test "the default limit is 100 million" {
+  message = "{plan(means, 1e-5)}" catch problem { "{problem}" }
+  expect message.contains("within max_total, 50,000,000 control and 50,000,000 treatment,")
+}
+
+test "a plan says which test its power is for" {
+  expect "{plan(means, 0.5)}".ends_with("power, by Student's t test.")
+  expect "{plan(rates(0.5), 0.5)}".ends_with("power, by the exact conditional Poisson test.")
 }
 
 test "raising the limit reaches a tiny difference" {
