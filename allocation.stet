@@ -45,6 +45,7 @@ fn Study.step(self) -> Groups {
 
 fn Study.groups_at(self, steps: Int) -> Groups {
   claim if has_design(self) and steps >= 1 { follows_design(self, result) }
+  claim result.control + result.treatment == steps * stride(self)
 
   step = @step()
   Groups { control: step.control * steps, treatment: step.treatment * steps }

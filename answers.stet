@@ -45,11 +45,19 @@ pub data Point { groups: Groups, power: F64 }
 // Describes the study of this many steps. Its curve stops at `last` steps, and `unused` is
 // how much of a given total it leaves over.
 fn Study.plan_at(self, difference: F64, steps: Int, last: Int, unused: Int) -> Plan {
-  proved require has_design(self)
+  proved require has_design(self), steps >= 1
 
   claim result.groups == @groups_at(steps)
+  claim identical(result.difference, difference)
+  claim if result.groups.total() <= max_count and 0.0 <= @dropout < 1.0 {
+    allows_for_dropouts(self, result)
+  }
+
+  claim if steps <= last { has_true_curve(self, result) }
+  claim reports_shortfalls(self, result) and notes_adjustments(self, result.notes)
+  claim result.notes.any(note => note is :rounded_down(_)) == (unused > 0)
   claim every note in result.notes {
-    is_true_note(note, self, result, result.groups.control + result.groups.treatment + unused)
+    is_true_note(note, self, result.groups, unused, result.shortfalls)
   }
 
   Point { groups, power } = @point_at(difference, steps)

@@ -8,8 +8,6 @@ fn Study.curve(self, difference: F64, steps: Int, last: Int) -> List<Point> {
   require steps >= 1
   proved require has_design(self)
 
-  spec stride = @step().control
-
   claim every point in result { is_true_point(self, difference, point) }
   claim is_in_order(result)
   claim if steps <= last {
@@ -20,7 +18,10 @@ fn Study.curve(self, difference: F64, steps: Int, last: Int) -> List<Point> {
   var curve = List<Point>()
   for below in reverse 1..(steps - 1) / spacing + 1 {
     invariant every point in curve { is_true_point(self, difference, point) }
-    invariant every point in curve { point.groups.control <= stride * (steps - below * spacing) }
+    invariant every point in curve {
+      point.groups.control <= @step().control * (steps - below * spacing)
+    }
+
     invariant is_in_order(curve)
 
     curve.push(@point_at(difference, steps - below * spacing))
@@ -31,7 +32,9 @@ fn Study.curve(self, difference: F64, steps: Int, last: Int) -> List<Point> {
   while size <= last and size <= max(2 * steps, checked_through) {
     invariant size >= steps
     invariant every point in curve { is_true_point(self, difference, point) }
-    invariant every point in curve { point.groups.control < stride * size }
+    invariant every point in curve { point.groups.control < @step().control * size }
+
+    // Each point is larger than all those before it.
     invariant is_in_order(curve)
     invariant size == steps or any point in curve { point.groups == @groups_at(steps) }
     decreases last - size

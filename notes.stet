@@ -17,6 +17,14 @@ pub type Note =
   | zigzag(count: Int, largest: Groups, lowest_power: F64)
 
 fn Study.notes(self, groups: Groups, unused: Int, shortfalls: [Point]) -> List<Note> {
+  proved require has_design(self), follows_design(self, groups), is_in_order(shortfalls)
+  proved require every point in shortfalls { point.power < @target_power }
+
+  claim notes_adjustments(self, result)
+  claim result.any(note => note is :rounded_down(_)) == (unused > 0)
+  claim result.any(note => note is :zigzag(_, _, _)) == (shortfalls.size > 0)
+  claim every note in result { is_true_note(note, self, groups, unused, shortfalls) }
+
   var notes = List<Note>()
   if unused > 0 { notes.push(:rounded_down(unused)) }
   if @ratio.control != @ratio.treatment { notes.push(:unequal_groups(@ratio.in_lowest_terms())) }

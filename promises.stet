@@ -34,6 +34,8 @@ spec fn reports_shortfalls(study: Study, found: Plan) -> Bool {
 }
 
 spec fn notes_adjustments(study: Study, notes: [Note]) -> Bool {
+  opaque
+
   has_clusters = study.clusters is some(clusters) and clusters.size > 1
   notes.any(note => note is :unequal_groups(_)) == (study.ratio.control != study.ratio.treatment)
     and notes.any(note => note is :clustered(_, _, _)) == has_clusters
@@ -50,6 +52,8 @@ spec fn is_countable(study: Study, difference: F64, groups: Groups) -> Bool {
 
 // The analyzed groups are those that the power is for, and each has lost its expected dropouts.
 spec fn allows_for_dropouts(study: Study, found: Plan) -> Bool {
+  opaque
+
   found.analyzed == study.analyzed(found.groups)
     and is_left_of(found.analyzed.control, found.groups.control, study.dropout)
     and is_left_of(found.analyzed.treatment, found.groups.treatment, study.dropout)
@@ -75,16 +79,32 @@ spec fn is_in_order(points: [Point]) -> Bool {
 }
 
 spec fn has_true_curve(study: Study, found: Plan) -> Bool {
+  opaque
+
   is_in_order(found.curve)
     and (every point in found.curve { is_true_point(study, found.difference, point) })
     and (any point in found.curve { point.groups == found.groups })
 }
 
-// The numbers in a note are the plan's own. `total` is the one that the call was given.
-spec fn is_true_note(note: Note, study: Study, found: Plan, total: Int) -> Bool {
-  groups = found.groups
+// The numbers in the notes are the plan's own. `total` is what it had to share out.
+spec fn has_true_notes(study: Study, found: Plan, total: Int) -> Bool {
+  unused = total - found.groups.control - found.groups.treatment
+  every note in found.notes {
+    is_true_note(note, study, found.groups, unused, found.shortfalls)
+  }
+}
+
+spec fn is_true_note(
+  note: Note,
+  study: Study,
+  groups: Groups,
+  unused: Int,
+  shortfalls: [Point],
+) -> Bool {
+  opaque
+
   match note {
-    :rounded_down(unused) => groups.control + groups.treatment + unused == total
+    :rounded_down(count) => count == unused
     :unequal_groups(ratio) => ratio.control >= 1
       and ratio.control * study.ratio.treatment == ratio.treatment * study.ratio.control
     :clustered(size, counts, design_effect) => study.clusters?.size == size
@@ -92,14 +112,14 @@ spec fn is_true_note(note: Note, study: Study, found: Plan, total: Int) -> Bool 
       and counts.treatment * size == groups.treatment
       and identical(design_effect, study.design_effect())
     :approximated => true
-    :dropouts(lost, analyzed) => analyzed == found.analyzed
+    :dropouts(lost, analyzed) => analyzed == study.analyzed(groups)
       and lost.control + analyzed.control == groups.control
       and lost.treatment + analyzed.treatment == groups.treatment
-    :zigzag(count, largest, lowest_power) => count == found.shortfalls.size
-      and (any point in found.shortfalls { point.groups == largest })
-      and (every point in found.shortfalls { point.groups.control <= largest.control })
-      and (any point in found.shortfalls { identical(point.power, lowest_power) })
-      and (every point in found.shortfalls { lowest_power <= point.power })
+    :zigzag(count, largest, lowest_power) => count == shortfalls.size
+      and (any point in shortfalls { point.groups == largest })
+      and (every point in shortfalls { point.groups.control <= largest.control })
+      and (any point in shortfalls { identical(point.power, lowest_power) })
+      and (every point in shortfalls { lowest_power <= point.power })
   }
 }
 

@@ -39,9 +39,7 @@ pub fn plan(study: Study, difference: F64, max_total: Int = default_max_total) -
     reports_shortfalls(study, result) and notes_adjustments(study, result.notes)
   }
 
-  claim if succeeds {
-    every note in result.notes { is_true_note(note, study, result, max_total) }
-  }
+  claim if succeeds { has_true_notes(study, result, result.groups.total()) }
 
   // The plan is the smallest, and there's one whenever a size that can be counted would do.
   claim if given.makes_sense() and is_shortcut_sound(study, difference, searched) {
@@ -70,6 +68,12 @@ pub fn plan(study: Study, difference: F64, max_total: Int = default_max_total) -
     fail :unreachable(:size_limit(study.point_at(difference, last)))
   }
 
+  // The search claims its answer in steps, and the plan in observations.
+  prove study.groups_at(steps).total() == steps * stride(study)
+  prove if is_shortcut_sound(study, difference, searched) {
+    none_reaches(study, difference, steps * stride(study) - 1)
+  }
+
   study.plan_at(difference, steps, countable, unused: 0)
 }
 
@@ -96,9 +100,20 @@ fn Study.fewest_steps(self, difference: F64, last: Int) -> Int? {
   )
   spec is_sound =
     last * stride(self) <= max_count and is_shortcut_sound(self, difference, last * stride(self))
+
+  // This is the shortcut's condition as the search states it, in steps.
   prove if is_sound {
     every size in 1..=last {
       if @chance(difference, @groups_at(size)).ceiling < @target_power {
+        none_reaches(self, difference, size * stride(self))
+      }
+    }
+  }
+
+  // So it covers each smaller number of steps.
+  prove if is_sound {
+    every size in 1..=last {
+      if none_reaches(self, difference, size * stride(self)) {
         every smaller in 1..=size {
           not (@chance(difference, @groups_at(smaller)).actual >= @target_power)
         }
@@ -106,12 +121,7 @@ fn Study.fewest_steps(self, difference: F64, last: Int) -> Int? {
     }
   }
 
-  prove if is_sound {
-    every size in 1..(found else last + 1) {
-      not (@chance(difference, @groups_at(size)).actual >= @target_power)
-    }
-  }
-
+  // Any smaller groups are a number of steps that the search has ruled out.
   prove every groups: Groups {
     if is_sound and fits_design(self, groups, (found else last + 1) * stride(self) - 1) {
       not (@chance(difference, groups).actual >= @target_power)
@@ -151,9 +161,7 @@ pub fn smallest_effect(study: Study, total: Int, direction: Direction = :increas
     result.notes.any(note => note is :rounded_down(_)) == (result.groups.total() < total)
   }
 
-  claim if succeeds {
-    every note in result.notes { is_true_note(note, study, result, total) }
-  }
+  claim if succeeds { has_true_notes(study, result, total) }
 
   claim if succeeds { is_largest(study, result.groups, total) }
   claim if succeeds { points_toward(direction, result.difference) }
@@ -184,12 +192,12 @@ pub fn smallest_effect(study: Study, total: Int, direction: Direction = :increas
 
   difference = direction.signed(effect)
   if groups.total() > study.countable_total(difference) { fail :too_many_events }
-  study.plan_at(
-    difference,
-    steps,
-    study.countable_steps(difference),
-    unused: total - groups.total(),
-  )
+  last = study.countable_steps(difference)
+
+  // The curve can reach the plan's own size, since that was countable.
+  prove groups.total() == steps * stride(study) and steps <= last
+
+  study.plan_at(difference, steps, last, unused: total - groups.total())
 }
 
 // Returns the chance that a study which enrolls these groups detects the difference. The groups

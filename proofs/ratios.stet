@@ -39,17 +39,12 @@ proof fn is_multiple_of_lowest_terms(ratio: Ratio, control: Int, treatment: Int)
   claim a >= 1 and b >= 1 and control == a * (control / a) and treatment == b * (control / a)
 
   common = common_pair(ratio.control, ratio.treatment, control, treatment)
-  division_is_unique(ratio.control, common.first, common.control, 0)
-  division_is_unique(ratio.treatment, common.first, common.treatment, 0)
   prove divisor % common.first == 0
   scale = divisor / common.first
   prove divisor == scale * common.first
   prove ratio.control == a * divisor and ratio.treatment == b * divisor
-  prove common.control == a * scale
-  prove common.treatment == b * scale
   prove control == (scale * common.second) * a
   prove treatment == (scale * common.second) * b
-  division_is_unique(control, a, scale * common.second, 0)
 }
 
 proof fn is_whole_steps(study: Study, step: Groups, groups: Groups) {
@@ -62,10 +57,5 @@ proof fn is_whole_steps(study: Study, step: Groups, groups: Groups) {
   size = study.clusters?.size else 1
   (control, treatment) = (groups.control / size, groups.treatment / size)
   prove groups.control == control * size and groups.treatment == treatment * size
-  prove control * study.ratio.treatment == treatment * study.ratio.control
   is_multiple_of_lowest_terms(study.ratio, control, treatment)
-  lowest = study.ratio.in_lowest_terms()
-  count = control / lowest.control
-  prove groups.control == count * step.control and groups.treatment == count * step.treatment
-  division_is_unique(groups.control, step.control, count, 0)
 }

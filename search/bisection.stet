@@ -12,6 +12,7 @@ pub fn first_int(low: Int, high: Int, passes: pure fn(Int) -> Bool uses nothing)
 
   var failing = low, passing = high
   while passing - failing > 1 {
+    // The answer is always above `failing`, and at most `passing`.
     invariant low <= failing < passing <= high
     decreases passing - failing
 
