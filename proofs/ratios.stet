@@ -39,6 +39,8 @@ proof fn is_multiple_of_lowest_terms(ratio: Ratio, control: Int, treatment: Int)
   claim a >= 1 and b >= 1 and control == a * (control / a) and treatment == b * (control / a)
 
   common = common_pair(ratio.control, ratio.treatment, control, treatment)
+
+  // Any common divisor divides the greatest one.
   prove divisor % common.first == 0
   scale = divisor / common.first
   prove divisor == scale * common.first

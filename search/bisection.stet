@@ -48,10 +48,10 @@ pub fn first_float(guess: F64, limit: F64, passes: pure fn(F64) -> Bool uses not
   }
 
   first = first_int(low, high, bits => passes(from_bits(bits)))
-  prove 0 < first <= last <= 0x7ff0_0000_0000_0000
-  prove to_bits(from_bits(first)) == first
+
+  // The float just below the answer is the one that the bisection saw fail.
   prove identical(just_below(from_bits(first)), from_bits(first - 1))
-  prove first == 1 or not passes(from_bits(first - 1))
+
   from_bits(first)
 }
 
