@@ -24,6 +24,12 @@ test "larger sizes that fall short are listed and noted" {
   ]
 }
 
+test "the count of sizes that reach the target starts again after each shortfall" {
+  // The last shortfall is 107, and a plan of 102 needs 30 in a row.
+  sizes = plan(proportions(0.4), 0.2).curve.map(point => point.groups.control)
+  expect sizes.filter(size => 102 <= size <= 137) == List.filled_by(36, i => 102 + i)
+}
+
 test "dips that stay above the target aren't noted" {
   found = plan(proportions(0.1), 0.2)
   expect found.shortfalls.is_empty() and found.notes.is_empty() and found.test == :fisher_exact
