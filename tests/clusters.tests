@@ -35,6 +35,13 @@ test "every adjustment is noted" {
   ]
 }
 
+test "the note on clustered rates gives all that the clusters cost" {
+  // The correlation takes the plan from 144 in each group to three times as many.
+  expect plan(clustered(rates(2.0), 2, 0.0), 0.5).groups == groups(144, 144)
+  expect "{plan(clustered(rates(2.0), 2, 0.5), 0.5).notes[0]}"
+    == "The groups are 213 control and 213 treatment clusters of 2. Clustering multiplies the variance by 3.00."
+}
+
 test "clustered means aren't called approximate" {
   expect plan(clustered(means, 20, 0.05), 0.4).notes is [:clustered(20, _, _)]
 }
