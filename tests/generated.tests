@@ -1,7 +1,8 @@
 // On generated studies, compares the power with a plain model, and the searches with trying every
 // size.
 
-import samplesize { Direction, Groups, Plan, Problem, Study, plan, power, smallest_effect }
+import samplesize { Direction, Groups, Outcome, Plan, Problem, Study }
+import samplesize { plan, power, smallest_effect }
 import ./helpers { clustered, groups, means, proportions, rates, ratio }
 import ./model { expect_model_power }
 
@@ -92,6 +93,29 @@ type Few = Int where 1 <= it <= 15
 test "the power agrees with the plain model" (case: Case, control: Few, treatment: Few) {
   size = if case.has_clusters { case.cluster_size } else { 1 }
   expect_model_power(case.study(), case.difference(), groups(control * size, treatment * size))
+}
+
+// Returns the study with no correlation, and with each observation's variance multiplied instead.
+fn with_variance_times(study: Study, factor: F64, size: Int) -> Study {
+  outcome: Outcome = match study.outcome {
+    :means(deviation) => :means(deviation * factor.sqrt())
+    :rates(control, exposure) => :rates(control, exposure / factor)
+    :proportions(_) => panic("a proportion's variance can't be set")
+  }
+
+  clustered(Study { ..study, outcome }, size, 0.0)
+}
+
+test "the noted design effect is all that the correlation costs" (case: Case, is_rate: Bool) {
+  size = case.cluster_size + 1
+  base = Case { ..case, kind: if is_rate { :rate } else { :mean } }.study()
+  study = clustered(base, size, F64(case.treatment) / 21.0)
+  found = smallest_effect(study, 1000)
+  some(:clustered(_, _, factor)) = found.notes.first_where(note => note is :clustered(_, _, _))
+    else panic("clusters are always noted")
+
+  uncorrelated = with_variance_times(study, factor, size)
+  expect power(uncorrelated, found.difference, found.groups).is_near(found.power, 1e-10)
 }
 
 test "a plan is the first size that reaches the target, and unreachable if none does" (case: Case) {
