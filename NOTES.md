@@ -38,7 +38,7 @@
 - Clustered proportions and rates in unequal groups are planned with the larger of the true and the
   pooled standard error, so their power errs low.
 - Clustered rates are Poisson within a cluster, so an observation's variance is its mean divided by
-  1 minus the correlation.
+  1 minus the correlation. The design effect in their note includes that.
 - The curve may go past `max_total`. It stops early only at 10^12 observations or events.
 - In text, a power is rounded down to a hundredth of a percent, and a difference to the nearest six
   digits.

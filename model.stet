@@ -94,20 +94,23 @@ fn Study.standard_error(self, a: Arm, b: Arm) -> F64 {
   max(actual, pooled)
 }
 
-// Returns the variance of an observation with this expected value.
+// Returns the variance of an unclustered observation with this expected value.
 fn Study.variance(self, mean: F64) -> F64 {
   match @outcome {
     :means(_) => 1.0
     :proportions(_) => mean * (1.0 - mean)
-    // Counts are Poisson within a cluster, and the differences between clusters come on top.
-    :rates(_, _) => mean / (1.0 - @correlation())
+    :rates(_, _) => mean
   }
 }
 
-// This is 1 plus the correlation for each other member of an observation's cluster that's expected
-// to stay. That also covers the uneven clusters which random dropouts leave.
+// Returns what clustering multiplies the variance of a group's mean by.
 fn Study.design_effect(self) -> F64 {
-  1.0 + F64(@cluster_size() - 1) * (1.0 - @dropout) * @correlation()
-}
+  correlation = @clusters?.correlation else 0.0
 
-fn Study.correlation(self) -> F64 { @clusters?.correlation else 0.0 }
+  // This is 1 plus the correlation for each other member of an observation's cluster that's
+  // expected to stay. That also covers the uneven clusters which random dropouts leave.
+  shared = 1.0 + F64(@cluster_size() - 1) * (1.0 - @dropout) * correlation
+
+  // Counts are Poisson within a cluster, and the differences between clusters come on top.
+  if @outcome is :rates(_, _) { shared / (1.0 - correlation) } else { shared }
+}
