@@ -75,8 +75,16 @@ fn t_statistic(control: [Unit], treatment: [Unit]) -> F64 {
   (y - x) / (variance * (1.0 / m + 1.0 / n)).sqrt()
 }
 
-// Fisher's expansion of the two-sided 5% point of t, which is within 0.001 from 20 degrees up.
+// The published two-sided 5% points of t, for 1 to 19 degrees of freedom.
+const t_table = [
+  12.706, 4.303, 3.182, 2.776, 2.571, 2.447, 2.365, 2.306, 2.262, 2.228,
+  2.201, 2.179, 2.160, 2.145, 2.131, 2.120, 2.110, 2.101, 2.093,
+]
+
 fn critical_t(degrees: Int) -> F64 {
+  if degrees <= t_table.size { return t_table[degrees - 1] }
+
+  // This is Fisher's expansion, which is within 0.001 from 20 degrees up.
   1.959964 + 2.372271 / F64(degrees) + 2.8225 / F64(degrees * degrees)
 }
 
@@ -118,6 +126,11 @@ test "so do small clusters that dropouts leave uneven, by the weighted test" {
   )
   found = plan(study, difference)
   expect detection_rate(study, found, :precision).is_near(found.power, noise)
+}
+
+test "a large difference in clustered proportions is detected as often as was asked" {
+  study = Study { ..clustered(proportions(0.2), 2, 0.2), target_power: 0.9 }
+  expect detection_rate(study, plan(study, 0.6), :precision) > 0.9 - noise
 }
 
 test "a high correlation makes the power of uneven clusters err low" {
