@@ -24,9 +24,10 @@ fn cluster_mean(edit rng: Rng, study: Study, clusters: Clusters, shift: F64) -> 
     sum += match study.outcome {
       :means(deviation) =>
         shift + deviation * (luck * share.sqrt() + rng.normal() * (1.0 - share).sqrt())
+      // This is Pólya's urn, which gives any proportion any correlation.
       :proportions(control) => {
-        p = control + shift
-        if rng.chance(p + luck * (share * p * (1.0 - p)).sqrt()) { 1.0 } else { 0.0 }
+        chance = ((1.0 - share) * (control + shift) + share * sum) / (1.0 + share * F64(count - 2))
+        if rng.chance(chance.clamp(0.0, 1.0)) { 1.0 } else { 0.0 }
       }
       :rates(control, exposure) => {
         mean = (control + shift) * exposure
@@ -131,6 +132,34 @@ test "so do small clusters that dropouts leave uneven, by the weighted test" {
 test "a large difference in clustered proportions is detected as often as was asked" {
   study = Study { ..clustered(proportions(0.2), 2, 0.2), target_power: 0.9 }
   expect detection_rate(study, plan(study, 0.6), :precision) > 0.9 - noise
+}
+
+type Tenths = Int where 0 <= it <= 10
+
+data Trial {
+  control: Tenths,
+  treatment: Tenths,
+  treatment_share: Int where 1 <= it <= 3,
+  cluster_size: Int where 2 <= it <= 8,
+  correlation_tenths: Int where 0 <= it <= 5,
+  target_percent: Int where 70 <= it <= 99,
+}
+
+test "a plan for clustered proportions reaches its target, however large the difference" (
+  trial: Trial,
+) {
+  // Small differences take too long to simulate here, so the tests above have those.
+  if (trial.treatment - trial.control).abs() < 3 { return }
+
+  control = F64(trial.control) / 10.0
+  study = Study {
+    ..clustered(proportions(control), trial.cluster_size, F64(trial.correlation_tenths) / 10.0),
+    ratio: ratio(1, trial.treatment_share),
+    target_power: F64(trial.target_percent) / 100.0,
+  }
+
+  found = plan(study, F64(trial.treatment) / 10.0 - control)
+  expect detection_rate(study, found, :precision) > study.target_power - noise
 }
 
 test "a high correlation makes the power of uneven clusters err low" {
