@@ -35,8 +35,9 @@
 - Clusters of one are planned as if there were no clusters.
 - A t test needs two observations, or two clusters, in each group. With fewer, its power is 0.
 - A p-value of exactly alpha is significant.
-- Clustered proportions and rates in unequal groups are planned with the larger of the true and the
-  pooled standard error, so their power errs low.
+- Clustered proportions and rates are planned with the true standard error, or with the one that
+  both groups would have at their overall proportion or rate, if that's larger. Clustered
+  proportions of 0 against 1 are always detected, if the test can be run.
 - Clustered rates are Poisson within a cluster, so an observation's variance is its mean divided by
   1 minus the correlation. The design effect in their note includes that.
 - The curve may go past `max_total`. It stops early only at 10^12 observations or events.

@@ -83,15 +83,19 @@ fn Study.mean_at(self, difference: F64) -> F64 {
   }
 }
 
-// Returns the standard error that the difference would have if the observations were independent.
-// The test pools the groups' variances, which overstates that error if the larger group varies
-// more. Planning for the worse of the two keeps the power from being overstated.
+// Returns the standard error that the difference would have if the observations were independent,
+// or the one that it would have if the groups were one population, if that's larger. The test has
+// to estimate the error, and planning for the true one alone overstates its power.
 fn Study.standard_error(self, a: Arm, b: Arm) -> F64 {
   (spread_a, spread_b) = (@variance(a.mean).sqrt(), @variance(b.mean).sqrt())
   (root_a, root_b) = (F64(a.size).sqrt(), F64(b.size).sqrt())
   actual = (spread_a / root_a).hypot(spread_b / root_b)
-  pooled = (spread_a / root_b).hypot(spread_b / root_a)
-  max(actual, pooled)
+  if actual == 0.0 { return 0.0 }  // Outcomes that never vary leave nothing to estimate.
+
+  // The overall proportion has the variance within the groups, and also that between them.
+  within = (spread_a / root_b).hypot(spread_b / root_a)
+  between = if @outcome is :proportions(_) { (a.mean - b.mean) / root_a.hypot(root_b) } else { 0.0 }
+  max(actual, within.hypot(between))
 }
 
 // Returns the variance of an unclustered observation with this expected value.

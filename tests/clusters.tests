@@ -11,7 +11,7 @@ test "clustered sizes match the reference" {
       clustered(Study { ..proportions(0.2), ratio: ratio(1, 2) }, 30, 0.02),
       0.1,
       groups(390, 780),
-      0.81084567129544,
+      0.80643658983729,
     ),
     (
       clustered(Study { ..proportions(0.2), ratio: ratio(2, 1) }, 30, 0.02),

@@ -110,7 +110,6 @@ test "a planned study detects its difference as often as promised" {
   (study, difference) = each(
     (Study { ..means, ratio: ratio(2, 3), dropout: 0.2 }, 0.5),
     (Study { ..clustered(means, 20, 0.05), dropout: 0.25 }, 0.4),
-    (Study { ..clustered(proportions(0.2), 30, 0.02), ratio: ratio(1, 2), dropout: 0.1 }, 0.1),
     (clustered(rates(0.8, exposure: 2.0), 10, 0.1), -0.3),
   )
   found = plan(study, difference)
@@ -127,6 +126,12 @@ test "so do small clusters that dropouts leave uneven, by the weighted test" {
   )
   found = plan(study, difference)
   expect detection_rate(study, found, :precision).is_near(found.power, noise)
+}
+
+test "the power of clustered proportions errs a little low, if the larger group varies more" {
+  study = Study { ..clustered(proportions(0.2), 30, 0.02), ratio: ratio(1, 2), dropout: 0.1 }
+  found = plan(study, 0.1)
+  expect found.power < detection_rate(study, found, each(Weighting.all)) < found.power + 0.025
 }
 
 test "a large difference in clustered proportions is detected as often as was asked" {

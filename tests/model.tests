@@ -38,9 +38,15 @@ fn model_power(study: Study, difference: F64, enrolled: Groups) -> F64 {
 
   neighbors = F64((clusters.size - 1) * kept_percent) / 100.0
   true_variance = x_variance / F64(m) + y_variance / F64(n)
-  pooled_variance =
-    (F64(m) * x_variance + F64(n) * y_variance) / F64(m + n) * (1.0 / F64(m) + 1.0 / F64(n))
-  variance = max(true_variance, pooled_variance) * (1.0 + neighbors * clusters.correlation)
+  overall = (F64(m) * x + F64(n) * y) / F64(m + n)
+  overall_variance = match study.outcome {
+    :means(_) => x_variance
+    :proportions(_) => if true_variance == 0.0 { 0.0 } else { overall * (1.0 - overall) }
+    :rates(_, _) => overall / (1.0 - clusters.correlation)
+  }
+
+  null_variance = overall_variance * (1.0 / F64(m) + 1.0 / F64(n))
+  variance = max(true_variance, null_variance) * (1.0 + neighbors * clusters.correlation)
   noncentrality = if x == y { 0.0 } else { (y - x).abs() / variance.sqrt() }
   plain_student(noncentrality, control_units + treatment_units - 2, level)
 }
