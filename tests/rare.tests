@@ -1,10 +1,66 @@
 // Studies of rare events, which have few counts to sum but a great many sizes to search.
 
-import samplesize { Study, max_count, plan }
-import ./helpers { rates }
+import samplesize { Study, max_count, plan, power }
+import ./helpers { groups, proportions, rates, ratio }
 
 test "a rate of one in a billion is planned without trying every size" {
   // The power depends only on the events, and a rate of one in a million takes 24,895,959.
   size = plan(rates(1e-9), 1e-9, max_total: max_count).groups.control
   expect 24_895_958_000 < size <= 24_895_959_000
+}
+
+// A proportion near 1 is as rare as one near 0, since what varies is how often it fails.
+type Kind = rate | proportion | proportion_near_one
+
+data Case {
+  kind: Kind,
+  rarer: Int where 0 <= it <= 2,
+  gap: Int where 2 <= it <= 6,
+  is_increase: Bool,
+  control_share: Int where 1 <= it <= 9,
+  treatment_share: Int where 1 <= it <= 9,
+  dropout_percent: Int where 0 <= it <= 60,
+  target_percent: Int where 20 <= it <= 95,
+}
+
+// Returns a study and a difference, in which the events happen a few times in `period`.
+fn Case.at(self, period: F64) -> (Study, F64) {
+  control = F64(if @is_increase { @rarer } else { @rarer + @gap }) / period
+  change = F64(if @is_increase { @gap } else { -@gap }) / period
+  (base, difference) = match @kind {
+    :rate => (rates(control), change)
+    :proportion => (proportions(control), change)
+    :proportion_near_one => (proportions(1.0 - control), -change)
+  }
+
+  study = Study {
+    ..base,
+    ratio: ratio(@control_share, @treatment_share),
+    dropout: F64(@dropout_percent) / 100.0,
+    target_power: F64(@target_percent) / 100.0,
+  }
+
+  (study, difference)
+}
+
+// Expects that the sizes just below the plan's fall short, as far down as this many steps.
+fn expect_first(study: Study, difference: F64, count: Int) {
+  found = plan(study, difference, max_total: max_count).groups
+  divisor = study.ratio.control.gcd(study.ratio.treatment)
+  step = groups(study.ratio.control / divisor, study.ratio.treatment / divisor)
+  steps = found.control / step.control
+  for size in max(1, steps - count)..steps {
+    expect power(study, difference, groups(size * step.control, size * step.treatment))
+      < study.target_power
+  }
+}
+
+test "any study of very rare events is planned in time" (case: Case) {
+  (study, difference) = case.at(F64(1 << 24))
+  expect_first(study, difference, 10)
+}
+
+test "a plan for rare events is the first size that reaches the target" (case: Case) {
+  (study, difference) = case.at(512.0)
+  expect_first(study, difference, max_count)
 }
