@@ -56,6 +56,20 @@ fn Study.chance(self, difference: F64, enrolled: Groups) -> Power {
   }
 }
 
+// Returns a power that no groups pass, from the `fewest` enrolled through the `most`.
+fn Study.chance_bound(self, difference: F64, fewest: Groups, most: Groups) -> F64 {
+  if not @can_test(fewest) { return 1.0 }
+
+  (from, through) = (@analyzed(fewest), @analyzed(most))
+  control = Arms { fewest: from.control, most: through.control, mean: @mean_at(0.0) }
+  treatment = Arms { fewest: from.treatment, most: through.treatment, mean: @mean_at(difference) }
+  match @test() {
+    :fisher_exact => exact.fisher_bound(control, treatment, @tail_alpha())
+    :conditional_poisson => exact.poisson_bound(control, treatment, @tail_alpha())
+    :student_t | :cluster_t => 1.0  // Their ceilings leave no sizes to skip.
+  }
+}
+
 // A power that never falls as a study grows is its own ceiling.
 fn steady(power: F64) -> Power { Power { actual: power, ceiling: power } }
 

@@ -141,13 +141,39 @@ spec fn none_reaches(study: Study, difference: F64, total: Int) -> Bool {
   }
 }
 
+spec fn are_shortcuts_sound(study: Study, difference: F64, total: Int) -> Bool {
+  is_ceiling_sound(study, difference, total) and are_bounds_sound(study, difference, total)
+}
+
 // The search skips the sizes up to one whose ceiling is under the target. That none of those
 // reaches it is a fact of statistics, which is tested and not proved.
-spec fn is_shortcut_sound(study: Study, difference: F64, total: Int) -> Bool {
+spec fn is_ceiling_sound(study: Study, difference: F64, total: Int) -> Bool {
   every groups: Groups {
     if fits_design(study, groups, total)
         and study.chance(difference, groups).ceiling < study.target_power {
       none_reaches(study, difference, groups.control + groups.treatment)
+    }
+  }
+}
+
+// It also skips each run of sizes whose bound is under the target, which is likewise only tested.
+spec fn are_bounds_sound(study: Study, difference: F64, total: Int) -> Bool {
+  every fewest: Groups {
+    every most: Groups {
+      if fits_design(study, most, total)
+          and follows_design(study, fewest)
+          and fewest.control <= most.control
+          and study.chance_bound(difference, fewest, most) < study.target_power {
+        none_between_reaches(study, difference, fewest, most)
+      }
+    }
+  }
+}
+
+spec fn none_between_reaches(study: Study, difference: F64, fewest: Groups, most: Groups) -> Bool {
+  every groups: Groups {
+    if follows_design(study, groups) and fewest.control <= groups.control <= most.control {
+      not (study.chance(difference, groups).actual >= study.target_power)
     }
   }
 }

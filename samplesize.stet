@@ -6,7 +6,7 @@ pub module
 part study, answers, notes, problems, allocation, model, curve
 part promises, refusals, obstacles, proofs/ratios
 
-import ./chance/exact { Arm, Power }
+import ./chance/exact { Arm, Arms, Power }
 import ./chance/student
 import ./search/bisection
 import ./search/sizes
@@ -42,7 +42,7 @@ pub fn plan(study: Study, difference: F64, max_total: Int = default_max_total) -
   claim if succeeds { has_true_notes(study, result, result.groups.total()) }
 
   // The plan is the smallest, and there's one whenever a size that can be counted would do.
-  claim if given.makes_sense() and is_shortcut_sound(study, difference, searched) {
+  claim if given.makes_sense() and are_shortcuts_sound(study, difference, searched) {
     if succeeds {
       none_reaches(study, difference, result.groups.control + result.groups.treatment - 1)
     } else if fails :too_many_events {
@@ -70,7 +70,7 @@ pub fn plan(study: Study, difference: F64, max_total: Int = default_max_total) -
 
   // The search claims its answer in steps, and the plan in observations.
   prove study.groups_at(steps).total() == steps * stride(study)
-  prove if is_shortcut_sound(study, difference, searched) {
+  prove if are_shortcuts_sound(study, difference, searched) {
     none_reaches(study, difference, steps * stride(study) - 1)
   }
 
@@ -89,7 +89,7 @@ fn Study.fewest_steps(self, difference: F64, last: Int) -> Int? {
   }
 
   claim if last * stride(self) <= max_count
-      and is_shortcut_sound(self, difference, last * stride(self)) {
+      and are_shortcuts_sound(self, difference, last * stride(self)) {
     none_reaches(self, difference, (result else last + 1) * stride(self) - 1)
   }
 
@@ -97,11 +97,16 @@ fn Study.fewest_steps(self, difference: F64, last: Int) -> Int? {
     last,
     reaches: steps => @chance(difference, @groups_at(steps)).actual >= @target_power,
     is_hopeless: steps => @chance(difference, @groups_at(steps)).ceiling < @target_power,
+    is_ruled_out: (from, through) => @chance_bound(
+      difference,
+      @groups_at(from),
+      @groups_at(through),
+    ) < @target_power,
   )
   spec is_sound =
-    last * stride(self) <= max_count and is_shortcut_sound(self, difference, last * stride(self))
+    last * stride(self) <= max_count and are_shortcuts_sound(self, difference, last * stride(self))
 
-  // This is the shortcut's condition as the search states it, in steps.
+  // This is the ceiling's condition as the search states it, in steps.
   prove if is_sound {
     every size in 1..=last {
       if @chance(difference, @groups_at(size)).ceiling < @target_power {
@@ -118,6 +123,25 @@ fn Study.fewest_steps(self, difference: F64, last: Int) -> Int? {
           not (@chance(difference, @groups_at(smaller)).actual >= @target_power)
         }
       }
+    }
+  }
+
+  // This is the same for the bounds.
+  prove every from in 1..=last {
+    every through in from..=last {
+      if is_sound
+          and @chance_bound(difference, @groups_at(from), @groups_at(through)) < @target_power {
+        every size in from..=through {
+          not (@chance(difference, @groups_at(size)).actual >= @target_power)
+        }
+      }
+    }
+  } by {
+    prove fits_design(self, @groups_at(through), last * stride(self))
+    prove @groups_at(from).control <= @groups_at(through).control
+    prove none_between_reaches(self, difference, @groups_at(from), @groups_at(through))
+    prove every size in from..=through {
+      @groups_at(from).control <= @groups_at(size).control <= @groups_at(through).control
     }
   }
 

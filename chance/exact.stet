@@ -36,6 +36,40 @@ pub fn poisson(a: Arm, b: Arm, alpha: F64) -> Power {
   )
 }
 
+// Groups of every size from `fewest` through `most`, whose observations have this expected value.
+pub data Arms { fewest: Size, most: Size, mean: F64 }
+
+// Returns a power that Fisher's test doesn't pass with any of these groups. It takes the counts
+// from the sizes that set them furthest apart, and the null from those that make them the most
+// surprising. That's close to the true powers while the sizes differ by few expected events.
+pub fn fisher_bound(a: Arms, b: Arms, alpha: F64) -> F64 {
+  // The test is the same on the observations that have no event, and those may be the rare ones.
+  (x, y) = if a.mean + b.mean > 1.0 { (a.opposite(), b.opposite()) } else { (a, b) }
+  (low, high) = if x.mean <= y.mean { (x, y) } else { (y, x) }
+  high_counts = counts.binomial(high.most, high.mean)
+  if low.mean == high.mean or high_counts.last() > high.fewest { return 1.0 }
+
+  null = Null { low_size: low.most, high_size: high.fewest, can_recur: false }
+  power(null, counts.binomial(low.fewest, low.mean), high_counts, alpha).actual + rounding
+}
+
+fn Arms.opposite(self) -> Arms { Arms { ..self, mean: 1.0 - @mean } }
+
+// Does the same for the conditional test of two Poisson rates.
+pub fn poisson_bound(a: Arms, b: Arms, alpha: F64) -> F64 {
+  (low, high) = if a.mean <= b.mean { (a, b) } else { (b, a) }
+  null = Null { low_size: low.most, high_size: high.fewest, can_recur: true }
+  power(
+    null,
+    counts.poisson(F64(low.fewest) * low.mean),
+    counts.poisson(F64(high.most) * high.mean),
+    alpha,
+  ).actual + rounding
+}
+
+// A bound is summed apart from the powers that it covers, so it leaves this much for rounding.
+const rounding = 1e-12
+
 // Sums the chances of the significant outcomes, a count of the low group at a time.
 fn power(null: Null, low: Counts, high: Counts, alpha: F64) -> Power {
   // A p-value of exactly alpha is significant, and rounding mustn't say otherwise.

@@ -91,3 +91,27 @@ test "a ceiling is above every smaller study's power" (
     expect smaller.actual <= smaller.ceiling <= larger.ceiling + 1e-12
   }
 }
+
+type Extra = Int where 0 <= it <= 4
+
+test "a bound is above the power of all the groups that it covers" (
+  kind: Kind,
+  m: Few,
+  n: Few,
+  p: Percent,
+  q: Percent,
+  level: Level,
+  more_m: Extra,
+  more_n: Extra,
+) {
+  a = Arms { fewest: m, most: m + more_m, mean: F64(p) / 100.0 }
+  b = Arms { fewest: n, most: n + more_n, mean: F64(q) / 100.0 }
+  bound = match kind {
+    :proportions => fisher_bound(a, b, level.alpha)
+    :rates => poisson_bound(a, b, level.alpha)
+  }
+
+  for i in a.fewest..=a.most {
+    for j in b.fewest..=b.most { expect kind.power(i, p, j, q, level).actual <= bound }
+  }
+}

@@ -3,32 +3,65 @@
 
 import ./bisection
 
-// Returns the first size up to `last` that reaches the target. `is_hopeless` is a shortcut that
-// may only be true of a size if neither it nor any smaller one reaches the target.
+// Ruling out a run costs as much as trying a size, so it isn't worth asking about shorter ones.
+const shortest_run = 16
+
+// Returns the first size up to `last` that reaches the target. It has two shortcuts. `is_hopeless`
+// may only be true of a size if neither it nor any smaller one reaches the target, and
+// `is_ruled_out` of a run of sizes if none does from its first through its last.
 pub fn smallest(
   last: Int,
   reaches: pure fn(Int) -> Bool uses nothing,
   is_hopeless: pure fn(Int) -> Bool uses nothing,
+  is_ruled_out: pure fn(Int, Int) -> Bool uses nothing,
 ) -> Int? {
   require last >= 1
 
-  spec is_shortcut_sound = every size in 1..=last {
+  spec is_hopeless_sound = every size in 1..=last {
     if is_hopeless(size) {
       every smaller in 1..=size { not reaches(smaller) }
     }
   }
 
+  spec are_runs_sound = every from in 1..=last {
+    every through in from..=last {
+      if is_ruled_out(from, through) {
+        every size in from..=through { not reaches(size) }
+      }
+    }
+  }
+
   claim if result is some(size) { 1 <= size <= last and reaches(size) }
-  claim if is_shortcut_sound {
+  claim if is_hopeless_sound and are_runs_sound {
     every size in 1..(result else last + 1) { not reaches(size) }
   }
 
   start = try first_hopeful(last, is_hopeless)
-  for skipped in start - 1..last {
-    // The shortcut vouches for the sizes before `start`, and this loop for the rest.
-    invariant every size in start..=skipped { not reaches(size) }
+  var done = start - 1, run = shortest_run
+  while done < last {
+    // The first shortcut vouches for the sizes before `start`, and this loop for the rest.
+    invariant start - 1 <= done <= last and run >= 1
+    invariant if are_runs_sound {
+      every size in start..=done { not reaches(size) }
+    }
 
-    if reaches(skipped + 1) { return skipped + 1 }
+    decreases (last - done, run)
+
+    through = done + min(run, last - done)
+    if is_ruled_out(done + 1, through) {
+      run *= 2
+    } else if run > shortest_run {
+      run /= 2
+      continue
+    } else {
+      for skipped in done..through {
+        invariant every size in done + 1..=skipped { not reaches(size) }
+
+        if reaches(skipped + 1) { return skipped + 1 }
+      }
+    }
+
+    done = through
   }
 
   none
