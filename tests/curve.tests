@@ -83,3 +83,9 @@ test "unequal groups are noted" {
   expect plan(Study { ..means, ratio: ratio(4, 6) }, 0.5).notes.map(note => "{note}")
     == ["The groups are unequal, with exactly 2 control to every 3 treatment."]
 }
+
+test "a dip that's half a billion sizes wide is noted, without listing them all" {
+  study = Study { ..rates(4e-11), ratio: ratio(1, 100) }
+  found = smallest_effect(study, max_count / 2)
+  expect found.shortfalls.size > 0 and found.curve.size < 200_000
+}
