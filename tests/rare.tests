@@ -1,6 +1,6 @@
 // Studies of rare events, which have few counts to sum but a great many sizes to search.
 
-import samplesize { Study, max_count, plan, power }
+import samplesize { Study, max_count, plan, power, smallest_effect }
 import ./helpers { groups, proportions, rates, ratio }
 
 test "a rate of one in a billion is planned without trying every size" {
@@ -63,4 +63,24 @@ test "any study of very rare events is planned in time" (case: Case) {
 test "a plan for rare events is the first size that reaches the target" (case: Case) {
   (study, difference) = case.at(512.0)
   expect_first(study, difference, max_count)
+}
+
+data Lopsided {
+  events: Int where 1 <= it <= 400,
+  digits: Int where 5 <= it <= 11,
+  share: Int where 50 <= it <= 2000,
+  target_percent: Int where 30 <= it <= 90,
+}
+
+test "a curve stays short and crosses each dip, at any size and in any ratio" (case: Lopsided) {
+  total = 10.pow(case.digits)
+  study = Study {
+    ..rates(F64(case.events) / F64(total)),
+    ratio: ratio(1, case.share),
+    target_power: F64(case.target_percent) / 100.0,
+  }
+
+  found = smallest_effect(study, total)
+  expect found.curve.size < 200_000
+  expect found.curve.last() is some(largest) and largest.power >= study.target_power
 }
