@@ -2,8 +2,12 @@
 
 part of samplesize
 
+// A dip can be billions of sizes wide. So only this many sizes after the answer are tried one by
+// one, then every second size for as far again, then every third, and so on.
+const close_sizes = 10_000
+
 // Returns points in order of size, from near 0 to about twice `steps`. They're a tenth of `steps`
-// apart, except where the power might dip below the target again. There, every size is tried.
+// apart, except where the power might dip below the target again. There, they're close together.
 fn Study.curve(self, difference: F64, steps: Int, last: Int) -> List<Point> {
   require steps >= 1
   proved require has_design(self)
@@ -41,8 +45,9 @@ fn Study.curve(self, difference: F64, steps: Int, last: Int) -> List<Point> {
 
     point = @point_at(difference, size)
     curve.push(point)
-    if point.power < @target_power { checked_through = size + max(look_ahead, 1) }
-    size += if size < checked_through { 1 } else { spacing }
+    close_spacing = 1 + (size - steps) / close_sizes
+    if point.power < @target_power { checked_through = size + max(look_ahead, close_spacing) }
+    size += if size < checked_through { close_spacing } else { spacing }
   }
 
   curve
@@ -52,7 +57,8 @@ fn Study.curve(self, difference: F64, steps: Int, last: Int) -> List<Point> {
 fn Study.look_ahead(self, steps: Int) -> Int {
   match @test() {
     :student_t | :cluster_t => 0
-    // Its significant outcomes depend only on the ratio, which rounded dropouts move a little.
+    // Its significant outcomes depend only on the ratio, which rounded dropouts move a little. Very
+    // unequal groups also have wide dips further on, which are left to the samples.
     :conditional_poisson => 20
     // The widest dips are for proportions near one half. At the usual powers, they last about half
     // the square root of the size.

@@ -67,7 +67,7 @@ pub Note is Shown {
       :dropouts(lost, analyzed) =>
         "The sizes allow for {lost} dropouts, which leaves {analyzed} to analyze. "
           + "The power is for exactly that many."
-      :zigzag(count, largest, lowest_power) => "Power zigzags with size. It falls short at {count.with_noun("larger size")}, up to {largest}, "
+      :zigzag(count, largest, lowest_power) => "Power zigzags with size. It falls short at {count.with_commas()} of the larger sizes checked, up to {largest}, "
         + "and drops as low as {power_text(lowest_power)}. Every size checked above that reaches the target."
     }
   }

@@ -19,7 +19,7 @@ test "larger sizes that fall short are listed and noted" {
   found = plan(proportions(0.4), 0.2)
   expect found.shortfalls.map(point => point.groups.control) == [103, 104, 105, 106, 107]
   expect found.notes.map(note => "{note}") == [
-    "Power zigzags with size. It falls short at 5 larger sizes, up to 107 control and 107 treatment, "
+    "Power zigzags with size. It falls short at 5 of the larger sizes checked, up to 107 control and 107 treatment, "
       + "and drops as low as 77.49%. Every size checked above that reaches the target.",
   ]
 }
