@@ -6,6 +6,13 @@
   for 80% at a peak of a zigzag, and to 69% in a tiny study (README.md has both examples). If the
   spec's "always reach" means that average, those plans are too small. Planning for it would take a
   sum over every pair of sizes that could be left, at each size that's tried.
+- **Should a low power for clustered counts be refused?** With few events, the approximation for
+  clustered proportions and rates overstates a power under about 70%, which breaks rule 1: a plan for
+  30% can have 5% (README.md has the example). We give the plan, with a note that warns of this. The
+  other choices are to refuse such targets, or to assume a distribution for the clusters and sum it.
+- **Is it right to err large for clustered proportions?** We plan with the variance of the overall
+  proportion, which keeps rule 1 at the cost of rule 3: a very large difference gets some clusters
+  more than it needs. Each group's own variance gives smaller plans, which fall up to 14 points short.
 - **Which studies?** The spec doesn't say. A study here has two independent groups, a control and a
   treatment, and asks whether they differ. Paired, one-sample and non-inferiority designs are left out.
 - **Which tests will the study use?** We assume Student's t test for means, Fisher's exact test for

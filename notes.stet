@@ -63,7 +63,7 @@ pub Note is Shown {
           + "Clustering multiplies the variance by {design_effect.to_fixed(2)}."
       :approximated =>
         "Exact tests don't hold for clusters, so the power is a normal approximation. "
-          + "It's rough if each cluster has few events."
+          + "With few events it's rough, and a power under 70% can be much too high."
       :dropouts(lost, analyzed) =>
         "The sizes allow for {lost} dropouts, which leaves {analyzed} to analyze. "
           + "The power is for exactly that many."

@@ -180,3 +180,11 @@ test "an unweighted test on small, uneven clusters has less power than the plan"
   expect "{found}".contains("with 80.29% power, by a weighted t test on the clusters.")
   expect detection_rate(study, found, :equal).is_near(0.76, noise)
 }
+
+// README.md gives this one too, as the reason for the note on approximations.
+test "with few events, a low power for clustered proportions is much too high" {
+  study = Study { ..clustered(proportions(0.0), 2, 0.1), ratio: ratio(1, 3), target_power: 0.3 }
+  found = plan(study, 0.1)
+  expect found.notes.has(:approximated)
+  expect detection_rate(study, found, :precision).is_near(0.05, noise)
+}
