@@ -3,9 +3,10 @@
 ## Open questions about the spec
 - **Which dropouts does rule 1 cover?** A plan reaches the power when each group loses its expected
   number, rounded up, and its note says so. Averaged over random dropouts it can fall short: to 78.4%
-  for 80% at a peak of a zigzag, and to 69% in a tiny study (README.md has both examples). If the
-  spec's "always reach" means that average, those plans are too small. Planning for it would take a
-  sum over every pair of sizes that could be left, at each size that's tried.
+  for 80% at a peak of a zigzag, to 69% in a tiny study, and to 66.5% in a ratio of 19 to 1
+  (README.md has the examples). If the spec's "always reach" means that average, those plans are too
+  small. Planning for it would take a sum over every pair of sizes that could be left, at each size
+  that's tried.
 - **Should a low power for clustered counts be refused?** With few events, the approximation for
   clustered proportions and rates overstates a power under about 70%, which breaks rule 1: a plan for
   30% can have 5% (README.md has the example). We give the plan, with a note that warns of this. The
@@ -24,6 +25,9 @@
   for the plain test, and ask a team that weights to enroll more than it needs.
 - **Which size is the answer when power zigzags?** We give the smallest that reaches the power, and
   note the larger ones that don't. The other choice was the first size after the last dip.
+- **How many larger sizes should be checked?** We check those just past the answer, and sample the
+  rest. With rare events in a ratio of 1 to 50 or beyond, the samples can miss a whole dip of a
+  point or so. Finding them all would take far more points on each curve.
 - **Do whole clusters drop out?** We assume that they don't. Observations drop out one by one, at
   random, and as often in both groups. A small cluster can still lose everyone by chance, which is
   only allowed for in that a group never has more clusters than observations left.

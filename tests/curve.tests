@@ -89,3 +89,10 @@ test "a dip that's half a billion sizes wide is noted, without listing them all"
   found = smallest_effect(study, max_count / 2)
   expect found.shortfalls.size > 0 and found.curve.size < 200_000
 }
+
+// README.md gives this example of what the samples can miss.
+test "very unequal groups can dip again, long after the sizes that are checked one by one" {
+  study = Study { ..rates(0.001), ratio: ratio(1, 100) }
+  expect plan(study, 0.0042).groups == groups(1480, 148_000)
+  expect power(study, 0.0042, groups(1600, 160_000)).is_near(0.79, 0.0005)
+}

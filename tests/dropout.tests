@@ -1,4 +1,4 @@
-import samplesize { Study, plan, power }
+import samplesize { Groups, Study, plan, power }
 import ../chance/plain { plain_binomial }
 import ./helpers { groups, means, proportions, rates, ratio }
 
@@ -42,13 +42,13 @@ test "a group that's lost altogether detects nothing" {
 }
 
 // Averages the power over how many could be left in each group, if they drop out at random.
-fn average_power(study: Study, difference: F64, size: Int) -> F64 {
+fn average_power(study: Study, difference: F64, enrolled: Groups) -> F64 {
   complete = Study { ..study, dropout: 0.0 }
   var average = 0.0
-  for control in 1..=size {
-    for treatment in 1..=size {
-      chance = plain_binomial(size, control, 1.0 - study.dropout)
-        * plain_binomial(size, treatment, 1.0 - study.dropout)
+  for control in 1..=enrolled.control {
+    for treatment in 1..=enrolled.treatment {
+      chance = plain_binomial(enrolled.control, control, 1.0 - study.dropout)
+        * plain_binomial(enrolled.treatment, treatment, 1.0 - study.dropout)
       if chance > 1e-8 {
         average += chance * power(complete, difference, groups(control, treatment))
       }
@@ -62,22 +62,29 @@ test "where power is smooth, random dropouts move it by under a point on average
   (base, difference) = each((means, 0.8), (rates(0.5), 0.5))
   study = Study { ..base, dropout: each(0.1, 0.3) }
   found = plan(study, difference)
-  expect average_power(study, difference, found.groups.control).is_near(found.power, 0.01)
+  expect average_power(study, difference, found.groups).is_near(found.power, 0.01)
 }
 
-// The next two are README.md's examples of where the promise stops.
+// The next three are README.md's examples of where the promise stops.
 test "random dropouts can miss a peak in the zigzag, unless the size is past its shortfalls" {
   study = Study { ..proportions(0.4), dropout: 0.1 }
   found = plan(study, 0.2)
   expect found.groups == groups(114, 114) and found.power == plan(proportions(0.4), 0.2).power
-  expect average_power(study, 0.2, 114).is_near(0.784, 0.0005)
+  expect average_power(study, 0.2, groups(114, 114)).is_near(0.784, 0.0005)
   expect found.shortfalls.last()?.groups == groups(119, 119)
-  expect average_power(study, 0.2, 120).is_near(0.8075, 0.0005)
+  expect average_power(study, 0.2, groups(120, 120)).is_near(0.8075, 0.0005)
 }
 
 test "heavy random dropouts cost a tiny study more than the expected ones do" {
   study = Study { ..means, dropout: 0.6 }
   found = plan(study, 2.4)
   expect found.groups == groups(10, 10) and found.analyzed == groups(4, 4)
-  expect average_power(study, 2.4, 10).is_near(0.692, 0.0005)
+  expect average_power(study, 2.4, groups(10, 10)).is_near(0.692, 0.0005)
+}
+
+test "random dropouts can spoil a ratio at which one event is only just significant" {
+  study = Study { ..rates(0.0), sides: :one, ratio: ratio(19, 1), dropout: 0.1 }
+  found = plan(study, 0.1)
+  expect found.groups == groups(361, 19) and found.shortfalls.is_empty()
+  expect average_power(study, 0.1, found.groups).is_near(0.665, 0.0005)
 }
