@@ -28,6 +28,11 @@
 - **How many larger sizes should be checked?** We check those just past the answer, and sample the
   rest. With rare events in a ratio of 1 to 50 or beyond, the samples can miss a whole dip of a
   point or so. Finding them all would take far more points on each curve.
+- **How long may a huge study take?** The spec doesn't say. With common events, an exact test takes
+  time in proportion to its size, which is minutes for a billion observations and days for 10^12.
+  The other choices are a lower limit for exact tests, or a normal approximation above some size.
+- **Should clusters of one keep their correlation, for rates?** We ignore it, with no note. With
+  clusters of two, a correlation of 0.5 triples the plan, and the same model would double it for one.
 - **Do whole clusters drop out?** We assume that they don't. Observations drop out one by one, at
   random, and as often in both groups. A small cluster can still lose everyone by chance, which is
   only allowed for in that a group never has more clusters than observations left.
