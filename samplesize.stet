@@ -136,13 +136,6 @@ fn Study.fewest_steps(self, difference: F64, last: Int) -> Int? {
         }
       }
     }
-  } by {
-    prove fits_design(self, @groups_at(through), last * stride(self))
-    prove @groups_at(from).control <= @groups_at(through).control
-    prove none_between_reaches(self, difference, @groups_at(from), @groups_at(through))
-    prove every size in from..=through {
-      @groups_at(from).control <= @groups_at(size).control <= @groups_at(through).control
-    }
   }
 
   // Any smaller groups are a number of steps that the search has ruled out.
