@@ -11,31 +11,8 @@
   clustered proportions and rates overstates a power under about 70%, which breaks rule 1: a plan for
   30% can have 5% (README.md has the example). We give the plan, with a note that warns of this. The
   other choices are to refuse such targets, or to assume a distribution for the clusters and sum it.
-- **Is it right to err large for clustered proportions?** We plan with the variance of the overall
-  proportion, which keeps rule 1 at the cost of rule 3: a very large difference gets some clusters
-  more than it needs. Each group's own variance gives smaller plans, which fall up to 14 points short.
-- **Which studies?** The spec doesn't say. A study here has two independent groups, a control and a
-  treatment, and asks whether they differ. Paired, one-sample and non-inferiority designs are left out.
-- **Which tests will the study use?** We assume Student's t test for means, Fisher's exact test for
-  proportions and the exact conditional Poisson test for rates. Exact tests don't hold for clustered
-  data, so every clustered study is planned for a t test with a design effect.
-- **Will uneven clusters be weighted?** We assume so, and the plan names its test as weighted. A team
-  that runs a plain t test on the means of small clusters with dropouts gets less power than it asked
-  for: 76% for 80% in README.md's example, and 72% with heavy dropouts. The other choice was to plan
-  for the plain test, and ask a team that weights to enroll more than it needs.
-- **Which size is the answer when power zigzags?** We give the smallest that reaches the power, and
-  note the larger ones that don't. The other choice was the first size after the last dip.
-- **How many larger sizes should be checked?** We check those just past the answer, and sample the
-  rest. With rare events in a ratio of 1 to 50 or beyond, the samples can miss a whole dip of a
-  point or so. Finding them all would take far more points on each curve.
-- **How long may a huge study take?** The spec doesn't say. With common events, an exact test takes
-  time in proportion to its size, which is minutes for a billion observations and days for 10^12.
-  The other choices are a lower limit for exact tests, or a normal approximation above some size.
 - **Should clusters of one keep their correlation, for rates?** We ignore it, with no note. With
   clusters of two, a correlation of 0.5 triples the plan, and the same model would double it for one.
-- **Do whole clusters drop out?** We assume that they don't. Observations drop out one by one, at
-  random, and as often in both groups. A small cluster can still lose everyone by chance, which is
-  only allowed for in that a group never has more clusters than observations left.
 
 ## Rules that must always hold
 1. The sizes that I'm given reach the power that I asked for, even after dropouts.
@@ -47,6 +24,17 @@
 7. An input that makes no sense is refused by name, and never turned into a number.
 
 ## Other rules
+- A study has two independent groups, a control and a treatment, and asks whether they differ.
+- It's planned for Student's t test on means, Fisher's exact test on proportions, or the exact
+  conditional test on Poisson rates. Every clustered study is planned for a t test with a design effect.
+- The test on clusters weights uneven ones, and the plan names it as weighted.
+- Observations drop out one by one, at random, and as often in both groups. No whole cluster is lost,
+  except that a group never has more clusters than observations left.
+- Clustered proportions err large. That keeps rule 1 at the cost of rule 3, since a very large
+  difference gets some clusters more than it needs.
+- Where power zigzags, the answer is the smallest size that reaches the target.
+- The sizes just past the answer are checked one by one, and the rest of the curve is sampled.
+- An exact test stays exact at any size, however long that takes, and has no lower limit of its own.
 - A ratio is reduced to its lowest terms, so 50:50 is planned as 1:1.
 - Clusters of one are planned as if there were no clusters.
 - A t test needs two observations, or two clusters, in each group. With fewer, its power is 0.
