@@ -51,6 +51,16 @@ test "clusters of one change nothing" {
   expect plan(clustered(study, 1, 0.7), 0.2) == plan(study, 0.2)
 }
 
+test "rates in clusters of one keep their correlation" {
+  found = plan(clustered(rates(2.0), 1, 0.5), 0.5)
+  expect found.groups == groups(284, 284) and found.power.is_near(0.80066, 5e-6)
+  expect found.test == :cluster_t
+  expect found.notes == [:clustered(1, groups(284, 284), 2.0), :approximated]
+
+  uncorrelated = plan(clustered(rates(2.0), 1, 0.0), 0.5)
+  expect uncorrelated.groups == groups(145, 145) and uncorrelated.test == :conditional_poisson
+}
+
 test "no number of observations makes up for having one cluster in a group" {
   study = clustered(means, 1000, 0.0)
   expect power(study, 5.0, groups(1000, 9000)) == 0.0
