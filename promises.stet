@@ -33,10 +33,17 @@ spec fn reports_shortfalls(study: Study, found: Plan) -> Bool {
   ) and found.notes.any(note => note is :zigzag(_, _, _)) == (found.shortfalls.size > 0)
 }
 
+// Clusters matter if they hold observations together, or if they add to the variance of a single
+// one. That's only so for a count, since a mean's variance is given and a proportion's is fixed.
+spec fn do_clusters_matter(study: Study) -> Bool {
+  clusters = study.clusters else return false
+  clusters.size > 1 or (study.outcome is :rates(_, _) and clusters.correlation > 0.0)
+}
+
 spec fn notes_adjustments(study: Study, notes: [Note]) -> Bool {
   opaque
 
-  has_clusters = study.clusters is some(clusters) and clusters.size > 1
+  has_clusters = do_clusters_matter(study)
   notes.any(note => note is :unequal_groups(_)) == (study.ratio.control != study.ratio.treatment)
     and notes.any(note => note is :clustered(_, _, _)) == has_clusters
     and notes.any(note => note is :approximated)
@@ -203,7 +210,7 @@ spec fn is_only_just_detected(study: Study, found: Plan) -> Bool {
 }
 
 spec fn names_test(study: Study, named: Test) -> Bool {
-  has_clusters = study.clusters is some(clusters) and clusters.size > 1
+  has_clusters = do_clusters_matter(study)
   match named {
     :student_t => not has_clusters and study.outcome is :means(_)
     :fisher_exact => not has_clusters and study.outcome is :proportions(_)

@@ -167,6 +167,33 @@ test "a plan for clustered proportions reaches its target, however large the dif
   expect detection_rate(study, found, :precision) > study.target_power - noise
 }
 
+// These rates are high enough that no cluster's own rate is drawn below 0.
+data RateTrial {
+  control: Int where 0 <= it <= 4,
+  treatment: Int where 0 <= it <= 4,
+  treatment_share: Int where 1 <= it <= 3,
+  cluster_size: Int where 1 <= it <= 4,
+  correlation_tenths: Int where 1 <= it <= 5,
+  target_percent: Int where 70 <= it <= 99,
+}
+
+test "a plan for correlated rates reaches its target, in clusters of any size" (trial: RateTrial) {
+  if trial.treatment == trial.control { return }
+
+  study = Study {
+    ..clustered(
+      rates(F64(trial.control)),
+      trial.cluster_size,
+      F64(trial.correlation_tenths) / 10.0,
+    ),
+    ratio: ratio(1, trial.treatment_share),
+    target_power: F64(trial.target_percent) / 100.0,
+  }
+
+  found = plan(study, F64(trial.treatment - trial.control))
+  expect detection_rate(study, found, :precision) > study.target_power - noise
+}
+
 test "a high correlation makes the power of uneven clusters err low" {
   study = Study { ..clustered(means, 4, 0.5), dropout: 0.6 }
   found = plan(study, 0.5)

@@ -29,7 +29,9 @@ fn model_power(study: Study, difference: F64, enrolled: Groups) -> F64 {
     (control, treatment) = (Arm { size: m, mean: x }, Arm { size: n, mean: y })
     (low, high) = if x <= y { (control, treatment) } else { (treatment, control) }
     if study.outcome is :proportions(_) { return plain_fisher(low, high, level) }
-    if study.outcome is :rates(_, _) { return plain_poisson(low, high, level) }
+    if study.outcome is :rates(_, _) and clusters.correlation == 0.0 {
+      return plain_poisson(low, high, level)
+    }
   }
 
   control_units = min(enrolled.control / clusters.size, m)
