@@ -11,8 +11,6 @@
   clustered proportions and rates overstates a power under about 70%, which breaks rule 1: a plan for
   30% can have 5% (README.md has the example). We give the plan, with a note that warns of this. The
   other choices are to refuse such targets, or to assume a distribution for the clusters and sum it.
-- **Should clusters of one keep their correlation, for rates?** We ignore it, with no note. With
-  clusters of two, a correlation of 0.5 triples the plan, and the same model would double it for one.
 
 ## Rules that must always hold
 1. The sizes that I'm given reach the power that I asked for, even after dropouts.
@@ -22,6 +20,7 @@
 5. If my target can't be reached, I'm told so, and I'm never handed a plan that misses it.
 6. Each adjustment that was made to my study comes with a note.
 7. An input that makes no sense is refused by name, and never turned into a number.
+8. A correlation that matters to my study is never ignored.
 
 ## Other rules
 - A study has two independent groups, a control and a treatment, and asks whether they differ.
@@ -36,7 +35,6 @@
 - The sizes just past the answer are checked one by one, and the rest of the curve is sampled.
 - An exact test stays exact at any size, however long that takes, and has no lower limit of its own.
 - A ratio is reduced to its lowest terms, so 50:50 is planned as 1:1.
-- Clusters of one are planned as if there were no clusters.
 - A t test needs two observations, or two clusters, in each group. With fewer, its power is 0.
 - A p-value of exactly alpha is significant.
 - Clustered proportions and rates are planned with the true standard error, or with the one that

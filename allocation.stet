@@ -11,8 +11,11 @@ fn Ratio.total(self) -> Int { @control + @treatment }
 
 fn Study.cluster_size(self) -> Int { @clusters?.size else 1 }
 
-// Clusters of one are just observations.
-fn Study.is_clustered(self) -> Bool { @cluster_size() > 1 }
+// Clusters of one are just observations, unless their correlation adds to the variance of a count.
+fn Study.is_clustered(self) -> Bool {
+  clusters = @clusters else return false
+  clusters.size > 1 or (@outcome is :rates(_, _) and clusters.correlation > 0.0)
+}
 
 fn Study.cluster_counts(self, groups: Groups) -> Groups {
   Groups {

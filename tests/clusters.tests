@@ -46,9 +46,9 @@ test "clustered means aren't called approximate" {
   expect plan(clustered(means, 20, 0.05), 0.4).notes is [:clustered(20, _, _)]
 }
 
-test "clusters of one change nothing" {
-  study = each(means, proportions(0.4), rates(0.5))
-  expect plan(clustered(study, 1, 0.7), 0.2) == plan(study, 0.2)
+test "clusters of one change nothing, except for correlated rates" {
+  (study, correlation) = each((means, 0.7), (proportions(0.4), 0.7), (rates(0.5), 0.0))
+  expect plan(clustered(study, 1, correlation), 0.2) == plan(study, 0.2)
 }
 
 test "rates in clusters of one keep their correlation" {
