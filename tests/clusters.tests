@@ -1,4 +1,4 @@
-import samplesize { Study, plan, power }
+import samplesize { Study, plan, power, smallest_effect }
 import ./helpers { clustered, groups, means, proportions, rates, ratio }
 
 // The expected values come from a separate program, which worked from the variance of a cluster's
@@ -71,4 +71,18 @@ test "clustered outcomes that never vary have a power" {
   study = clustered(proportions(0.0), 10, 0.1)
   expect power(study, 1.0, groups(20, 20)) == 1.0
   expect power(study, 0.0, groups(20, 20)) <= study.alpha
+}
+
+test "a target under 70% is refused for clustered proportions" {
+  study = Study { ..clustered(proportions(0.0), 2, 0.1), ratio: ratio(1, 3) }
+  expect plan(Study { ..study, target_power: each(0.3, 0.699) }, 0.1) fails :invalid(:target_power)
+  expect plan(Study { ..study, target_power: 0.7 }, 0.1).groups == groups(64, 192)
+  expect power(Study { ..study, target_power: 0.3 }, 0.1, groups(22, 66)).is_near(0.30046, 5e-6)
+}
+
+test "it's refused for clustered rates too, with the limit, and not for clustered means" {
+  study = Study { ..clustered(rates(2.0), each(1, 5), 0.1), target_power: 0.5 }
+  message = "{smallest_effect(study, 200)}" catch problem { "{problem}" }
+  expect message.starts_with("the target power must") and message.contains("at least 0.7")
+  expect plan(Study { ..clustered(means, 2, 0.1), target_power: 0.3 }, 0.5).groups == groups(22, 22)
 }
