@@ -43,11 +43,9 @@ spec fn do_clusters_matter(study: Study) -> Bool {
 spec fn notes_adjustments(study: Study, notes: [Note]) -> Bool {
   opaque
 
-  has_clusters = do_clusters_matter(study)
   notes.any(note => note is :unequal_groups(_)) == (study.ratio.control != study.ratio.treatment)
-    and notes.any(note => note is :clustered(_, _, _)) == has_clusters
-    and notes.any(note => note is :approximated)
-      == (has_clusters and study.outcome is not :means(_))
+    and notes.any(note => note is :clustered(_, _, _)) == do_clusters_matter(study)
+    and notes.any(note => note is :approximated) == is_approximate(study)
     and notes.any(note => note is :dropouts(_, _)) == (study.dropout > 0.0)
 }
 

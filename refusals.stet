@@ -9,6 +9,8 @@ spec data Given {
   difference: F64? = none,
   total: Int? = none,
   groups: Groups? = none,
+  // Whether the call answers with a plan, which has to reach the target.
+  is_planning: Bool = false,
 }
 
 spec fn Given.makes_sense(self) -> Bool {
@@ -32,6 +34,7 @@ spec fn Given.breaks(self, input: Input) -> Bool {
     :exposure => study.outcome is :rates(_, exposure) and not is_positive(exposure)
     :alpha => not 1e-100 <= study.alpha < 0.5
     :target_power => not study.alpha < study.target_power < 1.0
+      or (@is_planning and is_approximate(study) and study.target_power < 0.7)
     :ratio => not are_two_sizes(study.ratio.control, study.ratio.treatment)
     :cluster_size => study.clusters is some(clusters)
       and (clusters.size < 1 or is_too_large(clusters, study.ratio))
@@ -41,6 +44,10 @@ spec fn Given.breaks(self, input: Input) -> Bool {
     :groups => @groups is some(groups) and not are_two_sizes(groups.control, groups.treatment)
     :whole_clusters => @groups is some(groups) and not are_whole_clusters(study, groups)
   }
+}
+
+spec fn is_approximate(study: Study) -> Bool {
+  do_clusters_matter(study) and study.outcome is not :means(_)
 }
 
 spec fn is_positive(number: F64) -> Bool { number.is_finite() and number > 0.0 }

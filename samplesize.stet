@@ -19,7 +19,7 @@ pub const default_max_total = 100_000_000
 // `max_total` observations will do.
 pub fn plan(study: Study, difference: F64, max_total: Int = default_max_total) -> Plan
     fails Problem {
-  spec given = Given { study, difference, total: max_total }
+  spec given = Given { study, difference, total: max_total, is_planning: true }
   spec searched = min(max_total, study.countable_total(difference))
 
   claim terminates
@@ -158,7 +158,7 @@ fn Study.fewest_steps(self, difference: F64, last: Int) -> Int? {
 // `:unreachable` if no possible difference will do.
 pub fn smallest_effect(study: Study, total: Int, direction: Direction = :increase) -> Plan
     fails Problem {
-  spec given = Given { study, total }
+  spec given = Given { study, total, is_planning: true }
 
   claim terminates
   claim (fails :invalid(_)) == not given.makes_sense()

@@ -139,6 +139,20 @@ test "a large difference in clustered proportions is detected as often as was as
   expect detection_rate(study, plan(study, 0.6), :precision) > 0.9 - noise
 }
 
+type LowPercent = Int where 6 <= it <= 69
+
+// Any plan has to reach its target. Only the low target may be refused instead.
+fn expect_targets_kept(study: Study, low: LowPercent, difference: F64) {
+  for target_power in [study.target_power, F64(low) / 100.0] {
+    found = plan(Study { ..study, target_power }, difference) catch problem {
+      expect problem == :invalid(:target_power) and target_power < study.target_power
+      continue
+    }
+
+    expect detection_rate(study, found, :precision) > target_power - noise
+  }
+}
+
 type Tenths = Int where 0 <= it <= 10
 
 data Trial {
@@ -152,6 +166,7 @@ data Trial {
 
 test "a plan for clustered proportions reaches its target, however large the difference" (
   trial: Trial,
+  low: LowPercent,
 ) {
   // Small differences take too long to simulate here, so the tests above have those.
   if (trial.treatment - trial.control).abs() < 3 { return }
@@ -163,8 +178,7 @@ test "a plan for clustered proportions reaches its target, however large the dif
     target_power: F64(trial.target_percent) / 100.0,
   }
 
-  found = plan(study, F64(trial.treatment) / 10.0 - control)
-  expect detection_rate(study, found, :precision) > study.target_power - noise
+  expect_targets_kept(study, low, F64(trial.treatment) / 10.0 - control)
 }
 
 // These rates are high enough that no cluster's own rate is drawn below 0.
@@ -177,7 +191,10 @@ data RateTrial {
   target_percent: Int where 70 <= it <= 99,
 }
 
-test "a plan for correlated rates reaches its target, in clusters of any size" (trial: RateTrial) {
+test "a plan for correlated rates reaches its target, in clusters of any size" (
+  trial: RateTrial,
+  low: LowPercent,
+) {
   if trial.treatment == trial.control { return }
 
   study = Study {
@@ -190,8 +207,7 @@ test "a plan for correlated rates reaches its target, in clusters of any size" (
     target_power: F64(trial.target_percent) / 100.0,
   }
 
-  found = plan(study, F64(trial.treatment - trial.control))
-  expect detection_rate(study, found, :precision) > study.target_power - noise
+  expect_targets_kept(study, low, F64(trial.treatment - trial.control))
 }
 
 test "a high correlation makes the power of uneven clusters err low" {
