@@ -7,10 +7,6 @@
   (README.md has the examples). If the spec's "always reach" means that average, those plans are too
   small. Planning for it would take a sum over every pair of sizes that could be left, at each size
   that's tried.
-- **Should a low power for clustered counts be refused?** With few events, the approximation for
-  clustered proportions and rates overstates a power under about 70%, which breaks rule 1: a plan for
-  30% can have 5% (README.md has the example). We give the plan, with a note that warns of this. The
-  other choices are to refuse such targets, or to assume a distribution for the clusters and sum it.
 
 ## Rules that must always hold
 1. The sizes that I'm given reach the power that I asked for, even after dropouts.

@@ -12,6 +12,9 @@ fn Study.test(self) -> Test {
   }
 }
 
+// Clustered counts have no exact test, so they're treated as normal.
+fn Study.is_approximated(self) -> Bool { @is_clustered() and @outcome is not :means(_) }
+
 fn Study.point_at(self, difference: F64, steps: Int) -> Point {
   groups = @groups_at(steps)
   Point { groups, power: @chance(difference, groups).actual }

@@ -31,8 +31,9 @@ fn Study.notes(self, groups: Groups, unused: Int, shortfalls: [Point]) -> List<N
 
   if @is_clustered() {
     notes.push(:clustered(@cluster_size(), @cluster_counts(groups), @design_effect()))
-    if @outcome is not :means(_) { notes.push(:approximated) }
   }
+
+  if @is_approximated() { notes.push(:approximated) }
 
   if @dropout > 0.0 {
     analyzed = @analyzed(groups)

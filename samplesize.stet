@@ -58,6 +58,7 @@ pub fn plan(study: Study, difference: F64, max_total: Int = default_max_total) -
   study.check()
   study.check_difference(difference)
   demand(1 <= max_total <= max_count, :total)
+  study.check_plannable()
   if difference == 0.0 { fail :unreachable(:no_difference) }
 
   allowed = study.steps_within(max_total)
@@ -188,6 +189,7 @@ pub fn smallest_effect(study: Study, total: Int, direction: Direction = :increas
 
   study.check()
   demand(1 <= total <= max_count, :total)
+  study.check_plannable()
   steps = study.steps_within(total)
   groups = study.groups_at(steps)
   if not study.can_test(groups) { fail :unreachable(:too_few(groups)) }

@@ -91,6 +91,13 @@ fn Study.check(self) fails Problem {
   }
 }
 
+// With few events, an approximate power under this can be much too high.
+const min_approximate_target = 0.7
+
+fn Study.check_plannable(self) fails Problem {
+  demand(not @is_approximated() or @target_power >= min_approximate_target, :target_power)
+}
+
 fn Study.check_difference(self, difference: F64) fails Problem {
   match @outcome {
     :means(_) => demand(difference.is_finite(), :difference)

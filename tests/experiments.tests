@@ -4,7 +4,7 @@
 import math
 import random { Rng }
 import samplesize { Clusters, Plan, Study, plan }
-import ./helpers { clustered, means, proportions, rates, ratio }
+import ./helpers { clustered, groups, means, proportions, rates, ratio }
 
 // How much each cluster's mean counts in the t test. Its precision is the inverse of its variance.
 type Weighting = equal | precision
@@ -226,8 +226,11 @@ test "an unweighted test on small, uneven clusters has less power than the plan"
 
 // README.md gives this one too, as the reason for the note on approximations.
 test "with few events, a low power for clustered proportions is much too high" {
-  study = Study { ..clustered(proportions(0.0), 2, 0.1), ratio: ratio(1, 3), target_power: 0.3 }
+  study = Study { ..clustered(proportions(0.0), 2, 0.1), ratio: ratio(1, 3), target_power: 0.7 }
   found = plan(study, 0.1)
-  expect found.notes.has(:approximated)
-  expect detection_rate(study, found, :precision).is_near(0.05, noise)
+  expect found.notes.has(:approximated) and found.curve.any(point => point.power < 0.3)
+
+  // `power` gives these groups 30%.
+  smaller = Plan { ..found, groups: groups(22, 66) }
+  expect detection_rate(study, smaller, :precision).is_near(0.05, noise)
 }

@@ -3,7 +3,7 @@
 
 import samplesize { Clusters, Direction, Outcome, Plan, Sides, Study, max_count }
 import samplesize { plan, power, smallest_effect }
-import ./helpers { groups, ratio }
+import ./helpers { groups, plannable, ratio }
 
 const least = 5e-324
 const almost_one = 1.0 - F64.epsilon() / 2.0
@@ -103,7 +103,7 @@ test "an extreme study's power is a chance" (extreme: Extreme, control: Count, t
 }
 
 test "an extreme study is planned, or told why not" (extreme: Extreme) {
-  found = plan(extreme.study(), extreme.difference(), extreme.total()) catch problem {
+  found = plan(plannable(extreme.study()), extreme.difference(), extreme.total()) catch problem {
     expect problem is not :invalid(_) and not "{problem}".contains("NaN")
     return
   }
@@ -115,7 +115,7 @@ test "an extreme study's smallest effect is one that `power` accepts" (
   extreme: Extreme,
   direction: Direction,
 ) {
-  study = extreme.study()
+  study = plannable(extreme.study())
   found = smallest_effect(study, extreme.total(), direction) catch problem {
     expect problem is not :invalid(_) and not "{problem}".contains("NaN")
     return

@@ -3,7 +3,7 @@
 
 import samplesize { Direction, Groups, Outcome, Plan, Problem, Study }
 import samplesize { plan, power, smallest_effect }
-import ./helpers { clustered, groups, means, proportions, rates, ratio }
+import ./helpers { clustered, groups, means, plannable, proportions, rates, ratio }
 import ./model { expect_model_power }
 
 type Kind = mean | proportion | rate
@@ -109,7 +109,7 @@ fn with_variance_times(study: Study, factor: F64, size: Int) -> Study {
 test "the noted design effect is all that the correlation costs" (case: Case, is_rate: Bool) {
   size = case.cluster_size + 1
   base = Case { ..case, kind: if is_rate { :rate } else { :mean } }.study()
-  study = clustered(base, size, F64(case.treatment) / 21.0)
+  study = plannable(clustered(base, size, F64(case.treatment) / 21.0))
   found = smallest_effect(study, 1000)
   some(:clustered(_, _, factor)) = found.notes.first_where(note => note is :clustered(_, _, _))
     else panic("clusters are always noted")
@@ -119,7 +119,7 @@ test "the noted design effect is all that the correlation costs" (case: Case, is
 }
 
 test "a plan is the first size that reaches the target, and unreachable if none does" (case: Case) {
-  (study, difference) = (case.study(), case.difference())
+  (study, difference) = (plannable(case.study()), case.difference())
   var first: Groups? = none
   for tried in reverse case.allowed_groups() {
     if power(study, difference, tried) >= study.target_power { first = tried }
@@ -138,7 +138,7 @@ test "the smallest effect uses all the room, and no smaller one is detected" (
   case: Case,
   direction: Direction,
 ) {
-  study = case.study()
+  study = plannable(case.study())
   largest = case.allowed_groups().last() else {
     expect smallest_effect(study, case.total, direction) fails :unreachable(:no_room(_))
     return

@@ -16,3 +16,19 @@ pub fn ratio(control: Int, treatment: Int) -> Ratio { Ratio { control, treatment
 pub fn clustered(study: Study, size: Int, correlation: F64) -> Study {
   Study { ..study, clusters: Clusters { size, correlation } }
 }
+
+// Raises the target to 70% for clustered proportions and rates, which aren't planned for less.
+pub fn plannable(study: Study) -> Study {
+  clusters = study.clusters else return study
+  is_limited = match study.outcome {
+    :means(_) => false
+    :proportions(_) => clusters.size > 1
+    :rates(_, _) => clusters.size > 1 or clusters.correlation > 0.0
+  }
+
+  if is_limited {
+    Study { ..study, target_power: max(study.target_power, 0.7) }
+  } else {
+    study
+  }
+}
