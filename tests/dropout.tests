@@ -88,3 +88,14 @@ test "random dropouts can spoil a ratio at which one event is only just signific
   expect found.groups == groups(361, 19) and found.shortfalls.is_empty()
   expect average_power(study, 0.1, found.groups).is_near(0.665, 0.0005)
 }
+
+test "a plan whose average over random dropouts is under the target says so" {
+  (study, difference, shown) = each(
+    (Study { ..rates(0.0), sides: :one, ratio: ratio(19, 1), dropout: 0.1 }, 0.1, "66.51%"),
+    (Study { ..proportions(0.4), dropout: 0.1 }, 0.2, "78.43%"),
+    (Study { ..means, dropout: 0.6 }, 2.4, "69.21%"),
+  )
+  found = plan(study, difference)
+  expect "{found}".contains(shown)
+  expect found.notes.any(note => "{note}".contains("under the target"))
+}
