@@ -1,4 +1,4 @@
-import samplesize { Groups, Study, plan, power }
+import samplesize { Direction, Groups, Study, plan, power, smallest_effect }
 import ../chance/plain { plain_binomial }
 import ./helpers { groups, means, proportions, rates, ratio }
 
@@ -98,4 +98,46 @@ test "a plan whose average over random dropouts is under the target says so" {
   found = plan(study, difference)
   expect "{found}".contains(shown)
   expect found.notes.any(note => "{note}".contains("under the target"))
+}
+
+type Kind = mean | proportion | rate
+
+data Case {
+  kind: Kind,
+  control_tenths: Int where 0 <= it <= 10,
+  control_share: Int where 1 <= it <= 19,
+  treatment_share: Int where 1 <= it <= 3,
+  dropout_percent: Int where 1 <= it <= 70,
+  target_percent: Int where 10 <= it <= 95,
+  is_one_sided: Bool,
+  total: Int where 22 <= it <= 70,
+}
+
+fn Case.study(self) -> Study {
+  control = F64(@control_tenths) / 10.0
+  Study {
+    ..match @kind {
+      :mean => means
+      :proportion => proportions(control)
+      :rate => rates(control, exposure: 3.0)
+    },
+    ratio: ratio(@control_share, @treatment_share),
+    dropout: F64(@dropout_percent) / 100.0,
+    target_power: F64(@target_percent) / 100.0,
+    sides: if @is_one_sided { :one } else { :two },
+  }
+}
+
+test "any small plan says that it's under the target just when its average is" (
+  case: Case,
+  direction: Direction,
+) {
+  study = case.study()
+  given = smallest_effect(study, case.total, direction) catch :unreachable(_) { return }
+  for found in [given, plan(study, given.difference)] {
+    average = average_power(study, found.difference, found.groups)
+    if not average.is_near(study.target_power, 1e-5) {
+      expect "{found}".contains("under the target") == (average < study.target_power)
+    }
+  }
 }
