@@ -1,15 +1,10 @@
 # Notes
 
 ## Open questions about the spec
-- **Which dropouts does rule 1 cover?** A plan reaches the power when each group loses its expected
-  number, rounded up, and its note says so. Averaged over random dropouts it can fall short: to 78.4%
-  for 80% at a peak of a zigzag, to 69% in a tiny study, and to 66.5% in a ratio of 19 to 1
-  (README.md has the examples). If the spec's "always reach" means that average, those plans are too
-  small. Planning for it would take a sum over every pair of sizes that could be left, at each size
-  that's tried.
+None.
 
 ## Rules that must always hold
-1. The sizes that I'm given reach the power that I asked for, even after dropouts.
+1. The sizes that I'm given reach the power that I asked for, after the expected dropouts.
 2. My groups are whole numbers, exactly in my ratio, and made of whole clusters.
 3. I'm not asked to enroll more than I need: no smaller study of my design reaches the power.
 4. If a larger size was checked and falls short, I'm told.
@@ -17,6 +12,7 @@
 6. Each adjustment that was made to my study comes with a note.
 7. An input that makes no sense is refused by name, and never turned into a number.
 8. A correlation that matters to my study is never ignored.
+9. If a plan's average over random dropouts is under my target, or wasn't worked out, I'm told.
 
 ## Other rules
 - A study has two independent groups, a control and a treatment, and asks whether they differ.
@@ -38,6 +34,8 @@
   proportions of 0 against 1 are always detected, if the test can be run.
 - Clustered rates are Poisson within a cluster, so an observation's variance is its mean divided by
   1 minus the correlation. The design effect in their note includes that.
+- The average over random dropouts errs low, so one that only just reaches the target can be noted as
+  under it.
 - The curve may go past `max_total`. It stops early only at 10^12 observations or events.
 - In text, a power is rounded down to a hundredth of a percent, and a difference to the nearest six
   digits.

@@ -11,6 +11,9 @@ pub data Plan {
   difference: F64,
   // The chance of detecting that difference with those groups. It's never below the target.
   power: F64,
+  // That chance on average, if each observation drops out at random. It can be below the target.
+  // It's none if there are no dropouts, or if the study is clustered or too large to average.
+  average_power: F64?,
   // The analysis that the power is for.
   test: Test,
   // The power at smaller and larger sizes, and at this one, in order of size.
@@ -24,6 +27,10 @@ pub Plan is Shown {
   fn text(self) -> Text {
     var text = "Enroll {@groups}, {@groups.total().with_commas()} in all.\n"
       + "That detects a difference of {difference_text(@difference)} with {power_text(@power)} power, by {@test.title}."
+    if @average_power is some(average) {
+      text.add("\nAveraged over random dropouts, the power is {power_text(average)}.")
+    }
+
     for note in @notes { text.add("\n- {note}") }
 
     text
@@ -53,6 +60,7 @@ fn Study.plan_at(self, difference: F64, steps: Int, last: Int, unused: Int) -> P
     allows_for_dropouts(self, result)
   }
 
+  claim reports_average(self, result)
   claim if steps <= last { has_true_curve(self, result) }
   claim reports_shortfalls(self, result) and notes_adjustments(self, result.notes)
   claim result.notes.any(note => note is :rounded_down(_)) == (unused > 0)
@@ -64,12 +72,14 @@ fn Study.plan_at(self, difference: F64, steps: Int, last: Int, unused: Int) -> P
   curve = @curve(difference, steps, last)
   shortfalls =
     curve.filter(point => point.groups.control > groups.control and point.power < @target_power)
-  notes = @notes(groups, unused, shortfalls)
+  average_power = @average_power(difference, groups)
+  notes = @notes(groups, unused, average_power, shortfalls)
   Plan {
     groups,
     analyzed: @analyzed(groups),
     difference,
     power,
+    average_power,
     test: @test(),
     curve,
     shortfalls,

@@ -13,14 +13,25 @@ pub type Note =
   | approximated
   // The power is for the observations that are expected to be left.
   | dropouts(lost: Groups, analyzed: Groups)
+  // Over random dropouts, the plan's `average_power` is under the target.
+  | low_average
+  // There are dropouts, but the plan has no `average_power`.
+  | unchecked_average
   // Some larger sizes fall short of the target. The plan's `shortfalls` lists them.
   | zigzag(count: Int, largest: Groups, lowest_power: F64)
 
-fn Study.notes(self, groups: Groups, unused: Int, shortfalls: [Point]) -> List<Note> {
+fn Study.notes(
+  self,
+  groups: Groups,
+  unused: Int,
+  average: F64?,
+  shortfalls: [Point],
+) -> List<Note> {
   proved require has_design(self), follows_design(self, groups), is_in_order(shortfalls)
   proved require every point in shortfalls { point.power < @target_power }
 
   claim notes_adjustments(self, result)
+  claim notes_average(self, average, result)
   claim result.any(note => note is :rounded_down(_)) == (unused > 0)
   claim result.any(note => note is :zigzag(_, _, _)) == (shortfalls.size > 0)
   claim every note in result { is_true_note(note, self, groups, unused, shortfalls) }
@@ -43,6 +54,10 @@ fn Study.notes(self, groups: Groups, unused: Int, shortfalls: [Point]) -> List<N
     }
 
     notes.push(:dropouts(lost, analyzed))
+    match average {
+      some(power) => if not (power >= @target_power) { notes.push(:low_average) }
+      none => notes.push(:unchecked_average)
+    }
   }
 
   if shortfalls.last() is some(largest)
@@ -68,6 +83,8 @@ pub Note is Shown {
       :dropouts(lost, analyzed) =>
         "The sizes allow for {lost} dropouts, which leaves {analyzed} to analyze. "
           + "The power is for exactly that many."
+      :low_average => "With random dropouts, the average power is under the target."
+      :unchecked_average => "Random dropouts weren't checked, and can lower the power."
       :zigzag(count, largest, lowest_power) => "Power zigzags with size. It falls short at {count.with_commas()} of the larger sizes checked, up to {largest}, "
         + "and drops as low as {power_text(lowest_power)}. Every size checked above that reaches the target."
     }

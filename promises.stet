@@ -71,6 +71,33 @@ spec fn is_left_of(left: Int, enrolled: Int, dropout: F64) -> Bool {
   0 <= left <= enrolled and expected - 1.0 - rounding <= F64(left) <= expected + rounding
 }
 
+// The plan has the average of its own groups just when one is due, and the notes that go with it.
+spec fn reports_average(study: Study, found: Plan) -> Bool {
+  opaque
+
+  identical(found.average_power, study.average_power(found.difference, found.groups))
+    and (found.average_power is not none) == is_average_due(study, found.difference, found.groups)
+    and notes_average(study, found.average_power, found.notes)
+}
+
+spec fn is_average_due(study: Study, difference: F64, groups: Groups) -> Bool {
+  total = groups.control + groups.treatment
+  if not (study.dropout > 0.0) or do_clusters_matter(study) or total > 1000 { return false }
+
+  :rates(control, exposure) = study.outcome else return true
+  events = F64(total) * max((control + 0.0) * exposure, (control + difference) * exposure)
+  events <= 10_000.0 * (1.0 + 1e-14)
+}
+
+// With dropouts, a plan has a warning unless its average is known to reach the target.
+spec fn notes_average(study: Study, average: F64?, notes: [Note]) -> Bool {
+  opaque
+
+  is_low = average is some(power) and not (power >= study.target_power)
+  notes.any(note => note is :low_average) == (study.dropout > 0.0 and is_low)
+    and notes.any(note => note is :unchecked_average) == (study.dropout > 0.0 and average is none)
+}
+
 // A point is a study of this design, with the power of its own groups.
 spec fn is_true_point(study: Study, difference: F64, point: Point) -> Bool {
   follows_design(study, point.groups)
@@ -116,7 +143,7 @@ spec fn is_true_note(
       and counts.control * size == groups.control
       and counts.treatment * size == groups.treatment
       and identical(design_effect, study.design_effect())
-    :approximated => true
+    :approximated | :low_average | :unchecked_average => true
     :dropouts(lost, analyzed) => analyzed == study.analyzed(groups)
       and lost.control + analyzed.control == groups.control
       and lost.treatment + analyzed.treatment == groups.treatment

@@ -3,9 +3,10 @@
 
 pub module
 
-part study, answers, notes, problems, allocation, model, curve
+part study, answers, notes, problems, allocation, model, curve, average
 part promises, refusals, obstacles, proofs/ratios
 
+import ./chance/counts
 import ./chance/exact { Arm, Arms, Power }
 import ./chance/student
 import ./search/bisection
@@ -31,6 +32,7 @@ pub fn plan(study: Study, difference: F64, max_total: Int = default_max_total) -
 
   claim if succeeds { fits_design(study, result.groups, max_total) }
   claim if succeeds { allows_for_dropouts(study, result) }
+  claim if succeeds { reports_average(study, result) }
   claim if succeeds {
     has_true_curve(study, result) and names_test(study, result.test)
   }
@@ -167,6 +169,7 @@ pub fn smallest_effect(study: Study, total: Int, direction: Direction = :increas
   claim if succeeds { reaches_target(study, result) }
   claim if succeeds { fits_design(study, result.groups, total) }
   claim if succeeds { allows_for_dropouts(study, result) }
+  claim if succeeds { reports_average(study, result) }
   claim if succeeds {
     has_true_curve(study, result) and names_test(study, result.test)
   }

@@ -28,6 +28,12 @@ fn main() {
   rates = Study { outcome: :rates(control: 100.0, exposure: 1.0) }
   compare("rates", size_for(rates, 0.05), z * z * 200.05 / 0.0025 + 40.0, 2.0)
 
+  // These have the most pairs of groups to average. Their power is smooth, so it barely moves.
+  for outcome in [means.outcome, :rates(control: 10.0, exposure: 1.0)] {
+    found = samplesize.smallest_effect(Study { outcome, dropout: 0.5 }, 1000, :decrease)
+    compare("average", found.average_power else panic("1,000 are averaged"), 0.8, 0.001)
+  }
+
   // This is the largest study, and for rates it has nearly the most events.
   largest = samplesize.Groups { control: max_count / 2, treatment: max_count / 2 }
   compare("most observations", samplesize.power(proportions, z * 0.6e-6, largest), 0.8, 1e-5)

@@ -32,6 +32,7 @@ test "every adjustment is noted" {
     "Exact tests don't hold for clusters, so the power is a normal approximation. With few events it's rough, and a power under 70% can be much too high.",
     "The sizes allow for 42 control and 84 treatment dropouts, which leaves 378 control and 756 treatment to analyze. "
       + "The power is for exactly that many.",
+    "Random dropouts weren't checked, and can lower the power.",
   ]
 }
 

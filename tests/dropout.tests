@@ -1,6 +1,6 @@
-import samplesize { Direction, Groups, Study, plan, power, smallest_effect }
+import samplesize { Direction, Groups, Plan, Study, plan, power, smallest_effect }
 import ../chance/plain { plain_binomial }
-import ./helpers { groups, means, proportions, rates, ratio }
+import ./helpers { clustered, groups, means, proportions, rates, ratio }
 
 test "enough are enrolled to leave what the test needs" {
   found = plan(Study { ..means, dropout: 0.15 }, 0.5)
@@ -89,15 +89,63 @@ test "random dropouts can spoil a ratio at which one event is only just signific
   expect average_power(study, 0.1, found.groups).is_near(0.665, 0.0005)
 }
 
+fn expect_average(found: Plan, expected: F64) {
+  expect found.average_power is some(average) and average.is_near(expected, 1e-5)
+}
+
 test "a plan whose average over random dropouts is under the target says so" {
-  (study, difference, shown) = each(
-    (Study { ..rates(0.0), sides: :one, ratio: ratio(19, 1), dropout: 0.1 }, 0.1, "66.51%"),
-    (Study { ..proportions(0.4), dropout: 0.1 }, 0.2, "78.43%"),
-    (Study { ..means, dropout: 0.6 }, 2.4, "69.21%"),
+  (study, difference, sizes, average, shown) = each(
+    (
+      Study { ..rates(0.0), sides: :one, ratio: ratio(19, 1), dropout: 0.1 },
+      0.1,
+      groups(361, 19),
+      0.66514,
+      "66.51%",
+    ),
+    (Study { ..proportions(0.4), dropout: 0.1 }, 0.2, groups(114, 114), 0.78435, "78.43%"),
+    (Study { ..means, dropout: 0.6 }, 2.4, groups(10, 10), 0.69214, "69.21%"),
   )
   found = plan(study, difference)
-  expect "{found}".contains(shown)
-  expect found.notes.any(note => "{note}".contains("under the target"))
+  expect found.groups == sizes and found.notes.has(:low_average)
+  expect_average(found, average)
+  expect "{found}".contains("\nAveraged over random dropouts, the power is {shown}.\n")
+  expect "{found}".contains("\n- With random dropouts, the average power is under the target.")
+}
+
+test "an average that reaches the target is given with no warning" {
+  found = plan(Study { outcome: :means(10.0), dropout: 0.1 }, 5.0)
+  expect found.groups == groups(72, 72) and found.notes is [:dropouts(_, _)]
+  expect_average(found, 0.8058)
+  expect "{found}".contains("the power is 80.5")
+}
+
+test "a large plan says that random dropouts weren't checked" {
+  found = plan(Study { outcome: :means(10.0), dropout: 0.1 }, 1.0)
+  expect found.groups == groups(1746, 1746) and found.average_power is none
+  expect "{found}".ends_with("\n- Random dropouts weren't checked, and can lower the power.")
+}
+
+test "a plan with no dropouts has no average, and says nothing of one" {
+  found = plan(means, 0.5)
+  expect found.average_power is none and not "{found}".contains("dropouts")
+}
+
+test "the average is worked out up to 1,000 observations and 10,000 events, without clusters" {
+  (base, total, direction, is_averaged) = each(
+    (means, 1000, Direction.increase, true),
+    (Study { ..means, ratio: ratio(3, 4) }, 1001, Direction.increase, false),
+    (proportions(0.5), 1000, Direction.increase, true),
+    (rates(5.0, exposure: 2.0), 1000, Direction.decrease, true),
+    (rates(5.0, exposure: 2.0), 1000, Direction.increase, false),
+    (rates(5.0001, exposure: 2.0), 1000, Direction.decrease, false),
+    (rates(1e7, exposure: 1e-5), 100, Direction.decrease, true),  // As floats, that's a hair over.
+    (clustered(means, 1, 0.5), 100, Direction.increase, true),
+    (clustered(means, 2, 0.0), 100, Direction.increase, false),
+    (clustered(rates(2.0), 1, 0.5), 100, Direction.increase, false),
+  )
+  found = smallest_effect(Study { ..base, dropout: 0.01 }, total, direction)
+  expect (found.average_power is not none) == is_averaged
+  expect found.notes.has(:unchecked_average) == not is_averaged
 }
 
 type Kind = mean | proportion | rate
@@ -128,7 +176,7 @@ fn Case.study(self) -> Study {
   }
 }
 
-test "any small plan says that it's under the target just when its average is" (
+test "any small plan has the plain average, and says so just when it's under the target" (
   case: Case,
   direction: Direction,
 ) {
@@ -136,6 +184,7 @@ test "any small plan says that it's under the target just when its average is" (
   given = smallest_effect(study, case.total, direction) catch :unreachable(_) { return }
   for found in [given, plan(study, given.difference)] {
     average = average_power(study, found.difference, found.groups)
+    expect_average(found, average)
     if not average.is_near(study.target_power, 1e-5) {
       expect "{found}".contains("under the target") == (average < study.target_power)
     }

@@ -88,6 +88,7 @@ fn Extreme.total(self) -> Int {
 
 fn expect_sensible(found: Plan) {
   expect found.difference.is_finite() and found.curve.all(point => 0.0 <= point.power <= 1.0)
+  if found.average_power is some(average) { expect 0.0 <= average <= 1.0 }
   expect not "{found}".contains("NaN")
 }
 
@@ -108,6 +109,14 @@ test "an extreme study is planned, or told why not" (extreme: Extreme) {
     return
   }
 
+  expect_sensible(found)
+}
+
+test "an extreme study that's small enough to average has a sensible one" (extreme: Extreme) {
+  study = Study { ..extreme.study(), clusters: none }
+  if study.outcome is :rates(control, exposure) and control * exposure * 60.0 > 10_000.0 { return }
+
+  found = smallest_effect(study, 60) catch :unreachable(_) | :too_many_events { return }
   expect_sensible(found)
 }
 
