@@ -1,7 +1,9 @@
 # Notes
 
 ## Open questions about the spec
-None.
+- **Should one false `:too_many_events` be mended?** For a rate of 8e307 and an exposure of 5e-324,
+  `smallest_effect` tries a treatment's rate that rounds to infinity, where `:effect_limit` would be
+  right. It's left because refusals were to stay as they are, and no real study comes near it.
 
 ## Rules that must always hold
 1. The sizes that I'm given reach the power that I asked for, after the expected dropouts.
@@ -13,6 +15,7 @@ None.
 7. An input that makes no sense is refused by name, and never turned into a number.
 8. A correlation that matters to my study is never ignored.
 9. If a plan's average over random dropouts is under my target, or wasn't worked out, I'm told.
+10. I'm told that my study has too many events only when it has.
 
 ## Other rules
 - A study has two independent groups, a control and a treatment, and asks whether they differ.

@@ -1,4 +1,4 @@
-// When each reason for an unreachable target is true. Only claims use these.
+// When each reason that a valid question has no answer is true. Only claims use these.
 
 part of samplesize
 
@@ -43,5 +43,25 @@ spec fn extreme_difference(outcome: Outcome, direction: Direction) -> F64 {
     :means(_) => if is_up { F64.max_value() } else { -F64.max_value() }
     :proportions(control) => if is_up { 1.0 - control } else { -control }
     :rates(control, _) => if is_up { F64.max_value() - control } else { -control }
+  }
+}
+
+// Whether `total` observations at the higher rate expect over 10^12 events, or are within a float's
+// rounding of that. It shares no helper or limit with the code.
+spec fn has_too_many_events(study: Study, difference: F64, total: Int) -> Bool {
+  :rates(control, exposure) = study.outcome else return false
+  events_each = max(control, control + difference) * exposure
+  not (events_each <= 1e12) or F64(total) * events_each > 1e12 - 0.01
+}
+
+// The largest groups in the total have too many events at some difference, and miss the next
+// smaller one.
+spec fn is_effect_uncountable(study: Study, total: Int, direction: Direction) -> Bool {
+  any groups: Groups {
+    is_largest(study, groups, total) and any difference: F64 {
+      points_toward(direction, difference)
+        and has_too_many_events(study, difference, groups.control + groups.treatment)
+        and misses_next_smaller(study, difference, groups)
+    }
   }
 }

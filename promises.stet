@@ -228,10 +228,10 @@ spec fn points_toward(direction: Direction, difference: F64) -> Bool {
 }
 
 // The next float toward 0 is no difference at all, or falls short.
-spec fn is_only_just_detected(study: Study, found: Plan) -> Bool {
-  smaller = bisection.just_below(found.difference.abs())
-  tried = if found.difference > 0.0 { smaller } else { -smaller }
-  smaller == 0.0 or not (study.chance(tried, found.groups).actual >= study.target_power)
+spec fn misses_next_smaller(study: Study, difference: F64, groups: Groups) -> Bool {
+  smaller = bisection.just_below(difference.abs())
+  tried = if difference > 0.0 { smaller } else { -smaller }
+  smaller == 0.0 or not (study.chance(tried, groups).actual >= study.target_power)
 }
 
 spec fn names_test(study: Study, named: Test) -> Bool {

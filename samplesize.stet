@@ -56,6 +56,12 @@ pub fn plan(study: Study, difference: F64, max_total: Int = default_max_total) -
 
   claim if fails :unreachable(obstacle) { blocks_plan(obstacle, study, difference, max_total) }
   claim if fails :too_many_events { study.outcome is :rates(_, _) and searched < max_total }
+  claim if fails :too_many_events {
+    any groups: Groups {
+      fits_design(study, groups, max_total)
+        and has_too_many_events(study, difference, groups.control + groups.treatment)
+    }
+  }
 
   study.check()
   study.check_difference(difference)
@@ -186,9 +192,9 @@ pub fn smallest_effect(study: Study, total: Int, direction: Direction = :increas
 
   claim if succeeds { is_largest(study, result.groups, total) }
   claim if succeeds { points_toward(direction, result.difference) }
-  claim if succeeds { is_only_just_detected(study, result) }
+  claim if succeeds { misses_next_smaller(study, result.difference, result.groups) }
   claim if fails :unreachable(obstacle) { blocks_effect(obstacle, study, total, direction) }
-  claim if fails :too_many_events { study.outcome is :rates(_, _) }
+  claim if fails :too_many_events { is_effect_uncountable(study, total, direction) }
 
   study.check()
   demand(1 <= total <= max_count, :total)
@@ -236,6 +242,10 @@ pub fn power(study: Study, difference: F64, groups: Groups) -> F64 fails Problem
     } else {
       fails :too_many_events
     }
+  }
+
+  claim if fails :too_many_events {
+    has_too_many_events(study, difference, groups.control + groups.treatment)
   }
 
   study.check()

@@ -128,6 +128,10 @@ fn Study.first_guess(self, groups: Groups) -> F64 {
 
 // Returns the largest total that can be worked out, for its observations and for their events.
 fn Study.countable_total(self, difference: F64) -> Int {
+  claim every total in 1..=max_count {
+    if total > result { has_too_many_events(self, difference, total) }
+  }
+
   :rates(control, exposure) = @outcome else return max_count
   events_each = max(control, control + difference) * exposure
   if events_each <= 1.0 {

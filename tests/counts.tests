@@ -1,7 +1,7 @@
 // The expected sizes come from a separate program that tried every size and every table, with its
 // p-values as exact fractions.
 
-import samplesize { Study, plan, power }
+import samplesize { Study, plan, power, smallest_effect }
 import ./helpers { clustered, groups, proportions, rates, ratio }
 
 test "sizes for proportions match the reference" {
@@ -64,6 +64,24 @@ test "events are counted up to 10^12, at the higher of the two rates" {
   half = 125_000_000_000
   expect power(study, difference, groups(half, half)) == 1.0
   expect power(study, difference, groups(half, half + 2)) fails :too_many_events
+}
+
+test "a high rate that's watched only briefly doesn't have too many events" {
+  // This expects 3 million.
+  expect power(rates(1e6, exposure: 1e-6), 1e6, groups(1_000_000, 1_000_000)).is_near(1.0, 1e-10)
+}
+
+test "each call counts the same events, whatever the unit of time" {
+  // Each observation expects up to 4 events again, and powers of 2 keep that exact.
+  unit = F64(2).powi(each(-40, -1, 1, 40))
+  study = clustered(rates(4.0 * unit, exposure: 1.0 / unit), 2, 0.1)
+  half = 125_000_000_000
+  expect power(study, -unit, groups(half, half)) == 1.0
+  expect power(study, -unit, groups(half, half + 2)) fails :too_many_events
+  expect plan(study, -1e-9 * unit, 2 * half) fails :unreachable(:size_limit(_))
+  expect plan(study, -1e-9 * unit, 2 * half + 4) fails :too_many_events
+  expect smallest_effect(study, 2 * half, :decrease).groups == groups(half, half)
+  expect smallest_effect(study, 2 * half + 4, :decrease) fails :too_many_events
 }
 
 test "an exact test can be run on a group of one" {
