@@ -15,6 +15,10 @@ import ./search/sizes
 // How far `plan` searches unless it's told otherwise.
 pub const default_max_total = 100_000_000
 
+// Up to this many observations, `plan` tries every size that its ceiling leaves, so that the answer
+// doesn't rest on `chance_bound`. For rare events, trying more would take too long.
+const max_total_tried_in_turn = 1_000_000
+
 // Returns the smallest study that detects the difference with the target power. The difference is
 // the treatment's value minus the control's. It fails as `:unreachable` if no study of at most
 // `max_total` observations will do.
@@ -54,6 +58,21 @@ pub fn plan(study: Study, difference: F64, max_total: Int = default_max_total) -
     }
   }
 
+  // Up to a million observations, that needs only the ceiling.
+  claim if given.makes_sense() and is_ceiling_sound(study, difference, searched) {
+    if succeeds {
+      none_reaches(
+        study,
+        difference,
+        min(result.groups.control + result.groups.treatment - 1, 1_000_000),
+      )
+    } else if fails :too_many_events {
+      none_reaches(study, difference, min(searched, 1_000_000))
+    } else if fails :unreachable(_) and difference != 0.0 {
+      none_reaches(study, difference, min(max_total, 1_000_000))
+    }
+  }
+
   claim if fails :unreachable(obstacle) { blocks_plan(obstacle, study, difference, max_total) }
   claim if fails :too_many_events { study.outcome is :rates(_, _) and searched < max_total }
   claim if fails :too_many_events {
@@ -83,6 +102,10 @@ pub fn plan(study: Study, difference: F64, max_total: Int = default_max_total) -
     none_reaches(study, difference, steps * stride(study) - 1)
   }
 
+  prove if is_ceiling_sound(study, difference, searched) {
+    none_reaches(study, difference, min(steps * stride(study) - 1, 1_000_000))
+  }
+
   study.plan_at(difference, steps, countable, unused: 0)
 }
 
@@ -102,8 +125,14 @@ fn Study.fewest_steps(self, difference: F64, last: Int) -> Int? {
     none_reaches(self, difference, (result else last + 1) * stride(self) - 1)
   }
 
+  claim if last * stride(self) <= max_count
+      and is_ceiling_sound(self, difference, last * stride(self)) {
+    none_reaches(self, difference, min((result else last + 1) * stride(self) - 1, 1_000_000))
+  }
+
   found = sizes.smallest(
     last,
+    skip_runs_after: max_total_tried_in_turn / @step().total(),
     reaches: steps => @chance(difference, @groups_at(steps)).actual >= @target_power,
     is_hopeless: steps => @chance(difference, @groups_at(steps)).ceiling < @target_power,
     is_ruled_out: (from, through) => @chance_bound(
@@ -112,11 +141,12 @@ fn Study.fewest_steps(self, difference: F64, last: Int) -> Int? {
       @groups_at(through),
     ) < @target_power,
   )
-  spec is_sound =
-    last * stride(self) <= max_count and are_shortcuts_sound(self, difference, last * stride(self))
+  spec has_ceiling =
+    last * stride(self) <= max_count and is_ceiling_sound(self, difference, last * stride(self))
+  spec is_sound = has_ceiling and are_bounds_sound(self, difference, last * stride(self))
 
   // This is the ceiling's condition as the search states it, in steps.
-  prove if is_sound {
+  prove if has_ceiling {
     every size in 1..=last {
       if @chance(difference, @groups_at(size)).ceiling < @target_power {
         none_reaches(self, difference, size * stride(self))
@@ -125,7 +155,7 @@ fn Study.fewest_steps(self, difference: F64, last: Int) -> Int? {
   }
 
   // So it covers each smaller number of steps.
-  prove if is_sound {
+  prove if has_ceiling {
     every size in 1..=last {
       if none_reaches(self, difference, size * stride(self)) {
         every smaller in 1..=size {
@@ -149,7 +179,8 @@ fn Study.fewest_steps(self, difference: F64, last: Int) -> Int? {
 
   // Any smaller groups are a number of steps that the search has ruled out.
   prove every groups: Groups {
-    if is_sound and fits_design(self, groups, (found else last + 1) * stride(self) - 1) {
+    if (is_sound or (has_ceiling and groups.control + groups.treatment <= 1_000_000))
+        and fits_design(self, groups, (found else last + 1) * stride(self) - 1) {
       not (@chance(difference, groups).actual >= @target_power)
     }
   } by {
@@ -157,6 +188,8 @@ fn Study.fewest_steps(self, difference: F64, last: Int) -> Int? {
     prove is_multiple(groups, step)
     prove 1 <= size < (found else last + 1)
     prove groups == @groups_at(size)
+    prove groups.control + groups.treatment == size * stride(self)
+    prove is_sound or size <= 1_000_000 / stride(self)
   }
 
   found

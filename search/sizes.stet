@@ -8,9 +8,11 @@ const shortest_run = 16
 
 // Returns the first size up to `last` that reaches the target. It has two shortcuts. `is_hopeless`
 // may only be true of a size if neither it nor any smaller one reaches the target, and
-// `is_ruled_out` of a run of sizes if none does from its first through its last.
+// `is_ruled_out` of a run of sizes if none does from its first through its last. The second is only
+// used for sizes above `skip_runs_after`.
 pub fn smallest(
   last: Int,
+  skip_runs_after: Int,
   reaches: pure fn(Int) -> Bool uses nothing,
   is_hopeless: pure fn(Int) -> Bool uses nothing,
   is_ruled_out: pure fn(Int, Int) -> Bool uses nothing,
@@ -36,6 +38,10 @@ pub fn smallest(
     every size in 1..(result else last + 1) { not reaches(size) }
   }
 
+  claim if is_hopeless_sound {
+    every size in 1..(result else last + 1) { size > skip_runs_after or not reaches(size) }
+  }
+
   start = try first_hopeful(last, is_hopeless)
   var done = start - 1, run = shortest_run
   while done < last {
@@ -45,10 +51,11 @@ pub fn smallest(
       every size in start..=done { not reaches(size) }
     }
 
+    invariant every size in start..=done { size > skip_runs_after or not reaches(size) }
     decreases (last - done, run)
 
     through = done + min(run, last - done)
-    if is_ruled_out(done + 1, through) {
+    if done >= skip_runs_after and is_ruled_out(done + 1, through) {
       run *= 2
     } else if run > shortest_run {
       run /= 2

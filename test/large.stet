@@ -28,6 +28,13 @@ fn main() {
   rates = Study { outcome: :rates(control: 100.0, exposure: 1.0) }
   compare("rates", size_for(rates, 0.05), z * z * 200.05 / 0.0025 + 40.0, 2.0)
 
+  // The first is about the largest whose sizes are all tried, and the second has billions to skip.
+  for (rate, size) in [(5e-5, 497_920.0), (1e-9, 24_895_958_230.0)] {
+    started = Clock.monotonic()
+    compare("rare events", size_for(Study { outcome: :rates(rate, 1.0) }, rate), size, 0.0)
+    compare("seconds for rare events", (Clock.monotonic() - started).float_seconds(), 0.0, 2.0)
+  }
+
   // These have the most pairs of groups to average. Their power is smooth, so it barely moves.
   for outcome in [means.outcome, :rates(control: 10.0, exposure: 1.0)] {
     found = samplesize.smallest_effect(Study { outcome, dropout: 0.5 }, 1000, :decrease)

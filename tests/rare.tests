@@ -6,7 +6,7 @@ import ./helpers { groups, proportions, rates, ratio }
 test "a rate of one in a billion is planned without trying every size" {
   // The power depends only on the events, and a rate of one in a million takes 24,895,959.
   size = plan(rates(1e-9), 1e-9, max_total: max_count).groups.control
-  expect 24_895_958_000 < size <= 24_895_959_000
+  expect size == 24_895_958_230
 }
 
 // A proportion near 1 is as rare as one near 0, since what varies is how often it fails.
@@ -63,6 +63,13 @@ test "any study of very rare events is planned in time" (case: Case) {
 test "a plan for rare events is the first size that reaches the target" (case: Case) {
   (study, difference) = case.at(512.0)
   expect_first(study, difference, max_count)
+}
+
+test "so is one of over a million observations, where runs of sizes are skipped" (case: Case) {
+  // This ratio has thousands in each step, which leaves few enough sizes to try them all.
+  (study, difference) = case.at(F64(1 << 21))
+  coarse = ratio(case.control_share * 2000 + 1, case.treatment_share * 2000)
+  expect_first(Study { ..study, ratio: coarse }, difference, max_count)
 }
 
 data Lopsided {
