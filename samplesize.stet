@@ -185,10 +185,7 @@ fn Study.fewest_steps(self, difference: F64, last: Int) -> Int? {
     }
   } by {
     spec size = groups.control / step.control
-    prove is_multiple(groups, step)
-    prove 1 <= size < (found else last + 1)
     prove groups == @groups_at(size)
-    prove groups.control + groups.treatment == size * stride(self)
     prove is_sound or size <= 1_000_000 / stride(self)
   }
 

@@ -47,6 +47,8 @@ pub fn smallest(
   while done < last {
     // The first shortcut vouches for the sizes before `start`, and this loop for the rest.
     invariant start - 1 <= done <= last and run >= 1
+
+    // A run that was skipped needs the second shortcut, and one that was tried doesn't.
     invariant if are_runs_sound {
       every size in start..=done { not reaches(size) }
     }
