@@ -28,7 +28,7 @@
   difference gets some clusters more than it needs.
 - Where power zigzags, the answer is the smallest size that reaches the target.
 - The sizes just past the answer are checked one by one, and the rest of the curve is sampled.
-- An exact test stays exact at any size, however long that takes, and has no lower limit of its own.
+- An exact test stays exact up to the largest study, however long that takes.
 - A ratio is reduced to its lowest terms, so 50:50 is planned as 1:1.
 - A t test needs two observations, or two clusters, in each group. With fewer, its power is 0.
 - A p-value of exactly alpha is significant.
