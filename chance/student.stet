@@ -8,6 +8,13 @@ pub fn power(noncentrality: F64, degrees: Int, alpha: F64) -> F64 {
   noncentral_tail(critical_value(alpha, degrees), degrees, noncentrality)
 }
 
+// Returns the chance that two tests of opposite boundaries are both significant, when they share
+// one estimate of the difference and one of its error. Each noncentrality is how many standard
+// errors the true difference is inside that boundary.
+pub fn joint_power(a: F64, b: F64, degrees: Int, alpha: F64) -> F64 {
+  noncentral_tail(critical_value(alpha, degrees), degrees, min(a, b), max(a, b))
+}
+
 // Returns the value that a central t exceeds with the chance `alpha`, which is under one half.
 fn critical_value(alpha: F64, degrees: Int) -> F64 {
   bisection.first_float(1.0, F64.max_value(), t => central_tail(t, degrees) <= alpha)
@@ -38,17 +45,26 @@ fn central_tail(t: F64, degrees: Int) -> F64 {
 // A normal variable is this many standard deviations from its mean with a chance of 2e-19.
 const normal_reach = 9.0
 
-// Returns P(T > t) for a positive t and a noncentral T.
+// Returns P(T > t) for a positive t and a noncentral T. If there's an `opposite` noncentrality,
+// which can't be the smaller, then (opposite - Z) / S has to pass t too.
 //
 // T is (Z + noncentrality) / S, where S is the estimated standard deviation over the true one, so
 // this averages a normal tail over the distribution of S. That tail can drop from 1 to 0 in a tiny
 // part of the range of S, so the drop is integrated as a piece of its own.
-fn noncentral_tail(t: F64, degrees: Int, noncentrality: F64) -> F64 {
+fn noncentral_tail(t: F64, degrees: Int, noncentrality: F64, opposite: F64? = none) -> F64 {
   v = F64(degrees)
   low = max(0.0, 1.0 - normal_reach / v.sqrt())
   high = 1.0 + normal_reach / v.sqrt()
   drop_start = ((noncentrality - normal_reach) / t).clamp(low, high)
-  drop_end = ((noncentrality + normal_reach) / t).clamp(low, high)
+
+  // The drop ends early, at a corner, if S gets so large that no Z passes both tests.
+  reach = if opposite is some(far) and far < noncentrality + 2.0 * normal_reach {
+    (far - noncentrality) / 2.0
+  } else {
+    normal_reach
+  }
+
+  drop_end = ((noncentrality + reach) / t).clamp(low, high)
 
   // Dividing by the total weight supplies the density's constant, and keeps the result in 0..=1.
   var beyond = 0.0, total = 0.0
@@ -59,7 +75,9 @@ fn noncentral_tail(t: F64, degrees: Int, noncentrality: F64) -> F64 {
       s = from + (to - from) * node.position
       density = ((v - 1.0) * s.ln() - v * (s - 1.0) * (s + 1.0) / 2.0).exp()
       weight = (to - from) * node.weight * density
-      beyond += weight * normal_tail(t * s - noncentrality)
+      var passes = normal_tail(t * s - noncentrality)
+      if opposite is some(far) { passes = max(0.0, passes - normal_tail(far - t * s)) }
+      beyond += weight * passes
       total += weight
     }
   }

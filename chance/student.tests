@@ -48,3 +48,24 @@ test "a steep drop matches the closed form for 2 degrees of freedom" {
 test "an overwhelming effect is always detected" {
   expect power(each(1e3, F64.infinity()), each(2, 500), 0.025) == 1.0
 }
+
+// These were integrated over the normal variable, where the package integrates over the other one.
+test "the power of two tests at once matches the reference" {
+  (a, b, degrees, alpha, expected) = each(
+    (3.0, 3.0, 2, 0.025, 0.2392289080507509),
+    (2.5, 2.5, 4, 0.05, 0.40283312698183),
+    (3.3, 3.3, 170, 0.025, 0.8136108677357982),
+    (4.0, 1.0, 10, 0.05, 0.2208121250737321),
+    (-0.5, 6.0, 30, 0.025, 0.007195797345437607),
+    (2.0, 2.0, 1000, 0.025, 0.03414970024834917),
+    (30.0, 35.0, 2, 0.0005, 0.5935635126620132),
+    (0.4, 0.3, 3, 0.4, 0.08576483798933175),
+    (12.0, 40.0, 5, 1e-5, 0.2999417219972293),
+  )
+  expect joint_power(a, b, degrees, alpha).is_near(expected, 1e-12)
+}
+
+test "a boundary that's far away costs nothing" {
+  near = each(-F64.infinity(), -1.0, 2.8, F64.infinity())
+  expect joint_power(near, each(1e3, F64.infinity()), 20, 0.025) == power(min(near, 1e3), 20, 0.025)
+}
