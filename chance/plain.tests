@@ -79,3 +79,48 @@ pub fn plain_student(noncentrality: F64, degrees: Int, alpha: F64) -> F64 {
 
   plain_t_tail(high, degrees, noncentrality)
 }
+
+// Returns the score test's standard error for the boundary where y is `boundary` above x. Those are
+// the means that were seen in groups of m and n. It finds the likeliest pair by bisection.
+pub fn plain_score_error(m: Int, x: F64, n: Int, y: F64, boundary: F64, is_rate: Bool) -> F64 {
+  var low = max(0.0, -boundary)
+  var high = if is_rate { x + y + boundary.abs() } else { min(1.0, 1.0 - boundary) }
+  for _ in 0..48 {
+    p = (low + high) / 2.0
+    slope = F64(m) * (x - p) / plain_variance(p, is_rate)
+      + F64(n) * (y - p - boundary) / plain_variance(p + boundary, is_rate)
+    if slope > 0.0 { low = p } else { high = p }
+  }
+
+  (plain_variance(low, is_rate) / F64(m) + plain_variance(low + boundary, is_rate) / F64(n)).sqrt()
+}
+
+fn plain_variance(mean: F64, is_rate: Bool) -> F64 { if is_rate { mean } else { mean - mean * mean } }
+
+// Lists the counts that a group has with any chance worth adding, with those chances.
+fn plain_counts(arm: Arm, is_rate: Bool) -> List<(Int, F64)> {
+  events = F64(arm.size) * arm.mean
+  most = if is_rate { events.to_int_clamped() * 2 + 40 } else { arm.size }
+  List.filled_by(most + 1, k => {
+    (k, if is_rate { plain_count(k, events) } else { plain_binomial(arm.size, k, arm.mean) })
+  }).filter(((_, chance)) => chance > 1e-14)
+}
+
+// A negative boundary is rejected by a difference above it, and a positive one by one below it.
+pub fn plain_score(control: Arm, treatment: Arm, boundaries: [F64], alpha: F64, is_rate: Bool) -> F64 {
+  var power = 0.0
+  treatment_counts = plain_counts(treatment, is_rate)
+  for (i, control_chance) in plain_counts(control, is_rate) {
+    for (j, treatment_chance) in treatment_counts {
+      (x, y) = (F64(i) / F64(control.size), F64(j) / F64(treatment.size))
+      passes = boundaries.all(boundary => {
+        error = plain_score_error(control.size, x, treatment.size, y, boundary, is_rate)
+        z = (boundary - (y - x)) * boundary.sign() / error
+        (z / F64(2).sqrt()).erfc() / 2.0 <= alpha
+      })
+      if passes { power += control_chance * treatment_chance }
+    }
+  }
+
+  power
+}

@@ -85,7 +85,7 @@ fn noncentral_tail(t: F64, degrees: Int, noncentrality: F64, opposite: F64? = no
   beyond / total
 }
 
-fn normal_tail(z: F64) -> F64 { (z / F64(2).sqrt()).erfc() / 2.0 }
+pub fn normal_tail(z: F64) -> F64 { (z / F64(2).sqrt()).erfc() / 2.0 }
 
 // One point of a rule for integrating from 0 to 1.
 data Node { position: F64, weight: F64 }

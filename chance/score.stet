@@ -1,0 +1,159 @@
+// The score test of a difference in proportions or rates against a margin, and its power from exact
+// counts.
+//
+// One test asks whether a group trails its rival by less than the margin. More events in the group
+// only help it to pass, and more in the rival only hurt. So each count of the control has one run
+// of passing counts of the treatment, and its ends are followed without trying every pair.
+
+import ../search/bisection
+import ./counts { Counts }
+import ./exact { Arm }
+import ./student { normal_tail }
+
+// The boundaries are `margin` events for each observation below and above the control's mean.
+pub data Hypothesis {
+  // Whether an observation can have several events, as for a rate and not for a proportion.
+  can_recur: Bool,
+  margin: F64,
+  has_lower: Bool,
+  has_upper: Bool,
+}
+
+// Returns the chance of rejecting every boundary, each at the level `alpha`.
+pub fn power(null: Hypothesis, control: Arm, treatment: Arm, alpha: F64) -> F64 {
+  z = critical_value(alpha)
+  (rows, columns) = (null.counts(control), null.counts(treatment))
+
+  // The treatment's counts that pass are those from `first`, up to but not including `end`.
+  var first = columns.first, end = if null.has_upper { columns.first } else { columns.last() + 1 }
+  var passed = 0.0, total = 0.0
+  for row in rows.first..=rows.last() {
+    seen = Sample.of(control.size, row)
+    while null.has_lower
+        and first <= columns.last()
+        and not null.rejects(Sample.of(treatment.size, first), seen, z) {
+      decreases columns.last() - first
+
+      first += 1
+    }
+
+    while end <= columns.last() and null.rejects(seen, Sample.of(treatment.size, end), z) {
+      decreases columns.last() - end
+
+      end += 1
+    }
+
+    weight = rows.exactly(row)
+    total += weight
+    if first < end {
+      passed += weight * (columns.at_least(first) - columns.at_least(end))
+    }
+  }
+
+  // The total is 1 but for rounding. Dividing by it lets a power reach 1, and never pass it.
+  passed / total
+}
+
+// Returns the largest of the boundaries' standard errors, if each group has its expected count.
+pub fn expected_error(null: Hypothesis, control: Arm, treatment: Arm) -> F64 {
+  (a, b) = (Sample.expected(control), Sample.expected(treatment))
+  lower = if null.has_lower { null.score(b, a).error } else { 0.0 }
+  upper = if null.has_upper { null.score(a, b).error } else { 0.0 }
+  max(lower, upper)
+}
+
+fn critical_value(alpha: F64) -> F64 {
+  bisection.first_float(1.0, F64.max_value(), z => normal_tail(z) <= alpha)
+    else panic("the tail falls to 0")
+}
+
+fn Hypothesis.counts(self, arm: Arm) -> Counts {
+  if @can_recur {
+    counts.poisson(F64(arm.size) * arm.mean)
+  } else {
+    counts.binomial(arm.size, arm.mean)
+  }
+}
+
+// What was seen in one group.
+data Sample { size: F64, events: F64 }
+
+fn Sample.of(size: Int, events: Int) -> Sample { Sample { size: F64(size), events: F64(events) } }
+
+fn Sample.expected(arm: Arm) -> Sample {
+  Sample { size: F64(arm.size), events: F64(arm.size) * arm.mean }
+}
+
+// Counts the observations that had no event.
+fn Sample.opposite(self) -> Sample { Sample { ..self, events: @size - @events } }
+
+// How far an observed difference is inside a boundary, and its standard error on that boundary.
+data Score { distance: F64, error: F64 }
+
+// Whether `group` is shown to trail `rival` by less than the margin.
+fn Hypothesis.rejects(self, group: Sample, rival: Sample, z: F64) -> Bool {
+  Score { distance, error } = @score(group, rival)
+  distance > 0.0 and distance >= z * error
+}
+
+// Any study rejects a boundary that's this far away, and a farther one's square would overflow.
+const farthest_margin = 1e150
+
+// Scores the boundary on which `rival` is ahead of `group` by the margin.
+fn Hypothesis.score(self, group: Sample, rival: Sample) -> Score {
+  margin = min(@margin, farthest_margin)
+  (m, n) = (group.size, rival.size)
+
+  // The test is the same on the observations that have no event. Using whichever are the rarer
+  // keeps the digits of a proportion that's near 1.
+  is_common = not @can_recur and 2.0 * (group.events + rival.events) > m + n + (n - m) * margin
+  (low, high) = if is_common { (rival.opposite(), group.opposite()) } else { (group, rival) }
+
+  mean = if @can_recur {
+    likeliest_rate(low, high, margin)
+  } else {
+    likeliest_proportion(low, high, margin)
+  }
+
+  // Dividing by the sizes comes last, since a tiny variance would round to 0.
+  spread = (@variance(mean) * high.size + @variance(mean + margin) * low.size).sqrt()
+  Score {
+    distance: low.events / low.size - high.events / high.size + margin,
+    error: spread / (m * n).sqrt(),
+  }
+}
+
+fn Hypothesis.variance(self, mean: F64) -> F64 {
+  if @can_recur { mean } else { mean * (1.0 - mean) }
+}
+
+// Returns the likeliest rate of `low`, if that of `high` is greater by the margin.
+fn likeliest_rate(low: Sample, high: Sample, margin: F64) -> F64 {
+  total = low.size + high.size
+  upper_root((low.events + high.events) / total - margin, -low.events / total * margin)
+}
+
+// Returns the same for proportions, which is the middle root of Farrington and Manning's cubic.
+// Their formula for it loses the digits of a small root. So this takes only the largest root from
+// the formula, and divides that out. The middle one has to be in the lower half of its range.
+fn likeliest_proportion(low: Sample, high: Sample, margin: F64) -> F64 {
+  (m, x, n, y) = (low.size, low.events, high.size, high.events)
+  b = (margin * (2.0 * m + n) - x - y) / (m + n) - 1.0
+  c = (x + y - margin * (2.0 * x + m * (1.0 - margin) + n)) / (m + n)
+  d = x * margin * (1.0 - margin) / (m + n)
+
+  radius = (b * b / 9.0 - c / 3.0).sqrt()
+  cosine = (b * c / 6.0 - b * b * b / 27.0 - d / 2.0) / (radius * radius * radius)
+  root = 2.0 * radius * (cosine.clamp(-1.0, 1.0).acos() / 3.0).cos() - b / 3.0
+
+  // For a margin that's nearly 1 the roots come together, and rounding can take them out of range.
+  largest = root.max_ignoring_nan(1.0 - margin)
+  product = -d / largest
+  min(upper_root((c - product) / largest, product), 1.0 - margin)
+}
+
+// Returns the greater of two numbers, from their sum and a product that isn't positive.
+fn upper_root(sum: F64, product: F64) -> F64 {
+  gap = (sum * sum - 4.0 * product).sqrt()
+  if sum >= 0.0 { (sum + gap) / 2.0 } else { 2.0 * product / (sum - gap) }
+}

@@ -1,0 +1,89 @@
+import ./plain { plain_score, plain_score_error }
+
+fn arm(size: Size, mean: F64) -> Arm { Arm { size, mean } }
+
+table Shape | has_lower: Bool | has_upper: Bool {
+  lower     | true            | false
+  upper     | false           | true
+  both      | true            | true
+}
+
+fn Shape.at(self, margin: F64, can_recur: Bool) -> Hypothesis {
+  Hypothesis { can_recur, margin, has_lower: @has_lower, has_upper: @has_upper }
+}
+
+fn Hypothesis.boundaries(self) -> List<F64> {
+  [-@margin, @margin].filter(boundary => if boundary < 0.0 { @has_lower } else { @has_upper })
+}
+
+table Level | alpha: F64 {
+  half      | 0.025
+  usual     | 0.05
+  loose     | 0.4
+  strict    | 1e-6
+}
+
+type Few = Int where 1 <= it <= 60
+type Percent = Int where 0 <= it <= 100
+
+data Case {
+  shape: Shape,
+  can_recur: Bool,
+  margin_percent: Int where 1 <= it <= 99,
+  m: Few,
+  n: Few,
+  p: Percent,
+  q: Percent,
+  level: Level,
+}
+
+fn Case.null(self) -> Hypothesis { @shape.at(F64(@margin_percent) / 100.0, @can_recur) }
+fn Case.control(self) -> Arm { arm(@m, F64(@p) / 100.0) }
+fn Case.treatment(self) -> Arm { arm(@n, F64(@q) / 100.0) }
+
+fn expect_plain_power(null: Hypothesis, control: Arm, treatment: Arm, alpha: F64) {
+  expected = plain_score(control, treatment, null.boundaries(), alpha, null.can_recur)
+  expect power(null, control, treatment, alpha).is_near(expected, 1e-10)
+}
+
+test "the score test's power agrees with trying every pair of counts" (case: Case) {
+  expect_plain_power(case.null(), case.control(), case.treatment(), case.level.alpha)
+}
+
+test "it agrees on groups whose tables leave out both tails" {
+  null = each(Shape.all).at(0.12, can_recur: each(false, true))
+  expect_plain_power(null, arm(300, 0.45), arm(400, 0.48), 0.025)
+}
+
+test "the error at the expected counts is the largest of the boundaries'" (case: Case) {
+  (null, a, b) = (case.null(), case.control(), case.treatment())
+  var expected = 0.0
+  for boundary in null.boundaries() {
+    error = plain_score_error(a.size, a.mean, b.size, b.mean, boundary, null.can_recur)
+    expected = max(expected, error)
+  }
+
+  expect expected_error(null, a, b).is_near(expected, 1e-10)
+}
+
+test "very rare events, or very rare failures, have the power of a rate" {
+  // A power of 2 leaves 1 minus the proportion exact.
+  (size, unit) = (1 << 38, F64(2).powi(-38))
+  null = Shape.both.at(20.0 * unit, can_recur: false)
+  (p, q) = (25.0 * unit, 28.0 * unit)
+  expected = plain_score(arm(1, 25.0), arm(2, 28.0), [-20.0, 20.0], 0.025, is_rate: true)
+  (control, treatment) = each((p, q), (1.0 - p, 1.0 - q))
+  expect power(null, arm(size, control), arm(2 * size, treatment), 0.025).is_near(expected, 1e-8)
+}
+
+test "with no events, the least margin is never rejected and the greatest always is" {
+  none_seen = arm(1000, 0.0)
+  expect power(Shape.upper.at(each(0.0, 5e-324), each(false, true)), none_seen, none_seen, 0.4)
+    == 0.0
+  expect power(Shape.upper.at(F64.infinity(), true), none_seen, none_seen, 1e-100) == 1.0
+}
+
+test "a margin that's nearly 1 has a standard error" {
+  null = Shape.lower.at(1.0 - each(1e-7, 1e-9, 1e-12, 1e-16), can_recur: false)
+  expect 0.0 < expected_error(null, arm(each(10, 11), 1.0), arm(10, 0.0)) < 1e-3
+}
