@@ -62,6 +62,6 @@ fn Study.look_ahead(self, steps: Int) -> Int {
     :conditional_poisson => 20
     // The widest dips are for proportions near one half. At the usual powers, they last about half
     // the square root of the size.
-    :fisher_exact => 20 + steps.isqrt()
+    :fisher_exact | :proportion_score | :rate_score => 20 + steps.isqrt()
   }
 }

@@ -7,8 +7,8 @@ fn Study.test(self) -> Test {
 
   match @outcome {
     :means(_) => :student_t
-    :proportions(_) => :fisher_exact
-    :rates(_, _) => :conditional_poisson
+    :proportions(_) => if @aim == :difference { :fisher_exact } else { :proportion_score }
+    :rates(_, _) => if @aim == :difference { :conditional_poisson } else { :rate_score }
   }
 }
 
@@ -42,21 +42,38 @@ fn Study.units(self, enrolled: Groups) -> Groups {
 // A t test needs two units in each group, since one shows nothing of its group's spread.
 fn Study.can_test(self, enrolled: Groups) -> Bool {
   units = @units(enrolled)
-  min(units.control, units.treatment) >= if @test().is_exact { 1 } else { 2 }
+  min(units.control, units.treatment) >= if @test() is :student_t | :cluster_t { 2 } else { 1 }
 }
 
-// Only a significant result in the direction of the difference counts as detecting it.
+// Only a significant result in the direction of the difference counts as detecting it. With a
+// margin, this is the chance of rejecting every boundary.
 fn Study.chance(self, difference: F64, enrolled: Groups) -> Power {
   if not @can_test(enrolled) { return steady(0.0) }
 
-  analyzed = @analyzed(enrolled)
-  control = Arm { size: analyzed.control, mean: @mean_at(0.0) }
-  treatment = Arm { size: analyzed.treatment, mean: @mean_at(difference) }
+  (control, treatment) = @arms(difference, enrolled)
   match @test() {
     :fisher_exact => exact.fisher(control, treatment, @tail_alpha())
     :conditional_poisson => exact.poisson(control, treatment, @tail_alpha())
-    :student_t | :cluster_t => steady(@t_test_chance(control, treatment, @units(enrolled)))
+    :proportion_score | :rate_score =>
+      unsteady(score.power(@hypothesis(), control, treatment, @tail_alpha()))
+    :student_t | :cluster_t => {
+      margin = @margin else return steady(@t_test_chance(control, treatment, @units(enrolled)))
+      shifted = @shifted_t_chance(difference, margin, enrolled)
+
+      // A small study can show equivalence by a lucky estimate of its error, more often than a
+      // larger one does.
+      if @aim == :equivalence { unsteady(shifted) } else { steady(shifted) }
+    }
   }
+}
+
+// Returns what's left of the control and the treatment, with their expected values.
+fn Study.arms(self, difference: F64, enrolled: Groups) -> (Arm, Arm) {
+  analyzed = @analyzed(enrolled)
+  (
+    Arm { size: analyzed.control, mean: @mean_at(0.0) },
+    Arm { size: analyzed.treatment, mean: @mean_at(difference) },
+  )
 }
 
 // Returns a power that no groups pass, from the `fewest` enrolled through the `most`.
@@ -69,12 +86,16 @@ fn Study.chance_bound(self, difference: F64, fewest: Groups, most: Groups) -> F6
   match @test() {
     :fisher_exact => exact.fisher_bound(control, treatment, @tail_alpha())
     :conditional_poisson => exact.poisson_bound(control, treatment, @tail_alpha())
+    :proportion_score | :rate_score => 1.0
     :student_t | :cluster_t => 1.0  // Their ceilings leave no sizes to skip.
   }
 }
 
 // A power that never falls as a study grows is its own ceiling.
 fn steady(power: F64) -> Power { Power { actual: power, ceiling: power } }
+
+// This is for a power that says nothing about the smaller sizes.
+fn unsteady(power: F64) -> Power { Power { actual: power, ceiling: 1.0 } }
 
 fn Study.tail_alpha(self) -> F64 {
   match @sides {

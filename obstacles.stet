@@ -4,7 +4,11 @@ part of samplesize
 
 spec fn blocks_plan(obstacle: Obstacle, study: Study, difference: F64, total: Int) -> Bool {
   match obstacle {
-    :no_difference => difference == 0.0
+    :no_difference => study.aim is :difference and difference == 0.0
+    :beyond_boundary(boundary) => study.aim is not :difference
+      and not is_showable(study, difference)
+      and study.margin == boundary.abs()
+      and if boundary < 0.0 { difference <= boundary } else { difference >= boundary }
     :no_room(smallest) => is_no_room(study, total) and is_smallest(study, smallest)
     :size_limit(largest) =>
       is_largest(study, largest.groups, total) and is_true_point(study, difference, largest)
@@ -24,7 +28,7 @@ spec fn blocks_effect(obstacle: Obstacle, study: Study, total: Int, direction: D
         is_largest(study, groups, total)
           and identical(power, study.chance(difference, groups).actual)
       }
-    :size_limit(_) => false
+    :size_limit(_) | :beyond_boundary(_) => false
   }
 }
 

@@ -20,6 +20,8 @@ pub type Obstacle =
   | size_limit(largest: Point)
   // Even the largest possible difference falls short.
   | effect_limit(difference: F64, power: F64)
+  // The expected difference is on or beyond this boundary, so the study could only pass falsely.
+  | beyond_boundary(boundary: F64)
 
 // Something that a caller gives, and the rule that it has to meet.
 pub table Input        | rule: Str {
@@ -39,6 +41,8 @@ pub table Input        | rule: Str {
   total                | "the total must be from 1 to 10^12"
   groups               | "each group must have an observation, and the total can't pass 10^12"
   whole_clusters       | "each group must be a whole number of clusters"
+  margin               | "the margin must be positive and finite, keep each boundary's proportion strictly between 0 and 1 or its rate above 0, and be given just for non-inferiority or equivalence"
+  aim                  | "the aim must be a difference to find the smallest effect"
 }
 
 pub Problem is Shown {
@@ -60,6 +64,8 @@ pub Obstacle is Shown {
       :size_limit(largest) =>
         "the largest groups within max_total, {largest.groups}, give {power_text(largest.power)}"
       :effect_limit(difference, power) => "even the largest possible difference, {difference_text(difference)}, gives {power_text(power)}"
+      :beyond_boundary(boundary) =>
+        "the expected difference is on or beyond the margin's boundary, {difference_text(boundary)}"
     }
   }
 }

@@ -8,6 +8,16 @@ spec fn reaches_target(study: Study, found: Plan) -> Bool {
     and identical(found.power, study.chance(found.difference, found.groups).actual)
 }
 
+// What the study aims to show is true at this difference.
+spec fn is_showable(study: Study, difference: F64) -> Bool {
+  match study.aim {
+    :difference => difference != 0.0
+    :non_inferiority(:higher) => study.margin is some(margin) and difference > -margin
+    :non_inferiority(:lower) => study.margin is some(margin) and difference < margin
+    :equivalence => study.margin is some(margin) and difference.abs() < margin
+  }
+}
+
 spec fn fits_design(study: Study, groups: Groups, total: Int) -> Bool {
   follows_design(study, groups) and groups.control + groups.treatment <= total
 }
@@ -236,10 +246,13 @@ spec fn misses_next_smaller(study: Study, difference: F64, groups: Groups) -> Bo
 
 spec fn names_test(study: Study, named: Test) -> Bool {
   has_clusters = do_clusters_matter(study)
+  has_margin = study.aim is not :difference
   match named {
     :student_t => not has_clusters and study.outcome is :means(_)
-    :fisher_exact => not has_clusters and study.outcome is :proportions(_)
-    :conditional_poisson => not has_clusters and study.outcome is :rates(_, _)
+    :fisher_exact => not has_clusters and not has_margin and study.outcome is :proportions(_)
+    :conditional_poisson => not has_clusters and not has_margin and study.outcome is :rates(_, _)
+    :proportion_score => not has_clusters and has_margin and study.outcome is :proportions(_)
+    :rate_score => not has_clusters and has_margin and study.outcome is :rates(_, _)
     :cluster_t => has_clusters
   }
 }

@@ -11,6 +11,7 @@ spec data Given {
   groups: Groups? = none,
   // Whether the call answers with a plan, which has to reach the target.
   is_planning: Bool = false,
+  seeks_effect: Bool = false,
 }
 
 spec fn Given.makes_sense(self) -> Bool {
@@ -43,7 +44,32 @@ spec fn Given.breaks(self, input: Input) -> Bool {
     :total => @total is some(total) and not is_size(total)
     :groups => @groups is some(groups) and not are_two_sizes(groups.control, groups.treatment)
     :whole_clusters => @groups is some(groups) and not are_whole_clusters(study, groups)
+    :margin => match study.margin {
+      some(margin) => not is_allowed_margin(study, margin)
+      none => study.aim is not :difference
+    }
+    :aim => @seeks_effect and study.aim is not :difference
   }
+}
+
+spec fn is_allowed_margin(study: Study, margin: F64) -> Bool {
+  is_positive(margin) and match study.aim {
+    :difference => false
+    :non_inferiority(:higher) => has_room_below(study.outcome, margin)
+    :non_inferiority(:lower) => has_room_above(study.outcome, margin)
+    :equivalence => has_room_below(study.outcome, margin) and has_room_above(study.outcome, margin)
+  }
+}
+
+spec fn has_room_below(outcome: Outcome, margin: F64) -> Bool {
+  match outcome {
+    :means(_) => true
+    :proportions(control) | :rates(control, _) => control > margin
+  }
+}
+
+spec fn has_room_above(outcome: Outcome, margin: F64) -> Bool {
+  not (outcome is :proportions(control) and not control + margin < 1.0)
 }
 
 spec fn is_approximate(study: Study) -> Bool {

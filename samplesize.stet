@@ -3,11 +3,12 @@
 
 pub module
 
-part study, answers, notes, problems, allocation, model, curve, average
+part study, answers, notes, problems, allocation, model, margins, curve, average
 part promises, refusals, obstacles, proofs/ratios
 
 import ./chance/counts
 import ./chance/exact { Arm, Arms, Power }
+import ./chance/score { Hypothesis }
 import ./chance/student
 import ./search/bisection
 import ./search/sizes
@@ -20,7 +21,8 @@ pub const default_max_total = 100_000_000
 const max_total_tried_in_turn = 1_000_000
 
 // Returns the smallest study that detects the difference with the target power. The difference is
-// the treatment's value minus the control's. It fails as `:unreachable` if no study of at most
+// the treatment's value minus the control's. With a margin it's the one that's expected, and the
+// power is the chance of showing the study's aim. It fails as `:unreachable` if no study of at most
 // `max_total` observations will do.
 pub fn plan(study: Study, difference: F64, max_total: Int = default_max_total) -> Plan
     fails Problem {
@@ -53,7 +55,7 @@ pub fn plan(study: Study, difference: F64, max_total: Int = default_max_total) -
       none_reaches(study, difference, result.groups.control + result.groups.treatment - 1)
     } else if fails :too_many_events {
       none_reaches(study, difference, searched)
-    } else if fails :unreachable(_) and difference != 0.0 {
+    } else if fails :unreachable(_) and is_showable(study, difference) {
       none_reaches(study, difference, max_total)
     }
   }
@@ -68,7 +70,7 @@ pub fn plan(study: Study, difference: F64, max_total: Int = default_max_total) -
       )
     } else if fails :too_many_events {
       none_reaches(study, difference, min(searched, 1_000_000))
-    } else if fails :unreachable(_) and difference != 0.0 {
+    } else if fails :unreachable(_) and is_showable(study, difference) {
       none_reaches(study, difference, min(max_total, 1_000_000))
     }
   }
@@ -83,10 +85,14 @@ pub fn plan(study: Study, difference: F64, max_total: Int = default_max_total) -
   }
 
   study.check()
+  study.check_has_margin()
   study.check_difference(difference)
   demand(1 <= max_total <= max_count, :total)
   study.check_plannable()
-  if difference == 0.0 { fail :unreachable(:no_difference) }
+  if study.aim == :difference and difference == 0.0 { fail :unreachable(:no_difference) }
+  if study.crossed_boundary(difference) is some(boundary) {
+    fail :unreachable(:beyond_boundary(boundary))
+  }
 
   allowed = study.steps_within(max_total)
   countable = study.countable_steps(difference)
@@ -197,7 +203,7 @@ fn Study.fewest_steps(self, difference: F64, last: Int) -> Int? {
 // `:unreachable` if no possible difference will do.
 pub fn smallest_effect(study: Study, total: Int, direction: Direction = :increase) -> Plan
     fails Problem {
-  spec given = Given { study, total, is_planning: true }
+  spec given = Given { study, total, is_planning: true, seeks_effect: true }
 
   claim terminates
   claim (fails :invalid(_)) == not given.makes_sense()
@@ -226,6 +232,7 @@ pub fn smallest_effect(study: Study, total: Int, direction: Direction = :increas
   claim if fails :unreachable(obstacle) { blocks_effect(obstacle, study, total, direction) }
   claim if fails :too_many_events { is_effect_uncountable(study, total, direction) }
 
+  demand(study.aim == :difference, :aim)
   study.check()
   demand(1 <= total <= max_count, :total)
   study.check_plannable()
@@ -259,7 +266,8 @@ pub fn smallest_effect(study: Study, total: Int, direction: Direction = :increas
 }
 
 // Returns the chance that a study which enrolls these groups detects the difference. The groups
-// needn't be in the study's ratio, but they have to be whole clusters.
+// needn't be in the study's ratio, but they have to be whole clusters. With a margin it's the
+// chance of showing the aim, which is a false pass if the difference is on or beyond a boundary.
 pub fn power(study: Study, difference: F64, groups: Groups) -> F64 fails Problem {
   spec given = Given { study, difference, groups }
 
@@ -279,6 +287,7 @@ pub fn power(study: Study, difference: F64, groups: Groups) -> F64 fails Problem
   }
 
   study.check()
+  study.check_has_margin()
   study.check_difference(difference)
   study.check_groups(groups)
   if groups.total() > study.countable_total(difference) { fail :too_many_events }

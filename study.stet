@@ -5,7 +5,11 @@ part of samplesize
 // A comparison of a treatment group with a control group.
 pub data Study {
   outcome: Outcome,
-  // The chance of detection that's wanted.
+  aim: Aim = :difference,
+  // How far the treatment may be from the control, in the difference's units. Every aim needs one,
+  // except a difference.
+  margin: F64? = none,
+  // The chance of detection that's wanted, or of showing the aim if there's a margin.
   target_power: F64 = 0.8,
   // The significance level of the test.
   alpha: F64 = 0.05,
@@ -27,8 +31,20 @@ pub type Outcome =
   // and `exposure` is how many of those units each observation is watched for.
   | rates(control: F64, exposure: F64)
 
+// What a study sets out to show.
+pub type Aim =
+  // The groups differ.
+  | difference
+  // The treatment is better than the control, or worse by less than the margin.
+  | non_inferiority(better: Better)
+  // The treatment is within the margin of the control, either way.
+  | equivalence
+
+// Which values of the outcome are the good ones.
+pub type Better = higher | lower
+
 // A two-sided test spends half of alpha on each direction. A one-sided test spends it all on the
-// direction of the difference.
+// direction of the difference. With a margin, each boundary is tested at that same share of alpha.
 pub type Sides = one | two
 
 // Whether the treatment's value is above or below the control's.
@@ -89,6 +105,12 @@ fn Study.check(self) fails Problem {
     demand(1 <= clusters.size <= max_count / @ratio.in_lowest_terms().total(), :cluster_size)
     demand(0.0 <= clusters.correlation < 1.0, :correlation)
   }
+
+  if @margin is some(margin) { demand(@allows_margin(margin), :margin) }
+}
+
+fn Study.check_has_margin(self) fails Problem {
+  demand(@aim == :difference or @margin is not none, :margin)
 }
 
 // With few events, an approximate power under this can be much too high.

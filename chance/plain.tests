@@ -95,19 +95,29 @@ pub fn plain_score_error(m: Int, x: F64, n: Int, y: F64, boundary: F64, is_rate:
   (plain_variance(low, is_rate) / F64(m) + plain_variance(low + boundary, is_rate) / F64(n)).sqrt()
 }
 
-fn plain_variance(mean: F64, is_rate: Bool) -> F64 { if is_rate { mean } else { mean - mean * mean } }
+fn plain_variance(mean: F64, is_rate: Bool) -> F64 {
+  if is_rate { mean } else { mean - mean * mean }
+}
 
 // Lists the counts that a group has with any chance worth adding, with those chances.
 fn plain_counts(arm: Arm, is_rate: Bool) -> List<(Int, F64)> {
   events = F64(arm.size) * arm.mean
   most = if is_rate { events.to_int_clamped() * 2 + 40 } else { arm.size }
-  List.filled_by(most + 1, k => {
-    (k, if is_rate { plain_count(k, events) } else { plain_binomial(arm.size, k, arm.mean) })
-  }).filter(((_, chance)) => chance > 1e-14)
+  List
+    .filled_by(most + 1, k => {
+      (k, if is_rate { plain_count(k, events) } else { plain_binomial(arm.size, k, arm.mean) })
+    })
+    .filter(((_, chance)) => chance > 1e-14)
 }
 
 // A negative boundary is rejected by a difference above it, and a positive one by one below it.
-pub fn plain_score(control: Arm, treatment: Arm, boundaries: [F64], alpha: F64, is_rate: Bool) -> F64 {
+pub fn plain_score(
+  control: Arm,
+  treatment: Arm,
+  boundaries: [F64],
+  alpha: F64,
+  is_rate: Bool,
+) -> F64 {
   var power = 0.0
   treatment_counts = plain_counts(treatment, is_rate)
   for (i, control_chance) in plain_counts(control, is_rate) {
@@ -118,6 +128,7 @@ pub fn plain_score(control: Arm, treatment: Arm, boundaries: [F64], alpha: F64, 
         z = (boundary - (y - x)) * boundary.sign() / error
         (z / F64(2).sqrt()).erfc() / 2.0 <= alpha
       })
+
       if passes { power += control_chance * treatment_chance }
     }
   }

@@ -1,4 +1,4 @@
-import samplesize { Clusters, Groups, Ratio, Study }
+import samplesize { Aim, Clusters, Groups, Ratio, Study }
 
 // A study of means whose differences are in standard deviations.
 pub const means = Study { outcome: :means(standard_deviation: 1.0) }
@@ -16,6 +16,11 @@ pub fn ratio(control: Int, treatment: Int) -> Ratio { Ratio { control, treatment
 pub fn clustered(study: Study, size: Int, correlation: F64) -> Study {
   Study { ..study, clusters: Clusters { size, correlation } }
 }
+
+pub const higher = Aim.non_inferiority(:higher)
+pub const lower = Aim.non_inferiority(:lower)
+
+pub fn aimed(study: Study, aim: Aim, margin: F64) -> Study { Study { ..study, aim, margin } }
 
 // Raises the target to 70% for clustered proportions and rates, which aren't planned for less.
 pub fn plannable(study: Study) -> Study {

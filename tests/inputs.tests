@@ -1,5 +1,5 @@
-import samplesize { Direction, Input, Problem, Study, max_count, plan, power, smallest_effect }
-import ./helpers { clustered, groups, means, proportions, rates, ratio }
+import samplesize { Aim, Direction, Input, Problem, Study, max_count, plan, power, smallest_effect }
+import ./helpers { aimed, clustered, groups, higher, lower, means, proportions, rates, ratio }
 
 const nan = F64.nan()
 const infinity = F64.infinity()
@@ -76,11 +76,50 @@ test "a bad limit is refused" {
   expect plan(means, 1.0, max_total: each(0, -1, max_count + 1)) fails :invalid(:total)
 }
 
+test "a margin that isn't positive and finite is refused" {
+  base = each(means, proportions(0.5), rates(2.0))
+  study = aimed(base, each(higher, lower, Aim.equivalence), each(0.0, -1.0, infinity, nan))
+  expect_bad_difference(study, 0.0, :margin)
+}
+
+test "so is one that puts a boundary at the end of its range, or past it" {
+  study = each(
+    aimed(proportions(0.95), :equivalence, 0.05),
+    aimed(proportions(0.95), lower, 0.05),
+    aimed(proportions(0.05), higher, 0.05),
+    aimed(proportions(0.05), :equivalence, 0.06),
+    aimed(rates(0.5), higher, 0.5),
+    aimed(rates(0.5, exposure: 4.0), :equivalence, 0.5),
+  )
+  expect_bad_difference(study, 0.0, :margin)
+}
+
+test "only the aim's own boundaries have to be in range" {
+  study = each(
+    aimed(proportions(0.95), higher, 0.5),
+    aimed(proportions(0.05), lower, 0.5),
+    aimed(proportions(1.0), higher, 1e-20),
+    aimed(rates(0.5), lower, 3.0),
+  )
+  expect power(study, 0.0, groups(9, 9)) succeeds
+}
+
+test "a margin is never ignored, or taken to be 0" {
+  expect_bad_study(aimed(means, :difference, 0.5), :margin)
+  expect_bad_difference(Study { ..means, aim: each(higher, lower, Aim.equivalence) }, 0.0, :margin)
+}
+
+test "a study with a margin has no smallest effect" {
+  study = aimed(Study { outcome: :means(10.0) }, each(higher, lower, Aim.equivalence), 5.0)
+  expect smallest_effect(study, 128) fails :invalid(:aim)
+}
+
 test "a problem says what's wrong" {
   (problem, ending) = each(
     (Problem.invalid(:alpha), "alpha must be at least 1e-100 and below 0.5"),
     (Problem.too_many_events, "more than 10^12 events, which is too many to count"),
     (Problem.unreachable(:no_difference), "can't be reached: there's no difference to detect"),
+    (Problem.unreachable(:beyond_boundary(-5.0)), "on or beyond the margin's boundary, -5"),
     (Problem.unreachable(:no_room(groups(4, 7))), "groups, which are 4 control and 7 treatment"),
     (
       Problem.unreachable(:too_few(groups(1, 2))),
