@@ -69,15 +69,38 @@ fn plain_t_tail(t: F64, degrees: Int, noncentrality: F64) -> F64 {
   sum * width / 3.0
 }
 
-// This is good to 6 places for an alpha of 0.0005 or more.
-pub fn plain_student(noncentrality: F64, degrees: Int, alpha: F64) -> F64 {
+fn plain_critical_t(degrees: Int, alpha: F64) -> F64 {
   var low = 0.0, high = 64.0
   for _ in 0..36 {
     middle = (low + high) / 2.0
     if plain_t_tail(middle, degrees, 0.0) > alpha { low = middle } else { high = middle }
   }
 
-  plain_t_tail(high, degrees, noncentrality)
+  high
+}
+
+// This is good to 6 places for an alpha of 0.0005 or more.
+pub fn plain_student(noncentrality: F64, degrees: Int, alpha: F64) -> F64 {
+  plain_t_tail(plain_critical_t(degrees, alpha), degrees, noncentrality)
+}
+
+// Returns the chance that both Z + a and b - Z pass the critical value times the estimated standard
+// deviation. It's Simpson's rule again, up to the estimate at which no Z does.
+pub fn plain_joint_student(a: F64, b: F64, degrees: Int, alpha: F64) -> F64 {
+  v = F64(degrees)
+  slope = plain_critical_t(degrees, alpha) / v.sqrt()
+  ln_scale = (1.0 - v / 2.0) * F64(2).ln() - (v / 2.0).ln_gamma()
+  (pieces, width) = (2000, min(v.sqrt() + 8.0, (a + b) / 2.0 / slope) / 2000.0)
+  var sum = 0.0
+  for i in 1..pieces {
+    chi = F64(i) * width
+    density = (ln_scale + (v - 1.0) * chi.ln() - chi * chi / 2.0).exp()
+    passes =
+      (((b - slope * chi) / F64(2).sqrt()).erf() + ((a - slope * chi) / F64(2).sqrt()).erf()) / 2.0
+    sum += density * passes * if i % 2 == 1 { 4.0 } else { 2.0 }
+  }
+
+  sum * width / 3.0
 }
 
 // Returns the score test's standard error for the boundary where y is `boundary` above x. Those are

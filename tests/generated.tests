@@ -1,9 +1,11 @@
 // On generated studies, compares the power with a plain model, and the searches with trying every
 // size.
 
-import samplesize { Direction, Groups, Outcome, Plan, Problem, Study }
+import samplesize { Aim, Direction, Groups, Outcome, Plan, Problem, Study }
 import samplesize { plan, power, smallest_effect }
-import ./helpers { clustered, groups, means, plannable, proportions, rates, ratio }
+import ./helpers {
+  aimed, clustered, groups, higher, lower, means, plannable, proportions, rates, ratio,
+}
 import ./model { expect_model_power }
 
 type Kind = mean | proportion | rate
@@ -76,7 +78,7 @@ fn expect_true_curve(study: Study, found: Plan) {
     expect i == 0 or found.curve[i - 1].groups.total() < point.groups.total()
   }
 
-  if found.test.is_exact { expect_looks_ahead(study, found) }
+  if found.test is not :student_t | :cluster_t { expect_looks_ahead(study, found) }
 }
 
 // Every size is on the curve, from the plan's until 20 after the last that falls short.
@@ -119,7 +121,10 @@ test "the noted design effect is all that the correlation costs" (case: Case, is
 }
 
 test "a plan is the first size that reaches the target, and unreachable if none does" (case: Case) {
-  (study, difference) = (plannable(case.study()), case.difference())
+  expect_first_size(case, plannable(case.study()), case.difference())
+}
+
+fn expect_first_size(case: Case, study: Study, difference: F64) {
   var first: Groups? = none
   for tried in reverse case.allowed_groups() {
     if power(study, difference, tried) >= study.target_power { first = tried }
@@ -164,4 +169,48 @@ test "the smallest effect uses all the room, and no smaller one is detected" (
   }
 
   expect_true_curve(study, found)
+}
+
+table Goal   | aim: Aim {
+  not_lower  | higher
+  not_higher | lower
+  equivalent | Aim.equivalence
+}
+
+// The margin is a share of the largest that's allowed, or of 1 where there's no limit.
+data Margin { goal: Goal, percent: Int where 1 <= it <= 99 }
+
+// Returns none if the control leaves no room for a boundary.
+fn Case.with_margin(self, margin: Margin) -> Study? {
+  control = F64(@control) / 20.0
+  below = if @kind == :mean or margin.goal == :not_higher { 1.0 } else { control }
+  above = if @kind != :proportion or margin.goal == :not_lower { 1.0 } else { 1.0 - control }
+  if min(below, above) == 0.0 { return none }
+  aimed(@study(), margin.goal.aim, min(below, above) * F64(margin.percent) / 100.0)
+}
+
+test "with a margin, the power agrees with the plain model" (
+  case: Case,
+  margin: Margin,
+  control: Few,
+  treatment: Few,
+) {
+  study = case.with_margin(margin) else return
+  size = if case.has_clusters { case.cluster_size } else { 1 }
+  expect_model_power(study, case.difference(), groups(control * size, treatment * size))
+}
+
+// The expected difference as a percentage of the margin, which keeps it inside both boundaries.
+type Inside = Int where -99 <= it <= 99
+
+test "with a margin, a plan is the first size that reaches the target" (
+  case: Case,
+  margin: Margin,
+  inside: Inside,
+) {
+  study = case.with_margin(margin) else return
+  control = F64(case.control) / 20.0
+  shift = (study.margin else panic("it was just given one")) * F64(inside) / 100.0
+  difference = if case.kind == :mean { shift } else { shift.clamp(-control, 1.0 - control) }
+  expect_first_size(case, plannable(study), difference)
 }

@@ -1,10 +1,11 @@
 // A plain model of `power`, written from README.md and NOTES.md. It shares no code with the
 // package.
 
-import samplesize { Clusters, Groups, Sides, Study, plan, power, smallest_effect }
+import samplesize { Aim, Clusters, Groups, Sides, Study, plan, power, smallest_effect }
 import ../chance/exact { Arm }
-import ../chance/plain { plain_fisher, plain_poisson, plain_student }
-import ./helpers { clustered, groups, means, proportions, rates, ratio }
+import ../chance/plain { plain_fisher, plain_joint_student, plain_poisson, plain_student }
+import ../chance/plain { plain_score, plain_score_error }
+import ./helpers { aimed, clustered, groups, higher, lower, means, proportions, rates, ratio }
 
 // The study's dropout has to be a whole percentage.
 fn model_power(study: Study, difference: F64, enrolled: Groups) -> F64 {
@@ -25,13 +26,17 @@ fn model_power(study: Study, difference: F64, enrolled: Groups) -> F64 {
     }
   }
 
-  if clusters.size == 1 {
+  is_rate = study.outcome is :rates(_, _)
+  boundaries = model_boundaries(study)
+  has_exact_counts = study.outcome is :proportions(_) or (is_rate and clusters.correlation == 0.0)
+  if clusters.size == 1 and has_exact_counts {
     (control, treatment) = (Arm { size: m, mean: x }, Arm { size: n, mean: y })
-    (low, high) = if x <= y { (control, treatment) } else { (treatment, control) }
-    if study.outcome is :proportions(_) { return plain_fisher(low, high, level) }
-    if study.outcome is :rates(_, _) and clusters.correlation == 0.0 {
-      return plain_poisson(low, high, level)
+    if boundaries.size > 0 {
+      return plain_score(control, treatment, boundaries, level, is_rate)
     }
+
+    (low, high) = if x <= y { (control, treatment) } else { (treatment, control) }
+    return if is_rate { plain_poisson(low, high, level) } else { plain_fisher(low, high, level) }
   }
 
   control_units = min(enrolled.control / clusters.size, m)
@@ -48,9 +53,34 @@ fn model_power(study: Study, difference: F64, enrolled: Groups) -> F64 {
   }
 
   null_variance = overall_variance * (1.0 / F64(m) + 1.0 / F64(n))
-  variance = max(true_variance, null_variance) * (1.0 + neighbors * clusters.correlation)
-  noncentrality = if x == y { 0.0 } else { (y - x).abs() / variance.sqrt() }
-  plain_student(noncentrality, control_units + treatment_units - 2, level)
+  var largest = max(true_variance, null_variance)
+  if study.outcome is not :means(_) {
+    for boundary in boundaries {
+      score_variance = plain_score_error(m, x, n, y, boundary, is_rate).powi(2)
+      largest =
+        max(largest, score_variance / if is_rate { 1.0 - clusters.correlation } else { 1.0 })
+    }
+  }
+
+  error = (largest * (1.0 + neighbors * clusters.correlation)).sqrt()
+  degrees = control_units + treatment_units - 2
+  match boundaries.map(boundary => (boundary - (y - x)) * boundary.sign() / error) {
+    [only] => plain_student(only, degrees, level)
+    [a, b] => plain_joint_student(a, b, degrees, level)
+    else => plain_student(if x == y { 0.0 } else { (y - x).abs() / error }, degrees, level)
+  }
+}
+
+// For rates, these are in events for each observation.
+fn model_boundaries(study: Study) -> List<F64> {
+  given = study.margin else return []
+  margin = if study.outcome is :rates(_, exposure) { given * exposure } else { given }
+  match study.aim {
+    :difference => []
+    :non_inferiority(:higher) => [-margin]
+    :non_inferiority(:lower) => [margin]
+    :equivalence => [-margin, margin]
+  }
 }
 
 pub fn expect_model_power(study: Study, difference: F64, enrolled: Groups) {
@@ -69,6 +99,11 @@ fn each_test() -> Study {
 
 test "every test is run at the study's own alpha and sides" {
   expect_model_power(each_test(), 0.5, groups(24, 36))
+}
+
+test "so is every test of a margin, on either side of each boundary" {
+  study = aimed(each_test(), each(higher, lower, Aim.equivalence), 0.19)
+  expect_model_power(study, each(-0.2, 0.03, 0.2), groups(90, 120))
 }
 
 test "both searches reach the target at the study's own alpha and sides, by the model" {
