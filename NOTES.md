@@ -56,6 +56,7 @@ None.
   1 minus the correlation. The design effect in their note includes that.
 - The average over random dropouts errs low, so one that only just reaches the target can be noted as
   under it.
-- The curve may go past `max_total`. It stops early only at 10^12 observations or events.
+- The curve may go past `max_total`. It stops early only at 10^12 observations or events, or in a
+  score test's dip that's still going on 10,000 sizes past twice the answer.
 - In text, a power is rounded down to a hundredth of a percent, a difference to the nearest six
   digits, and a margin up to six digits.

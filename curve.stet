@@ -31,9 +31,13 @@ fn Study.curve(self, difference: F64, steps: Int, last: Int) -> List<Point> {
     curve.push(@point_at(difference, steps - below * spacing))
   }
 
-  look_ahead = @look_ahead(steps)
+  look_ahead = @look_ahead(difference, steps)
+
+  // A score test can reach a low target by the luck of whole counts, and then miss it at every size
+  // up to the last. So its dips are followed only so far.
+  farthest = if @has_score_test() { min(last, 2 * steps + close_sizes) } else { last }
   var size = steps, checked_through = steps + look_ahead
-  while size <= last and size <= max(2 * steps, checked_through) {
+  while size <= farthest and size <= max(2 * steps, checked_through) {
     invariant size >= steps
     invariant every point in curve { is_true_point(self, difference, point) }
     invariant every point in curve { point.groups.control < @step().control * size }
@@ -54,7 +58,9 @@ fn Study.curve(self, difference: F64, steps: Int, last: Int) -> List<Point> {
 }
 
 // Returns how many sizes in a row have to reach the target before the rest are only sampled.
-fn Study.look_ahead(self, steps: Int) -> Int {
+fn Study.look_ahead(self, difference: F64, steps: Int) -> Int {
+  require steps >= 1
+
   match @test() {
     :student_t | :cluster_t => 0
     // Its significant outcomes depend only on the ratio, which rounded dropouts move a little. Very
@@ -62,6 +68,12 @@ fn Study.look_ahead(self, steps: Int) -> Int {
     :conditional_poisson => 20
     // The widest dips are for proportions near one half. At the usual powers, they last about half
     // the square root of the size.
-    :fisher_exact | :proportion_score | :rate_score => 20 + steps.isqrt()
+    :fisher_exact => 20 + steps.isqrt()
+    // Whole counts move the border by about an event. So the dips end once the smaller group
+    // expects to clear the boundary by a couple of events more.
+    :proportion_score | :rate_score => {
+      added = F64(min(@step().control, @step().treatment)) * (1.0 - @dropout)
+      20 + (2.0 / (added * @clearance(difference))).to_int_clamped(0, min(steps, close_sizes))
+    }
   }
 }

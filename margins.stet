@@ -27,6 +27,17 @@ fn Study.crossed_boundary(self, difference: F64) -> F64? {
   none
 }
 
+// Returns how far the difference is inside the nearest boundary, in the units of `mean_at`.
+fn Study.clearance(self, difference: F64) -> F64 {
+  toward = match @aim {
+    :non_inferiority(:higher) => -difference
+    :non_inferiority(:lower) => difference
+    :equivalence | :difference => difference.abs()
+  }
+
+  @scaled((@margin else 0.0) - toward)
+}
+
 fn Study.hypothesis(self) -> Hypothesis {
   Hypothesis {
     can_recur: @outcome is :rates(_, _),

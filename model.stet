@@ -12,6 +12,8 @@ fn Study.test(self) -> Test {
   }
 }
 
+fn Study.has_score_test(self) -> Bool { @test() is :proportion_score | :rate_score }
+
 // Clustered counts have no exact test, so they're treated as normal.
 fn Study.is_approximated(self) -> Bool { @is_clustered() and @outcome is not :means(_) }
 

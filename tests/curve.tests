@@ -1,5 +1,5 @@
-import samplesize { Study, max_count, plan, power, smallest_effect }
-import ./helpers { groups, means, proportions, rates, ratio }
+import samplesize { Aim, Study, max_count, plan, power, smallest_effect }
+import ./helpers { aimed, groups, higher, lower, means, proportions, rates, ratio }
 
 test "a smooth curve is evenly spaced through the answer" {
   found = plan(means, 0.5)
@@ -63,6 +63,17 @@ test "nor is one missed for rates, with or without dropouts" {
   expect_every_shortfall(study, each(-0.05, 0.15))
 }
 
+test "nor for a score test, whose dips are widest when events are rare" {
+  (base, margin) = each((proportions(0.5), 0.2), (proportions(0.9), 0.09), (rates(0.05), 0.045))
+  study = Study {
+    ..aimed(base, each(higher, lower, Aim.equivalence), margin),
+    ratio: ratio(1, each(1, 3)),
+    target_power: each(0.2, 0.8),
+  }
+
+  expect_every_shortfall(study, 0.0)
+}
+
 test "nor in a large study, where a dip can come after more than 20 sizes that reach the target" {
   study = proportions(0.495)
   found = smallest_effect(study, 2 * each(20_000, 20_040, 20_140, 20_160))
@@ -95,4 +106,12 @@ test "very unequal groups can dip again, long after the sizes that are checked o
   study = Study { ..rates(0.001), ratio: ratio(1, 100) }
   expect plan(study, 0.0042).groups == groups(1480, 148_000)
   expect power(study, 0.0042, groups(1600, 160_000)).is_near(0.79, 0.0005)
+}
+
+test "a score test's dip that never ends is followed only so far" {
+  // The difference is all but on the boundary, and a few small sizes pass falsely this often.
+  study = Study { ..aimed(proportions(0.5), higher, 0.1), sides: :one, target_power: 0.06 }
+  found = plan(study, -0.0999999)
+  expect found.groups == groups(3, 3) and found.shortfalls.size > 9000
+  expect found.curve.last()?.groups == groups(10_005, 10_005)
 }
