@@ -58,13 +58,12 @@ fn Study.chance(self, difference: F64, enrolled: Groups) -> Power {
     :conditional_poisson => exact.poisson(control, treatment, @tail_alpha())
     :proportion_score | :rate_score =>
       unsteady(score.power(@hypothesis(), control, treatment, @tail_alpha()))
-    :student_t | :cluster_t => {
-      margin = @margin else return steady(@t_test_chance(control, treatment, @units(enrolled)))
-      shifted = @shifted_t_chance(difference, margin, enrolled)
-
+    :student_t | :cluster_t => match @aim {
+      :difference => steady(@t_test_chance(control, treatment, @units(enrolled)))
+      :non_inferiority(_) => steady(@shifted_t_chance(difference, enrolled))
       // A small study can show equivalence by a lucky estimate of its error, more often than a
       // larger one does.
-      if @aim == :equivalence { unsteady(shifted) } else { steady(shifted) }
+      :equivalence => unsteady(@shifted_t_chance(difference, enrolled))
     }
   }
 }
@@ -88,7 +87,8 @@ fn Study.chance_bound(self, difference: F64, fewest: Groups, most: Groups) -> F6
   match @test() {
     :fisher_exact => exact.fisher_bound(control, treatment, @tail_alpha())
     :conditional_poisson => exact.poisson_bound(control, treatment, @tail_alpha())
-    :proportion_score | :rate_score => 1.0
+    :proportion_score | :rate_score => @score_bound(control, treatment)
+    :student_t | :cluster_t if @aim == :equivalence => @joint_t_bound(difference, fewest, most)
     :student_t | :cluster_t => 1.0  // Their ceilings leave no sizes to skip.
   }
 }

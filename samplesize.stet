@@ -17,7 +17,8 @@ import ./search/sizes
 pub const default_max_total = 100_000_000
 
 // Up to this many observations, `plan` tries every size that its ceiling leaves, so that the answer
-// doesn't rest on `chance_bound`. For rare events, trying more would take too long.
+// doesn't rest on `chance_bound`. For rare events, trying more would take too long. So would trying
+// this many with a margin, whose tests may have no ceiling.
 const max_total_tried_in_turn = 1_000_000
 
 // Returns the smallest study that detects the difference with the target power. The difference is
@@ -60,8 +61,10 @@ pub fn plan(study: Study, difference: F64, max_total: Int = default_max_total) -
     }
   }
 
-  // Up to a million observations, that needs only the ceiling.
-  claim if given.makes_sense() and is_ceiling_sound(study, difference, searched) {
+  // Up to a million observations, that needs only the ceiling if the aim is a difference.
+  claim if given.makes_sense()
+      and study.aim is :difference
+      and is_ceiling_sound(study, difference, searched) {
     if succeeds {
       none_reaches(
         study,
@@ -108,7 +111,7 @@ pub fn plan(study: Study, difference: F64, max_total: Int = default_max_total) -
     none_reaches(study, difference, steps * stride(study) - 1)
   }
 
-  prove if is_ceiling_sound(study, difference, searched) {
+  prove if study.aim is :difference and is_ceiling_sound(study, difference, searched) {
     none_reaches(study, difference, min(steps * stride(study) - 1, 1_000_000))
   }
 
@@ -132,13 +135,18 @@ fn Study.fewest_steps(self, difference: F64, last: Int) -> Int? {
   }
 
   claim if last * stride(self) <= max_count
+      and @aim is :difference
       and is_ceiling_sound(self, difference, last * stride(self)) {
     none_reaches(self, difference, min((result else last + 1) * stride(self) - 1, 1_000_000))
   }
 
   found = sizes.smallest(
     last,
-    skip_runs_after: max_total_tried_in_turn / @step().total(),
+    skip_runs_after: if @aim == :difference {
+      max_total_tried_in_turn / @step().total()
+    } else {
+      0
+    },
     reaches: steps => @chance(difference, @groups_at(steps)).actual >= @target_power,
     is_hopeless: steps => @chance(difference, @groups_at(steps)).ceiling < @target_power,
     is_ruled_out: (from, through) => @chance_bound(
@@ -185,7 +193,10 @@ fn Study.fewest_steps(self, difference: F64, last: Int) -> Int? {
 
   // Any smaller groups are a number of steps that the search has ruled out.
   prove every groups: Groups {
-    if (is_sound or (has_ceiling and groups.control + groups.treatment <= 1_000_000))
+    if (is_sound
+          or (has_ceiling
+            and @aim is :difference
+            and groups.control + groups.treatment <= 1_000_000))
         and fits_design(self, groups, (found else last + 1) * stride(self) - 1) {
       not (@chance(difference, groups).actual >= @target_power)
     }

@@ -39,6 +39,8 @@ pub fn poisson(a: Arm, b: Arm, alpha: F64) -> Power {
 // Groups of every size from `fewest` through `most`, whose observations have this expected value.
 pub data Arms { fewest: Size, most: Size, mean: F64 }
 
+pub fn Arms.smallest(self) -> Arm { Arm { size: @fewest, mean: @mean } }
+
 // Returns a power that Fisher's test doesn't pass with any of these groups. It takes the counts
 // from the sizes that set them furthest apart, and the null from those that make them the most
 // surprising. That's close to the true powers while the sizes differ by few expected events.

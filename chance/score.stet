@@ -7,7 +7,7 @@
 
 import ../search/bisection
 import ./counts { Counts }
-import ./exact { Arm }
+import ./exact { Arm, Arms }
 import ./student { normal_tail }
 
 // The boundaries are `margin` events for each observation below and above the control's mean.
@@ -21,23 +21,66 @@ pub data Hypothesis {
 
 // Returns the chance of rejecting every boundary, each at the level `alpha`.
 pub fn power(null: Hypothesis, control: Arm, treatment: Arm, alpha: F64) -> F64 {
+  null.best_chance(null.group(control, 0), null.group(treatment, 0), critical_value(alpha))
+}
+
+// Returns a power that none of these groups pass. It's close to their true powers while the sizes
+// differ by few events, so it suits rare ones.
+pub fn counted_bound(null: Hypothesis, control: Arms, treatment: Arms, alpha: F64) -> F64 {
+  a = null.group(control.smallest(), control.most - control.fewest)
+  b = null.group(treatment.smallest(), treatment.most - treatment.fewest)
+  null.best_chance(a, b, critical_value(alpha)) + a.drift() + b.drift()
+}
+
+// Returns another such power, at no cost, which is close if there are many events. It's the normal
+// approximation, with a critical value that's lowered to allow for whole counts, their skew, and
+// the test's own standard error. Each of those shrinks in step with what one event adds to the
+// score.
+pub fn normal_bound(null: Hypothesis, control: Arms, treatment: Arms, alpha: F64) -> F64 {
+  error = (
+    null.variance(control.mean) / F64(control.most)
+      + null.variance(treatment.mean) / F64(treatment.most)
+  ).sqrt()
+  if error == 0.0 { return 1.0 }
+
   z = critical_value(alpha)
-  (rows, columns) = (null.counts(control), null.counts(treatment))
+  one_event = 1.0 / F64(min(control.fewest, treatment.fewest)) / error
+  gap = treatment.mean - control.mean
+  var missed = 0.0
+  for (is_tested, distance) in [
+    (null.has_lower, null.margin + gap),
+    (null.has_upper, null.margin - gap),
+  ] {
+    errors = max(0.0, distance) / error
+
+    // With too few events to approximate, a boundary is taken to be rejected every time.
+    if not (is_tested and one_event * (1.0 + z + errors) <= 0.5) { continue }
+
+    allowance = one_event * (1.0 + (z + errors).powi(2) / 4.0)
+    missed += normal_tail(errors - z + allowance)
+  }
+
+  // Missing both boundaries is counted twice, which only matters where the power is nearly 0.
+  max(alpha, 1.0 - missed)
+}
+
+// Sums the chances of the counts that pass, when each test has the sizes that suit it best.
+fn Hypothesis.best_chance(self, control: Group, treatment: Group, z: F64) -> F64 {
+  (rows, columns) = (control.counts, treatment.counts)
 
   // The treatment's counts that pass are those from `first`, up to but not including `end`.
-  var first = columns.first, end = if null.has_upper { columns.first } else { columns.last() + 1 }
+  var first = columns.first, end = if @has_upper { columns.first } else { columns.last() + 1 }
   var passed = 0.0, total = 0.0
   for row in rows.first..=rows.last() {
-    seen = Sample.of(control.size, row)
-    while null.has_lower
+    while @has_lower
         and first <= columns.last()
-        and not null.rejects(Sample.of(treatment.size, first), seen, z) {
+        and not @rejects(treatment.highest(first), control.lowest(row), z) {
       decreases columns.last() - first
 
       first += 1
     }
 
-    while end <= columns.last() and null.rejects(seen, Sample.of(treatment.size, end), z) {
+    while end <= columns.last() and @rejects(control.highest(row), treatment.lowest(end), z) {
       decreases columns.last() - end
 
       end += 1
@@ -67,12 +110,35 @@ fn critical_value(alpha: F64) -> F64 {
     else panic("the tail falls to 0")
 }
 
-fn Hypothesis.counts(self, arm: Arm) -> Counts {
-  if @can_recur {
+// A group that may have up to `extra` observations more than those whose events are in `counts`.
+// They're taken to have the commoner result, which is an event only if `is_common`.
+data Group { arm: Arm, counts: Counts, extra: Int, is_common: Bool }
+
+fn Hypothesis.group(self, arm: Arm, extra: Int) -> Group {
+  table = if @can_recur {
     counts.poisson(F64(arm.size) * arm.mean)
   } else {
     counts.binomial(arm.size, arm.mean)
   }
+
+  Group { arm, counts: table, extra, is_common: not @can_recur and arm.mean > 0.5 }
+}
+
+// These return the samples with the highest and the lowest mean that a count can come with.
+fn Group.highest(self, count: Int) -> Sample {
+  added = if @is_common { @extra } else { 0 }
+  Sample.of(@arm.size + added, count + added)
+}
+
+fn Group.lowest(self, count: Int) -> Sample {
+  Sample.of(@arm.size + if @is_common { 0 } else { @extra }, count)
+}
+
+// Returns how much the extra observations can change any chance by having the rarer result. Each
+// that does shifts the counts by one, which changes no chance by more than their peak.
+fn Group.drift(self) -> F64 {
+  rarer = if @is_common { 1.0 - @arm.mean } else { @arm.mean }
+  F64(@extra) * rarer * @counts.peak()
 }
 
 // What was seen in one group.

@@ -87,3 +87,50 @@ test "a margin that's nearly 1 has a standard error" {
   null = Shape.lower.at(1.0 - each(1e-7, 1e-9, 1e-12, 1e-16), can_recur: false)
   expect 0.0 < expected_error(null, arm(each(10, 11), 1.0), arm(10, 0.0)) < 1e-3
 }
+
+type Extra = Int where 0 <= it <= 3
+
+// A bound is summed apart from the powers that it covers, so they can differ by rounding.
+fn expect_bounds(null: Hypothesis, a: Arms, b: Arms, alpha: F64) {
+  bound = min(counted_bound(null, a, b, alpha), normal_bound(null, a, b, alpha))
+  for m in a.fewest..=a.most {
+    for n in b.fewest..=b.most {
+      expect power(null, arm(m, a.mean), arm(n, b.mean), alpha) <= bound + 1e-14
+    }
+  }
+}
+
+fn Arm.with_more(self, extra: Int) -> Arms {
+  Arms { fewest: @size, most: @size + extra, mean: @mean }
+}
+
+test "each bound is above the power of all the groups that it covers" (
+  case: Case,
+  more_m: Extra,
+  more_n: Extra,
+) {
+  (a, b) = (case.control().with_more(more_m), case.treatment().with_more(more_n))
+  expect_bounds(case.null(), a, b, case.level.alpha)
+}
+
+// These are where a search uses them: at sizes whose power is neither 0 nor 1.
+test "and in larger studies, with a margin of a few standard errors" (
+  case: Case,
+  scale: Few,
+  errors: Few,
+  more: Extra,
+) {
+  (m, n) = (case.m * scale, case.n * scale)
+  mean = if case.can_recur { F64(case.p * case.p + 1) / 500.0 } else { F64(case.p + 1) / 102.0 }
+  margin = F64(errors) / 10.0 * (mean * (1.0 / F64(m) + 1.0 / F64(n))).sqrt()
+  shifted = mean + margin * F64(case.q - 50) / 51.0
+  if margin >= min(mean, if case.can_recur { mean } else { 1.0 - mean }) { return }
+
+  null = case.shape.at(margin, case.can_recur)
+  expect_bounds(null, arm(m, mean).with_more(more), arm(n, shifted).with_more(1), case.level.alpha)
+}
+
+test "the normal bound gives up where a count can't fall as far as a normal one could" {
+  null = Shape.upper.at(0.694, can_recur: true)
+  expect_bounds(null, arm(13, 0.1347).with_more(0), arm(17_720, 0.6536).with_more(0), 0.4)
+}

@@ -15,6 +15,14 @@ pub fn joint_power(a: F64, b: F64, degrees: Int, alpha: F64) -> F64 {
   noncentral_tail(critical_value(alpha, degrees), degrees, min(a, b), max(a, b))
 }
 
+// Returns a chance that `joint_power` doesn't pass with any degrees of freedom from `fewest`
+// through `most`. More degrees only add to the sum of squares, so this takes that sum from the
+// fewest, and both its divisor and the critical value from the most.
+pub fn joint_bound(a: F64, b: F64, fewest: Int, most: Int, alpha: F64) -> F64 {
+  t = critical_value(alpha, most) * (F64(fewest) / F64(most)).sqrt()
+  noncentral_tail(t, fewest, min(a, b), max(a, b))
+}
+
 // Returns the value that a central t exceeds with the chance `alpha`, which is under one half.
 fn critical_value(alpha: F64, degrees: Int) -> F64 {
   bisection.first_float(1.0, F64.max_value(), t => central_tail(t, degrees) <= alpha)

@@ -69,3 +69,20 @@ test "a boundary that's far away costs nothing" {
   near = each(-F64.infinity(), -1.0, 2.8, F64.infinity())
   expect joint_power(near, each(1e3, F64.infinity()), 20, 0.025) == power(min(near, 1e3), 20, 0.025)
 }
+
+type Tenths = Int where -20 <= it <= 80
+type Degrees = Int where 2 <= it <= 40
+
+test "a bound is above the joint power at all the degrees that it covers" (
+  a: Tenths,
+  b: Tenths,
+  fewest: Degrees,
+  more: Degrees,
+) {
+  (x, y, alpha) = (F64(a) / 10.0, F64(b) / 10.0, each(0.4, 0.025, 1e-4))
+  most = fewest + more - 2
+  bound = joint_bound(x, y, fewest, most, alpha)
+  for degrees in [fewest, (fewest + most) / 2, most] {
+    expect joint_power(x, y, degrees, alpha) <= bound + 1e-15
+  }
+}

@@ -1,6 +1,6 @@
 // Plans for non-inferiority and equivalence. The sizes and powers are the owner's.
 
-import samplesize { Aim, Groups, Plan, Problem, Study, Test, plan, power }
+import samplesize { Aim, Groups, Plan, Problem, Study, Test, max_count, plan, power }
 import ./helpers { aimed, clustered, groups, higher, lower, proportions, rates, ratio }
 
 const scores = Study { outcome: :means(standard_deviation: 10.0) }
@@ -114,4 +114,37 @@ test "a plan says what the study would show, and at which level" {
   text = "{plan(aimed(rates(2.0), lower, 0.50000001), 0.0)}"
   expect text.contains("is below the control, or less than 0.500001 above it")
   expect text.contains("by the score test for Poisson rates") and not text.contains("detect")
+}
+
+test "equivalence of means is planned at any size" {
+  // Two z tests need 8,405,938,449.2 in each group, and t tests about one more.
+  found = plan(aimed(scores, :equivalence, 5e-4), 0.0, max_total: max_count)
+  expect 8_405_938_450 <= found.groups.control <= 8_405_938_452
+}
+
+test "a tiny study can show equivalence by luck, where the next sizes don't" {
+  // The control keeps two observations through the first sizes, while the treatment grows.
+  study = Study {
+    ..aimed(scores, :equivalence, 16.0),
+    ratio: ratio(1, 4),
+    dropout: 0.8,
+    alpha: 0.01,
+  }
+
+  lucky = power(study, 0.0, groups(10, 40))
+  expect study.alpha < power(study, 0.0, groups(14, 56)) < lucky
+  expect plan(Study { ..study, target_power: lucky }, 0.0, max_total: 70).groups == groups(10, 40)
+}
+
+test "a hopeless margin is reported without trying every size" {
+  base = each(
+    scores,
+    proportions(0.5),
+    proportions(1e-8),
+    proportions(1.0 - 1e-8),
+    rates(2.0),
+    rates(1e-8),
+  )
+  study = aimed(base, each(higher, lower, Aim.equivalence), 5e-9)
+  expect plan(study, 0.0) fails :unreachable(:size_limit(_))
 }
