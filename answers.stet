@@ -76,8 +76,16 @@ pub table Test        | title: Str                            | is_exact: Bool {
 pub data Point { groups: Groups, power: F64 }
 
 // Describes the study of this many steps. Its curve stops at `last` steps, and `unused` is
-// how much of a given total it leaves over.
-fn Study.plan_at(self, difference: F64, steps: Int, last: Int, unused: Int) -> Plan {
+// how much of a given total it leaves over. `is_bisected` means that smaller sizes were passed
+// over.
+fn Study.plan_at(
+  self,
+  difference: F64,
+  steps: Int,
+  last: Int,
+  unused: Int,
+  is_bisected: Bool,
+) -> Plan {
   proved require has_design(self), steps >= 1
 
   claim result.groups == @groups_at(steps)
@@ -90,6 +98,7 @@ fn Study.plan_at(self, difference: F64, steps: Int, last: Int, unused: Int) -> P
   claim if steps <= last { has_true_curve(self, result) }
   claim reports_shortfalls(self, result) and notes_adjustments(self, result.notes)
   claim result.notes.any(note => note is :rounded_down(_)) == (unused > 0)
+  claim result.notes.any(note => note is :maybe_not_smallest) == is_bisected
   claim every note in result.notes {
     is_true_note(note, self, result.groups, unused, result.shortfalls)
   }
@@ -99,7 +108,7 @@ fn Study.plan_at(self, difference: F64, steps: Int, last: Int, unused: Int) -> P
   shortfalls =
     curve.filter(point => point.groups.control > groups.control and point.power < @target_power)
   average_power = @average_power(difference, groups)
-  notes = @notes(groups, unused, average_power, shortfalls)
+  notes = @notes(groups, unused, is_bisected, average_power, shortfalls)
   Plan {
     groups,
     analyzed: @analyzed(groups),

@@ -19,11 +19,15 @@ pub type Note =
   | unchecked_average
   // Some larger sizes fall short of the target. The plan's `shortfalls` lists them.
   | zigzag(count: Int, largest: Groups, lowest_power: F64)
+  // This is a score test of over 10,000 observations. The next smaller size falls short, but not
+  // every smaller one was ruled out.
+  | maybe_not_smallest
 
 fn Study.notes(
   self,
   groups: Groups,
   unused: Int,
+  is_bisected: Bool,
   average: F64?,
   shortfalls: [Point],
 ) -> List<Note> {
@@ -33,6 +37,7 @@ fn Study.notes(
   claim notes_adjustments(self, result)
   claim notes_average(self, average, result)
   claim result.any(note => note is :rounded_down(_)) == (unused > 0)
+  claim result.any(note => note is :maybe_not_smallest) == is_bisected
   claim result.any(note => note is :zigzag(_, _, _)) == (shortfalls.size > 0)
   claim every note in result { is_true_note(note, self, groups, unused, shortfalls) }
 
@@ -59,6 +64,8 @@ fn Study.notes(
       none => notes.push(:unchecked_average)
     }
   }
+
+  if is_bisected { notes.push(:maybe_not_smallest) }
 
   if shortfalls.last() is some(largest)
       and shortfalls.min_by(point => point.power) is some(lowest) {
@@ -87,6 +94,7 @@ pub Note is Shown {
       :unchecked_average => "Random dropouts weren't checked, and can lower the power."
       :zigzag(count, largest, lowest_power) => "Power zigzags with size. It falls short at {count.with_commas()} of the larger sizes checked, up to {largest}, "
         + "and drops as low as {power_text(lowest_power)}. Every size checked above that reaches the target."
+      :maybe_not_smallest => "The next smaller size falls short, but power zigzags, so a slightly smaller study may exist."
     }
   }
 }

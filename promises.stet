@@ -153,7 +153,7 @@ spec fn is_true_note(
       and counts.control * size == groups.control
       and counts.treatment * size == groups.treatment
       and identical(design_effect, study.design_effect())
-    :approximated | :low_average | :unchecked_average => true
+    :approximated | :low_average | :unchecked_average | :maybe_not_smallest => true
     :dropouts(lost, analyzed) => analyzed == study.analyzed(groups)
       and lost.control + analyzed.control == groups.control
       and lost.treatment + analyzed.treatment == groups.treatment

@@ -21,10 +21,15 @@ pub const default_max_total = 100_000_000
 // this many with a margin, whose tests may have no ceiling.
 const max_total_tried_in_turn = 1_000_000
 
+// A score test that needs more observations than this is planned by bisection. Near its answer,
+// there are too many sizes that no bound rules out.
+const max_smallest_score_total = 10_000
+
 // Returns the smallest study that detects the difference with the target power. The difference is
 // the treatment's value minus the control's. With a margin it's the one that's expected, and the
 // power is the chance of showing the study's aim. It fails as `:unreachable` if no study of at most
-// `max_total` observations will do.
+// `max_total` observations will do. A score test of over 10,000 may not be quite the smallest, and
+// has a note that says so.
 pub fn plan(study: Study, difference: F64, max_total: Int = default_max_total) -> Plan
     fails Problem {
   spec given = Given { study, difference, total: max_total, is_planning: true }
@@ -100,7 +105,7 @@ pub fn plan(study: Study, difference: F64, max_total: Int = default_max_total) -
   allowed = study.steps_within(max_total)
   countable = study.countable_steps(difference)
   last = min(allowed, countable)
-  steps = study.fewest_steps(difference, last) else {
+  steps = study.enough_steps(difference, last) else {
     if last < allowed { fail :too_many_events }
     fail :unreachable(:size_limit(study.point_at(difference, last)))
   }
@@ -115,7 +120,28 @@ pub fn plan(study: Study, difference: F64, max_total: Int = default_max_total) -
     none_reaches(study, difference, min(steps * stride(study) - 1, 1_000_000))
   }
 
-  study.plan_at(difference, steps, countable, unused: 0)
+  is_bisected = study.has_score_test() and study.groups_at(steps).total() > max_smallest_score_total
+  study.plan_at(difference, steps, countable, unused: 0, is_bisected)
+}
+
+// Returns steps that reach the target, up to `last`. They're the fewest, except for a large score
+// test.
+fn Study.enough_steps(self, difference: F64, last: Int) -> Int? {
+  require last >= 1
+  proved require has_design(self)
+
+  small = max_smallest_score_total / @step().total()
+  if @has_score_test() and small < last {
+    if small >= 1 and @fewest_steps(difference, small) is some(steps) { return steps }
+
+    found =
+      sizes.crossing(last, steps => @chance(difference, @groups_at(steps)).actual >= @target_power)
+    if found is some(steps) { return steps }
+
+    // The limit may be in a dip, so only the full search can say that no size will do.
+  }
+
+  @fewest_steps(difference, last)
 }
 
 // Returns the fewest steps, up to `last`, that reach the target.
@@ -273,7 +299,7 @@ pub fn smallest_effect(study: Study, total: Int, direction: Direction = :increas
   // The curve can reach the plan's own size, since that was countable.
   prove groups.total() == steps * stride(study) and steps <= last
 
-  study.plan_at(difference, steps, last, unused: total - groups.total())
+  study.plan_at(difference, steps, last, unused: total - groups.total(), is_bisected: false)
 }
 
 // Returns the chance that a study which enrolls these groups detects the difference. The groups

@@ -76,11 +76,24 @@ pub fn smallest(
   none
 }
 
+// Returns a size that reaches the target where the one before it doesn't, which needn't be the
+// first. It tries only a few dozen, so it may find none though there is one, if `last` falls short.
+pub fn crossing(last: Int, reaches: pure fn(Int) -> Bool uses nothing) -> Int? {
+  require last >= 1
+
+  claim if result is some(size) {
+    1 <= size <= last and reaches(size) and (size == 1 or not reaches(size - 1))
+  }
+
+  first_hopeful(last, size => not reaches(size))
+}
+
 fn first_hopeful(last: Int, is_hopeless: pure fn(Int) -> Bool uses nothing) -> Int? {
   require last >= 1
 
   claim match result {
-    some(size) => 1 <= size <= last and (size == 1 or is_hopeless(size - 1))
+    some(size) =>
+      1 <= size <= last and not is_hopeless(size) and (size == 1 or is_hopeless(size - 1))
     none => is_hopeless(last)
   }
 

@@ -38,3 +38,9 @@ test "a wrong bound hides no size up to the one after which runs are skipped" {
   expect smallest(100, skip_runs_after: 40, size => size == lone, _ => false, (_, _) => true)
     == lone
 }
+
+test "a crossing is found in any zigzag that ends above the target" (before: List<Bool>) {
+  reached = before + [true]
+  size = crossing(reached.size, tried => reached[tried - 1]) else panic("the last size reaches it")
+  expect reached[size - 1] and (size == 1 or not reached[size - 2])
+}

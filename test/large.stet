@@ -35,6 +35,27 @@ fn main() {
     compare("seconds for rare events", (Clock.monotonic() - started).float_seconds(), 0.0, 2.0)
   }
 
+  // The score test has no continuity correction. The first of these is the owner's case.
+  for (study, size, tolerance) in [
+    (Study { ..proportions, aim: :non_inferiority(:higher), margin: 0.001 }, 1_413_000.0, 1000.0),
+    (
+      Study { outcome: :rates(1e5, 1.0), aim: :non_inferiority(:lower), margin: 20.0 },
+      z * z * 500.0,
+      1.0,
+    ),
+  ] {
+    started = Clock.monotonic()
+    found = samplesize.plan(study, 0.0)
+    compare("score test", F64(found.groups.control), size, tolerance)
+    compare(
+      "its notes",
+      F64(found.notes.count(note => note is :maybe_not_smallest)),
+      if size > 5000.0 { 1.0 } else { 0.0 },
+      0.0,
+    )
+    compare("seconds for a score test", (Clock.monotonic() - started).float_seconds(), 0.0, 10.0)
+  }
+
   // These have the most pairs of groups to average. Their power is smooth, so it barely moves.
   for outcome in [means.outcome, :rates(control: 10.0, exposure: 1.0)] {
     found = samplesize.smallest_effect(Study { outcome, dropout: 0.5 }, 1000, :decrease)
@@ -46,4 +67,8 @@ fn main() {
   compare("most observations", samplesize.power(proportions, z * 0.6e-6, largest), 0.8, 1e-5)
   frequent = Study { outcome: :rates(control: 0.81, exposure: 1.0) }
   compare("most events", samplesize.power(frequent, z * 1.8e-6, largest), 0.8, 1e-5)
+  for (study, error) in [(proportions, 0.6e-6), (frequent, 1.8e-6)] {
+    with_margin = Study { ..study, aim: :non_inferiority(:higher), margin: z * error }
+    compare("largest score test", samplesize.power(with_margin, 0.0, largest), 0.8, 1e-5)
+  }
 }

@@ -148,3 +148,44 @@ test "a hopeless margin is reported without trying every size" {
   study = aimed(base, each(higher, lower, Aim.equivalence), 5e-9)
   expect plan(study, 0.0) fails :unreachable(:size_limit(_))
 }
+
+fn each_of(study: Study, size: Int) -> F64 { power(study, 0.0, groups(size, size)) }
+
+test "a score test of up to 10,000 is the smallest, and only a larger one has the note" {
+  // These are the two sizes on either side of the limit, and the power is smooth for rates.
+  (size, is_noted) = each((5000, false), (5001, true))
+  base = aimed(rates(2.0), lower, 0.08)
+  found = plan(Study { ..base, target_power: each_of(base, size) }, 0.0)
+  expect found.groups == groups(size, size) and found.notes.has(:maybe_not_smallest) == is_noted
+  expect "{found}".contains("a slightly smaller study may exist") == is_noted
+}
+
+test "no other large plan has that note" {
+  study = each(scores, clustered(proportions(0.5), 2, 0.1))
+  found = plan(aimed(study, :equivalence, 0.01), 0.0)
+  expect found.groups.total() > 10_000 and not found.notes.has(:maybe_not_smallest)
+}
+
+test "a larger score test reaches the target where the next smaller size doesn't" {
+  study = aimed(
+    each(proportions(0.5), proportions(0.99), rates(0.03)),
+    each(higher, Aim.equivalence),
+    0.004,
+  )
+  found = plan(study, 0.0)
+  expect found.power >= 0.8 > each_of(study, found.groups.control - 1)
+  expect found.notes.has(:maybe_not_smallest)
+}
+
+test "a limit inside a large score test's dip doesn't hide the sizes before it" {
+  study = aimed(proportions(0.5), higher, 0.015)
+  var first = 17_000
+  while each_of(study, first) < 0.8 { first += 1 }
+
+  var dip = first
+  while each_of(study, dip) >= 0.8 { dip += 1 }
+
+  expect 17_000 < first and dip < first + 100
+  expect plan(study, 0.0, max_total: 2 * dip).groups == groups(first, first)
+  expect plan(study, 0.0, max_total: 2 * first - 1) fails :unreachable(:size_limit(_))
+}
