@@ -100,8 +100,8 @@ fn Hypothesis.best_chance(self, control: Group, treatment: Group, z: F64) -> F64
 // Returns the largest of the boundaries' standard errors, if each group has its expected count.
 pub fn expected_error(null: Hypothesis, control: Arm, treatment: Arm) -> F64 {
   (a, b) = (Sample.expected(control), Sample.expected(treatment))
-  lower = if null.has_lower { null.score(b, a).error } else { 0.0 }
-  upper = if null.has_upper { null.score(a, b).error } else { 0.0 }
+  lower = if null.has_lower { null.error(b, a) } else { 0.0 }
+  upper = if null.has_upper { null.error(a, b) } else { 0.0 }
   max(lower, upper)
 }
 
@@ -153,73 +153,74 @@ fn Sample.expected(arm: Arm) -> Sample {
 // Counts the observations that had no event.
 fn Sample.opposite(self) -> Sample { Sample { ..self, events: @size - @events } }
 
-// How far an observed difference is inside a boundary, and its standard error on that boundary.
-data Score { distance: F64, error: F64 }
-
-// Whether `group` is shown to trail `rival` by less than the margin.
-fn Hypothesis.rejects(self, group: Sample, rival: Sample, z: F64) -> Bool {
-  Score { distance, error } = @score(group, rival)
-  distance > 0.0 and distance >= z * error
+// Returns two samples for a test of whether the first trails the second by less than the margin.
+// The test is the same on the observations that have no event, with the groups swapped. Using
+// whichever are the rarer keeps the digits of a proportion that's near 1.
+fn Hypothesis.rarer(self, group: Sample, rival: Sample) -> (Sample, Sample) {
+  is_common = not @can_recur and 2.0 * (group.events + rival.events) > group.size + rival.size
+  if is_common { (rival.opposite(), group.opposite()) } else { (group, rival) }
 }
 
-// Any study rejects a boundary that's this far away, and a farther one's square would overflow.
+// Whether `group` is shown to trail `rival` by less than the margin.
+//
+// At the likeliest pair of means on the boundary, the two log likelihoods have equal and opposite
+// slopes, and the square of the score is that slope times the distance from the boundary. A steeper
+// slope puts the means further apart. So the score reaches z just if the slope that would give z
+// leaves them within the margin. That's much quicker than solving Farrington and Manning's cubic.
+fn Hypothesis.rejects(self, group: Sample, rival: Sample, z: F64) -> Bool {
+  (low, high) = @rarer(group, rival)
+  distance = low.events / low.size - high.events / high.size + @margin
+  slope = z * z / distance
+  distance > 0.0 and @mean_above(high, slope) - @mean_below(low, slope) <= @margin
+}
+
+// Returns the mean at which a sample's log likelihood rises with this slope.
+fn Hypothesis.mean_below(self, sample: Sample, slope: F64) -> F64 {
+  Sample { size, events } = sample
+  if @can_recur { return events / (size + slope) }
+
+  root = ((size - slope) * (size - slope) + 4.0 * slope * (size - events)).sqrt()
+  2.0 * events / (size + slope + root)
+}
+
+// Returns the mean at which it falls with this slope. A rate's never falls faster than its size.
+fn Hypothesis.mean_above(self, sample: Sample, slope: F64) -> F64 {
+  (events, rest) = (sample.events, sample.size - slope)
+  if @can_recur {
+    return if rest > 0.0 { events / rest } else { F64.infinity() }
+  }
+
+  root = (rest * rest + 4.0 * slope * events).sqrt()
+  if rest > 0.0 { 2.0 * events / (rest + root) } else { (root - rest) / (2.0 * slope) }
+}
+
+// Any study rejects a boundary that's this far away, and a farther one's variance could overflow.
 const farthest_margin = 1e150
 
-// Scores the boundary on which `rival` is ahead of `group` by the margin.
-fn Hypothesis.score(self, group: Sample, rival: Sample) -> Score {
+// Returns the standard error at the likeliest means for which `rival` is ahead by the margin.
+fn Hypothesis.error(self, group: Sample, rival: Sample) -> F64 {
+  (low, high) = @rarer(group, rival)
   margin = min(@margin, farthest_margin)
-  (m, n) = (group.size, rival.size)
-
-  // The test is the same on the observations that have no event. Using whichever are the rarer
-  // keeps the digits of a proportion that's near 1.
-  is_common = not @can_recur and 2.0 * (group.events + rival.events) > m + n + (n - m) * margin
-  (low, high) = if is_common { (rival.opposite(), group.opposite()) } else { (group, rival) }
-
-  mean = if @can_recur {
-    likeliest_rate(low, high, margin)
-  } else {
-    likeliest_proportion(low, high, margin)
-  }
+  limit = if @can_recur { F64.max_value() } else { 1.0 - margin }
+  mean = bisection.first_float(1.0, limit, tried => {
+    @slope(low, tried) + @slope(high, tried + margin) <= 0.0
+  }) else limit
 
   // Dividing by the sizes comes last, since a tiny variance would round to 0.
   spread = (@variance(mean) * high.size + @variance(mean + margin) * low.size).sqrt()
-  Score {
-    distance: low.events / low.size - high.events / high.size + margin,
-    error: spread / (m * n).sqrt(),
-  }
+  spread / (low.size * high.size).sqrt()
+}
+
+// Returns how fast a sample's log likelihood rises with its mean.
+fn Hypothesis.slope(self, sample: Sample, mean: F64) -> F64 {
+  rising = sample.events / mean
+  if @can_recur { return rising - sample.size }
+
+  // With no failures, even a proportion of 1 has a slope.
+  failures = sample.size - sample.events
+  if failures == 0.0 { rising } else { rising - failures / (1.0 - mean) }
 }
 
 fn Hypothesis.variance(self, mean: F64) -> F64 {
   if @can_recur { mean } else { mean * (1.0 - mean) }
-}
-
-// Returns the likeliest rate of `low`, if that of `high` is greater by the margin.
-fn likeliest_rate(low: Sample, high: Sample, margin: F64) -> F64 {
-  total = low.size + high.size
-  upper_root((low.events + high.events) / total - margin, -low.events / total * margin)
-}
-
-// Returns the same for proportions, which is the middle root of Farrington and Manning's cubic.
-// Their formula for it loses the digits of a small root. So this takes only the largest root from
-// the formula, and divides that out. The middle one has to be in the lower half of its range.
-fn likeliest_proportion(low: Sample, high: Sample, margin: F64) -> F64 {
-  (m, x, n, y) = (low.size, low.events, high.size, high.events)
-  b = (margin * (2.0 * m + n) - x - y) / (m + n) - 1.0
-  c = (x + y - margin * (2.0 * x + m * (1.0 - margin) + n)) / (m + n)
-  d = x * margin * (1.0 - margin) / (m + n)
-
-  radius = (b * b / 9.0 - c / 3.0).sqrt()
-  cosine = (b * c / 6.0 - b * b * b / 27.0 - d / 2.0) / (radius * radius * radius)
-  root = 2.0 * radius * (cosine.clamp(-1.0, 1.0).acos() / 3.0).cos() - b / 3.0
-
-  // For a margin that's nearly 1 the roots come together, and rounding can take them out of range.
-  largest = root.max_ignoring_nan(1.0 - margin)
-  product = -d / largest
-  min(upper_root((c - product) / largest, product), 1.0 - margin)
-}
-
-// Returns the greater of two numbers, from their sum and a product that isn't positive.
-fn upper_root(sum: F64, product: F64) -> F64 {
-  gap = (sum * sum - 4.0 * product).sqrt()
-  if sum >= 0.0 { (sum + gap) / 2.0 } else { 2.0 * product / (sum - gap) }
 }
