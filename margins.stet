@@ -27,6 +27,16 @@ fn Study.crossed_boundary(self, difference: F64) -> F64? {
   none
 }
 
+// This is the least float above 0.
+const least_margin = 5e-324
+
+fn Study.with_margin(self, margin: F64) -> Study { Study { ..self, margin } }
+
+// Whether these groups reach the target. A false pass doesn't count, however likely it is.
+fn Study.is_shown(self, difference: F64, enrolled: Groups) -> Bool {
+  @crossed_boundary(difference) is none and @chance(difference, enrolled).actual >= @target_power
+}
+
 // Returns how far the difference is inside the nearest boundary, in the units of `mean_at`.
 fn Study.clearance(self, difference: F64) -> F64 {
   toward = match @aim {

@@ -12,7 +12,7 @@ spec fn blocks_plan(obstacle: Obstacle, study: Study, difference: F64, total: In
     :no_room(smallest) => is_no_room(study, total) and is_smallest(study, smallest)
     :size_limit(largest) =>
       is_largest(study, largest.groups, total) and is_true_point(study, difference, largest)
-    :too_few(_) | :effect_limit(_, _) => false
+    :too_few(_) | :effect_limit(_, _) | :no_margin => false
   }
 }
 
@@ -28,7 +28,7 @@ spec fn blocks_effect(obstacle: Obstacle, study: Study, total: Int, direction: D
         is_largest(study, groups, total)
           and identical(power, study.chance(difference, groups).actual)
       }
-    :size_limit(_) | :beyond_boundary(_) => false
+    :size_limit(_) | :beyond_boundary(_) | :no_margin => false
   }
 }
 

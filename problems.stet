@@ -7,6 +7,8 @@ pub type Problem =
   | unreachable(Obstacle)
   // The answer would take counting more than `max_count` events, so it isn't known.
   | too_many_events
+  // There's no smallest margin, since the target is reached however small the margin is.
+  | every_margin
 
 // What stands between a valid study and its target power.
 pub type Obstacle =
@@ -22,6 +24,8 @@ pub type Obstacle =
   | effect_limit(difference: F64, power: F64)
   // The expected difference is on or beyond this boundary, so the study could only pass falsely.
   | beyond_boundary(boundary: F64)
+  // Even the largest margin that's allowed falls short, or doesn't clear the expected difference.
+  | no_margin
 
 // Something that a caller gives, and the rule that it has to meet.
 pub table Input        | rule: Str {
@@ -42,7 +46,7 @@ pub table Input        | rule: Str {
   groups               | "each group must have an observation, and the total can't pass 10^12"
   whole_clusters       | "each group must be a whole number of clusters"
   margin               | "the margin must be positive and finite, keep each boundary's proportion strictly between 0 and 1 or its rate above 0, and be given just for non-inferiority or equivalence"
-  aim                  | "the aim must be a difference to find the smallest effect"
+  aim                  | "the aim must be a difference to find the smallest effect, and non-inferiority or equivalence to find the smallest margin"
 }
 
 pub Problem is Shown {
@@ -51,6 +55,8 @@ pub Problem is Shown {
       :invalid(input) => input.rule
       :unreachable(obstacle) => "the target power can't be reached: {obstacle}"
       :too_many_events => "the study would have more than 10^12 events, which is too many to count"
+      :every_margin =>
+        "there's no smallest margin, since every margin reaches the target power, however small"
     }
   }
 }
@@ -66,6 +72,7 @@ pub Obstacle is Shown {
       :effect_limit(difference, power) => "even the largest possible difference, {difference_text(difference)}, gives {power_text(power)}"
       :beyond_boundary(boundary) =>
         "the expected difference is on or beyond the margin's boundary, {difference_text(boundary)}"
+      :no_margin => "no margin that's allowed is large enough"
     }
   }
 }

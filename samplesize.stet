@@ -1,5 +1,5 @@
-// Works out how many observations a study of two groups needs, or the smallest effect that it can
-// detect.
+// Works out how many observations a study of two groups needs, or the smallest effect or margin
+// that it can show.
 
 pub module
 
@@ -300,6 +300,35 @@ pub fn smallest_effect(study: Study, total: Int, direction: Direction = :increas
   prove groups.total() == steps * stride(study) and steps <= last
 
   study.plan_at(difference, steps, last, unused: total - groups.total(), is_bisected: false)
+}
+
+// Returns the smallest margin with which `total` observations reach the target power, for the
+// study's aim and the difference that's expected. The study needs no margin of its own. The plan's
+// groups are the largest that the design allows within that total. It fails as `:unreachable` if no
+// allowed margin will do, and as `:every_margin` if there's no smallest because they all will.
+pub fn smallest_margin(study: Study, total: Int, difference: F64 = 0.0) -> Plan fails Problem {
+  demand(study.aim != :difference, :aim)
+  study.check()
+  study.check_difference(difference)
+  demand(1 <= total <= max_count, :total)
+  study.check_plannable()
+  steps = study.steps_within(total)
+  groups = study.groups_at(steps)
+  if not study.can_test(groups) { fail :unreachable(:too_few(groups)) }
+  if groups.total() > study.countable_total(difference) { fail :too_many_events }
+
+  // The search also stops where margins are too large to be allowed.
+  found = bisection.first_float(study.first_guess(groups), F64.max_value(), margin => {
+    not study.allows_margin(margin) or study.with_margin(margin).is_shown(difference, groups)
+  })
+
+  margin = found else fail :unreachable(:no_margin)
+  if not study.allows_margin(margin) { fail :unreachable(:no_margin) }
+  if margin == least_margin { fail :every_margin }
+
+  last = study.countable_steps(difference)
+  study.with_margin(margin)
+    .plan_at(difference, steps, last, unused: total - groups.total(), is_bisected: false)
 }
 
 // Returns the chance that a study which enrolls these groups detects the difference. The groups

@@ -6,8 +6,8 @@ part of samplesize
 pub data Study {
   outcome: Outcome,
   aim: Aim = :difference,
-  // How far the treatment may be from the control, in the difference's units. Every aim needs one,
-  // except a difference.
+  // How far the treatment may be from the control, in the difference's units. It's for every aim
+  // but a difference, and `smallest_margin` finds it for you.
   margin: F64? = none,
   // The chance of detection that's wanted, or of showing the aim if there's a margin.
   target_power: F64 = 0.8,
@@ -139,7 +139,7 @@ fn Study.largest_effect(self, direction: Direction) -> F64 {
   }
 }
 
-// Returns an effect on the outcome's own scale, for a search to start from.
+// Returns an effect or a margin on the outcome's own scale, for a search to start from.
 fn Study.first_guess(self, groups: Groups) -> F64 {
   match @outcome {
     :means(deviation) => deviation

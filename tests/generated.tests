@@ -2,7 +2,7 @@
 // size.
 
 import samplesize { Aim, Direction, Groups, Outcome, Plan, Problem, Study }
-import samplesize { plan, power, smallest_effect }
+import samplesize { plan, power, smallest_effect, smallest_margin }
 import ./helpers {
   aimed, clustered, groups, higher, lower, means, plannable, proportions, rates, ratio,
 }
@@ -177,8 +177,10 @@ table Goal   | aim: Aim {
   equivalent | Aim.equivalence
 }
 
+type Percent = Int where 1 <= it <= 99
+
 // The margin is a share of the largest that's allowed, or of 1 where there's no limit.
-data Margin { goal: Goal, percent: Int where 1 <= it <= 99 }
+data Margin { goal: Goal, percent: Percent }
 
 // Returns none if the control leaves no room for a boundary.
 fn Case.with_margin(self, margin: Margin) -> Study? {
@@ -213,4 +215,37 @@ test "with a margin, a plan is the first size that reaches the target" (
   shift = (study.margin else panic("it was just given one")) * F64(inside) / 100.0
   difference = if case.kind == :mean { shift } else { shift.clamp(-control, 1.0 - control) }
   expect_first_size(case, plannable(study), difference)
+}
+
+test "the smallest margin uses all the room, and no smaller one would do" (
+  case: Case,
+  goal: Goal,
+  percents: [Percent; 4],
+) {
+  (study, difference) =
+    (Study { ..plannable(case.study()), aim: goal.aim }, case.difference() / 4.0)
+  largest = case.allowed_groups().last() else {
+    expect smallest_margin(study, case.total, difference) fails :unreachable(:no_room(_))
+    return
+  }
+
+  smallest = {
+    found = smallest_margin(study, case.total, difference)
+    expect found.groups == largest and found.difference == difference
+    expect plan(Study { ..study, margin: found.margin }, difference, case.total) succeeds
+    expect_true_curve(Study { ..study, margin: found.margin }, found)
+    found.margin else panic("the plan is for a margin")
+  } catch problem {
+    expect problem is :every_margin | :unreachable(:no_margin | :too_few(_))
+    if problem == :every_margin { 0.0 } else { F64.infinity() }
+  }
+
+  // Any allowed margin that clears the difference reaches the target just if it's at least that.
+  for percent in percents {
+    margin = case.with_margin(Margin { goal, percent })?.margin else return
+    is_clear =
+      (goal == :not_higher or -margin < difference) and (goal == :not_lower or difference < margin)
+    reaches = power(Study { ..study, margin }, difference, largest) >= study.target_power
+    expect (is_clear and reaches) == (margin >= smallest)
+  }
 }

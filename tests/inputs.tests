@@ -1,4 +1,5 @@
-import samplesize { Aim, Direction, Input, Problem, Study, max_count, plan, power, smallest_effect }
+import samplesize { Aim, Direction, Input, Problem, Study, max_count, plan, power }
+import samplesize { smallest_effect, smallest_margin }
 import ./helpers { aimed, clustered, groups, higher, lower, means, proportions, rates, ratio }
 
 const nan = F64.nan()
@@ -7,6 +8,13 @@ const infinity = F64.infinity()
 fn expect_bad_difference(study: Study, difference: F64, input: Input) {
   expect plan(study, difference) fails Problem.invalid(input)
   expect power(study, difference, groups(9, 9)) fails Problem.invalid(input)
+  if input != :margin {
+    expect smallest_margin(
+      Study { ..study, aim: :equivalence },
+      100,
+      difference,
+    ) fails Problem.invalid(input)
+  }
 }
 
 fn expect_bad_study(study: Study, input: Input) {
@@ -114,12 +122,22 @@ test "a study with a margin has no smallest effect" {
   expect smallest_effect(study, 128) fails :invalid(:aim)
 }
 
+test "the smallest margin is refused for a difference, a bad margin or a bad total" {
+  expect smallest_margin(means, 100) fails :invalid(:aim)
+  expect smallest_margin(aimed(means, higher, nan), 100) fails :invalid(:margin)
+  expect smallest_margin(Study { ..means, aim: higher }, each(0, max_count + 1)) fails :invalid(
+    :total
+  )
+}
+
 test "a problem says what's wrong" {
   (problem, ending) = each(
     (Problem.invalid(:alpha), "alpha must be at least 1e-100 and below 0.5"),
     (Problem.too_many_events, "more than 10^12 events, which is too many to count"),
     (Problem.unreachable(:no_difference), "can't be reached: there's no difference to detect"),
     (Problem.unreachable(:beyond_boundary(-5.0)), "on or beyond the margin's boundary, -5"),
+    (Problem.unreachable(:no_margin), "can't be reached: no margin that's allowed is large enough"),
+    (Problem.every_margin, "every margin reaches the target power, however small"),
     (Problem.unreachable(:no_room(groups(4, 7))), "groups, which are 4 control and 7 treatment"),
     (
       Problem.unreachable(:too_few(groups(1, 2))),
