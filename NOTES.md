@@ -1,7 +1,13 @@
 # Notes
 
 ## Open questions about the spec
-None.
+- **Should small clustered studies of proportions or rates with a margin be planned larger?** They use
+  the standard error that the ticket gave, and a few then miss their target, against rule 1. Of 16,000
+  simulated plans of up to 400 observations, 21 missed it by over a point, nearly all with unequal
+  groups. The worst has a control of 0.1, lower is better, a margin of 0.4, uncorrelated pairs, a
+  ratio of 1 to 3 and a target of 70%. It gets 6 and 18, which pass 65% of the time. The formula stays,
+  since only a simulation was found to pick those studies out, and each has the note that its power
+  is approximate.
 
 ## Rules that must always hold
 1. The sizes that I'm given reach the power that I asked for, after the expected dropouts and by the

@@ -3,8 +3,8 @@
 
 import math
 import random { Rng }
-import samplesize { Clusters, Plan, Study, plan }
-import ./helpers { clustered, groups, means, proportions, rates, ratio }
+import samplesize { Aim, Clusters, Plan, Study, plan }
+import ./helpers { aimed, clustered, groups, higher, lower, means, proportions, rates, ratio }
 
 // How much each cluster's mean counts in the t test. Its precision is the inverse of its variance.
 type Weighting = equal | precision
@@ -69,11 +69,11 @@ fn summary(units: [Unit]) -> (F64, F64, F64) {
   (weight, mean, math.sum_of(units, unit => unit.weight * (unit.mean - mean).powi(2)))
 }
 
-fn t_statistic(control: [Unit], treatment: [Unit]) -> F64 {
+fn t_statistic(control: [Unit], treatment: [Unit], boundary: F64) -> F64 {
   (m, x, control_squares) = summary(control)
   (n, y, treatment_squares) = summary(treatment)
   variance = (control_squares + treatment_squares) / F64(control.size + treatment.size - 2)
-  (y - x) / (variance * (1.0 / m + 1.0 / n)).sqrt()
+  (y - x - boundary) / (variance * (1.0 / m + 1.0 / n)).sqrt()
 }
 
 // The published two-sided 5% points of t, for 1 to 19 degrees of freedom.
@@ -95,7 +95,16 @@ fn detection_rate(study: Study, found: Plan, weighting: Weighting) -> F64 {
   for _ in 0..runs {
     control = group(edit rng, study, found.groups.control, 0.0, weighting)
     treatment = group(edit rng, study, found.groups.treatment, found.difference, weighting)
-    t = t_statistic(control, treatment) * found.difference.sign()
+    margin = study.margin else 0.0
+    (above, below) =
+      (t_statistic(control, treatment, -margin), -t_statistic(control, treatment, margin))
+    t = match study.aim {
+      :difference => above * found.difference.sign()
+      :non_inferiority(:higher) => above
+      :non_inferiority(:lower) => below
+      :equivalence => min(above, below)
+    }
+
     if t > critical_t(control.size + treatment.size - 2) { detections += 1 }
   }
 
@@ -210,6 +219,64 @@ test "a plan for correlated rates reaches its target, in clusters of any size" (
   expect_targets_kept(study, low, F64(trial.treatment - trial.control))
 }
 
+test "a study with a margin shows its aim as often as promised" {
+  (base, margin, difference) = each(
+    (Study { ..means, ratio: ratio(2, 3), dropout: 0.2 }, 0.7, 0.1),
+    (means, 2.0, -0.2),
+    (Study { ..clustered(means, 4, 0.05), dropout: 0.3 }, 0.7, -0.1),
+    (clustered(rates(2.0), 5, 0.1), 1.0, 0.1),
+  )
+  study = aimed(base, each(higher, lower, Aim.equivalence), margin)
+  found = plan(study, difference)
+  expect found.power - noise < detection_rate(study, found, :precision) < found.power + 0.05
+}
+
+table Goal   | aim: Aim {
+  not_lower  | higher
+  not_higher | lower
+  equivalent | Aim.equivalence
+}
+
+// Simulates the plan, unless its margin is refused or it's too large to simulate here. The formula
+// can overstate a small study's power by as much as README.md says, which the last test here shows.
+fn expect_aim_kept(study: Study, difference: F64) {
+  found = plan(study, difference, max_total: 400) catch :invalid(:margin) | :unreachable(_) {
+    return
+  }
+
+  shortfall = if found.groups.control == found.groups.treatment { 0.011 } else { 0.05 }
+  expect detection_rate(study, found, :precision) > study.target_power - shortfall - noise
+}
+
+test "a plan for clustered proportions with a margin reaches its target, or nearly" (
+  trial: Trial,
+  goal: Goal,
+  margin: Tenths,
+) {
+  control = F64(trial.control) / 10.0
+  study = Study {
+    ..clustered(proportions(control), trial.cluster_size, F64(trial.correlation_tenths) / 10.0),
+    ratio: ratio(1, trial.treatment_share),
+    target_power: F64(trial.target_percent) / 100.0,
+  }
+
+  expect_aim_kept(aimed(study, goal.aim, F64(margin) / 20.0), F64(trial.treatment) / 10.0 - control)
+}
+
+test "so does one for correlated rates" (trial: RateTrial, goal: Goal, margin: Tenths) {
+  study = Study {
+    ..clustered(
+      rates(F64(trial.control)),
+      trial.cluster_size,
+      F64(trial.correlation_tenths) / 10.0,
+    ),
+    ratio: ratio(1, trial.treatment_share),
+    target_power: F64(trial.target_percent) / 100.0,
+  }
+
+  expect_aim_kept(aimed(study, goal.aim, F64(margin) / 4.0), F64(trial.treatment - trial.control))
+}
+
 test "a high correlation makes the power of uneven clusters err low" {
   study = Study { ..clustered(means, 4, 0.5), dropout: 0.6 }
   found = plan(study, 0.5)
@@ -233,4 +300,15 @@ test "with few events, a low power for clustered proportions is much too high" {
   // `power` gives these groups 30%.
   smaller = Plan { ..found, groups: groups(22, 66) }
   expect detection_rate(study, smaller, :precision).is_near(0.05, noise)
+}
+
+// README.md gives this example, and NOTES.md asks what to do about it. The t test's estimate of its
+// error rises with the larger group's events, and the formula doesn't allow for that. Summing over
+// every outcome gives 65.09%.
+test "with a margin, a small plan for unequal groups of clustered proportions can miss its target" {
+  base = aimed(clustered(proportions(0.1), 2, 0.0), lower, 0.4)
+  study = Study { ..base, ratio: ratio(1, 3), target_power: 0.7 }
+  found = plan(study, 0.0)
+  expect found.groups == groups(6, 18) and found.notes.has(:approximated)
+  expect detection_rate(study, found, :precision).is_near(0.6509, noise)
 }

@@ -1,9 +1,9 @@
 // Gives each call valid inputs from the ends of their ranges. The proofs say nothing of a call that
 // panics, or of a power that isn't a number.
 
-import samplesize { Clusters, Direction, Outcome, Plan, Sides, Study, max_count }
-import samplesize { plan, power, smallest_effect }
-import ./helpers { groups, plannable, ratio }
+import samplesize { Aim, Clusters, Direction, Outcome, Plan, Sides, Study, max_count }
+import samplesize { plan, power, smallest_effect, smallest_margin }
+import ./helpers { aimed, groups, higher, lower, plannable, ratio }
 
 const least = 5e-324
 const almost_one = 1.0 - F64.epsilon() / 2.0
@@ -132,4 +132,63 @@ test "an extreme study's smallest effect is one that `power` accepts" (
 
   expect_sensible(found)
   expect power(study, found.difference, found.groups) == found.power
+}
+
+table Goal   | aim: Aim {
+  not_lower  | higher
+  not_higher | lower
+  equivalent | Aim.equivalence
+}
+
+// The margin is a share of the control's value, or else of a scale of its own.
+data Margin { goal: Goal, share: Fraction, scale: Scale? }
+
+fn Extreme.with_margin(self, margin: Margin) -> Study {
+  control = @control.value * if @kind == :proportion { 1.0 } else { @scale.value }
+  aimed(@study(), margin.goal.aim, margin.share.value * (margin.scale?.value else control))
+}
+
+test "with an extreme margin, the power is a chance" (
+  extreme: Extreme,
+  margin: Margin,
+  control: Count,
+  treatment: Count,
+) {
+  size = extreme.cluster_size.value
+  enrolled = groups(control.value * size, treatment.value * size)
+  found = power(extreme.with_margin(margin), extreme.difference(), enrolled) catch problem {
+    expect problem is :too_many_events | :invalid(:margin)
+    return
+  }
+
+  expect 0.0 <= found <= 1.0
+}
+
+test "a study with an extreme margin is planned, or told why not" (
+  extreme: Extreme,
+  margin: Margin,
+) {
+  study = plannable(extreme.with_margin(margin))
+  found = plan(study, extreme.difference(), extreme.total()) catch problem {
+    expect problem is :invalid(:margin) | :unreachable(_) | :too_many_events
+    expect not "{problem}".contains("NaN")
+    return
+  }
+
+  expect_sensible(found)
+}
+
+test "an extreme study's smallest margin is one that `power` accepts" (
+  extreme: Extreme,
+  goal: Goal,
+) {
+  study = Study { ..plannable(extreme.study()), aim: goal.aim }
+  found = smallest_margin(study, extreme.total(), extreme.difference()) catch problem {
+    expect problem is not :invalid(_)
+    return
+  }
+
+  expect_sensible(found)
+  expect power(Study { ..study, margin: found.margin }, found.difference, found.groups)
+    == found.power
 }
