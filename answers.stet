@@ -89,7 +89,7 @@ fn Study.plan_at(
   proved require has_design(self), steps >= 1
 
   claim result.groups == @groups_at(steps)
-  claim identical(result.difference, difference)
+  claim identical(result.difference, difference) and states_aim(self, result)
   claim if result.groups.total() <= max_count and 0.0 <= @dropout < 1.0 {
     allows_for_dropouts(self, result)
   }

@@ -22,8 +22,8 @@ fn Study.allows_margin(self, margin: F64) -> Bool {
 // Returns the boundary that the difference is on or beyond, if there is one.
 fn Study.crossed_boundary(self, difference: F64) -> F64? {
   margin = try @margin
-  if @aim.has_lower() and difference <= -margin { return -margin }
-  if @aim.has_upper() and difference >= margin { return margin }
+  if @aim.has_lower() and not (difference > -margin) { return -margin }
+  if @aim.has_upper() and not (difference < margin) { return margin }
   none
 }
 

@@ -43,7 +43,11 @@ fn Study.notes(
 
   var notes = List<Note>()
   if unused > 0 { notes.push(:rounded_down(unused)) }
-  if @ratio.control != @ratio.treatment { notes.push(:unequal_groups(@ratio.in_lowest_terms())) }
+  if @ratio.control != @ratio.treatment {
+    reduced = @ratio.in_lowest_terms()
+    prove reduced.control * @ratio.treatment == reduced.treatment * @ratio.control
+    notes.push(:unequal_groups(reduced))
+  }
 
   if @is_clustered() {
     notes.push(:clustered(@cluster_size(), @cluster_counts(groups), @design_effect()))

@@ -8,7 +8,7 @@ spec fn blocks_plan(obstacle: Obstacle, study: Study, difference: F64, total: In
     :beyond_boundary(boundary) => study.aim is not :difference
       and not is_showable(study, difference)
       and study.margin == boundary.abs()
-      and if boundary < 0.0 { difference <= boundary } else { difference >= boundary }
+      and not if boundary < 0.0 { difference > boundary } else { difference < boundary }
     :no_room(smallest) => is_no_room(study, total) and is_smallest(study, smallest)
     :size_limit(largest) =>
       is_largest(study, largest.groups, total) and is_true_point(study, difference, largest)
@@ -30,6 +30,32 @@ spec fn blocks_effect(obstacle: Obstacle, study: Study, total: Int, direction: D
       }
     :size_limit(_) | :beyond_boundary(_) | :no_margin => false
   }
+}
+
+spec fn blocks_margin(obstacle: Obstacle, study: Study, total: Int, difference: F64) -> Bool {
+  match obstacle {
+    :no_room(smallest) => is_no_room(study, total) and is_smallest(study, smallest)
+    :too_few(groups) => is_largest(study, groups, total) and not study.can_test(groups)
+    :no_margin => any groups: Groups {
+      is_largest(study, groups, total) and misses_largest_margin(study, difference, groups)
+    }
+    :no_difference | :size_limit(_) | :effect_limit(_, _) | :beyond_boundary(_) => false
+  }
+}
+
+// The margin just below one that isn't allowed is 0, or is allowed and isn't enough. Where there's
+// no limit, that's so of the largest float.
+spec fn misses_largest_margin(study: Study, difference: F64, groups: Groups) -> Bool {
+  is_missed(study, difference, groups, F64.max_value()) or any refused: F64 {
+    largest = bisection.just_below(refused)
+    refused > 0.0
+      and not is_allowed_margin(study, refused)
+      and (largest == 0.0 or is_missed(study, difference, groups, largest))
+  }
+}
+
+spec fn is_missed(study: Study, difference: F64, groups: Groups, margin: F64) -> Bool {
+  is_allowed_margin(study, margin) and not is_enough_margin(study, difference, groups, margin)
 }
 
 spec fn is_no_room(study: Study, total: Int) -> Bool {

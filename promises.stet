@@ -14,8 +14,17 @@ spec fn is_showable(study: Study, difference: F64) -> Bool {
     :difference => difference != 0.0
     :non_inferiority(:higher) => study.margin is some(margin) and difference > -margin
     :non_inferiority(:lower) => study.margin is some(margin) and difference < margin
-    :equivalence => study.margin is some(margin) and difference.abs() < margin
+    :equivalence => study.margin is some(margin) and -margin < difference < margin
   }
+}
+
+spec fn states_aim(study: Study, found: Plan) -> Bool {
+  found.aim == study.aim
+    and identical(found.margin, study.margin)
+    and identical(
+      found.one_sided_level,
+      if study.sides is :one { study.alpha } else { study.alpha / 2.0 },
+    )
 }
 
 spec fn fits_design(study: Study, groups: Groups, total: Int) -> Bool {
@@ -183,6 +192,31 @@ spec fn none_reaches(study: Study, difference: F64, total: Int) -> Bool {
   }
 }
 
+// No smaller groups reach the target. For a large score test, that's only promised of the next
+// smaller ones, and of those up to 10,000 in all.
+spec fn is_small_enough(study: Study, difference: F64, groups: Groups) -> Bool {
+  if not is_large_score(study, groups) {
+    return none_reaches(study, difference, groups.control + groups.treatment - 1)
+  }
+
+  step = study.step()
+  smaller = Groups {
+    control: groups.control - step.control,
+    treatment: groups.treatment - step.treatment,
+  }
+
+  none_reaches(study, difference, 10_000)
+    and (smaller.control == 0
+      or not (study.chance(difference, smaller).actual >= study.target_power))
+}
+
+spec fn is_large_score(study: Study, groups: Groups) -> Bool {
+  study.aim is not :difference
+    and study.outcome is not :means(_)
+    and not do_clusters_matter(study)
+    and groups.control + groups.treatment > 10_000
+}
+
 spec fn are_shortcuts_sound(study: Study, difference: F64, total: Int) -> Bool {
   is_ceiling_sound(study, difference, total) and are_bounds_sound(study, difference, total)
 }
@@ -242,6 +276,19 @@ spec fn misses_next_smaller(study: Study, difference: F64, groups: Groups) -> Bo
   smaller = bisection.just_below(difference.abs())
   tried = if difference > 0.0 { smaller } else { -smaller }
   smaller == 0.0 or not (study.chance(tried, groups).actual >= study.target_power)
+}
+
+// The margin is allowed, clears the difference, and gives these groups the target power.
+spec fn is_enough_margin(study: Study, difference: F64, groups: Groups, margin: F64) -> Bool {
+  tried = Study { ..study, margin }
+  is_allowed_margin(study, margin)
+    and is_showable(tried, difference)
+    and tried.chance(difference, groups).actual >= study.target_power
+}
+
+spec fn is_smallest_margin(study: Study, difference: F64, groups: Groups, margin: F64) -> Bool {
+  is_enough_margin(study, difference, groups, margin)
+    and not is_enough_margin(study, difference, groups, bisection.just_below(margin))
 }
 
 spec fn names_test(study: Study, named: Test) -> Bool {

@@ -12,6 +12,7 @@ spec data Given {
   // Whether the call answers with a plan, which has to reach the target.
   is_planning: Bool = false,
   seeks_effect: Bool = false,
+  seeks_margin: Bool = false,
 }
 
 spec fn Given.makes_sense(self) -> Bool {
@@ -46,9 +47,9 @@ spec fn Given.breaks(self, input: Input) -> Bool {
     :whole_clusters => @groups is some(groups) and not are_whole_clusters(study, groups)
     :margin => match study.margin {
       some(margin) => not is_allowed_margin(study, margin)
-      none => study.aim is not :difference
+      none => study.aim is not :difference and not @seeks_margin
     }
-    :aim => @seeks_effect and study.aim is not :difference
+    :aim => if study.aim is :difference { @seeks_margin } else { @seeks_effect }
   }
 }
 

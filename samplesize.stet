@@ -55,10 +55,20 @@ pub fn plan(study: Study, difference: F64, max_total: Int = default_max_total) -
 
   claim if succeeds { has_true_notes(study, result, result.groups.total()) }
 
+  // A plan never rests on a false pass, and that's the reason given when it would have to.
+  claim if succeeds { is_showable(study, difference) and states_aim(study, result) }
+  claim if given.makes_sense() and study.aim is not :difference {
+    (fails :unreachable(:beyond_boundary(_))) == not is_showable(study, difference)
+  }
+
+  claim if succeeds {
+    result.notes.any(note => note is :maybe_not_smallest) == is_large_score(study, result.groups)
+  }
+
   // The plan is the smallest, and there's one whenever a size that can be counted would do.
   claim if given.makes_sense() and are_shortcuts_sound(study, difference, searched) {
     if succeeds {
-      none_reaches(study, difference, result.groups.control + result.groups.treatment - 1)
+      is_small_enough(study, difference, result.groups)
     } else if fails :too_many_events {
       none_reaches(study, difference, searched)
     } else if fails :unreachable(_) and is_showable(study, difference) {
@@ -83,6 +93,7 @@ pub fn plan(study: Study, difference: F64, max_total: Int = default_max_total) -
     }
   }
 
+  claim never fails :every_margin
   claim if fails :unreachable(obstacle) { blocks_plan(obstacle, study, difference, max_total) }
   claim if fails :too_many_events { study.outcome is :rates(_, _) and searched < max_total }
   claim if fails :too_many_events {
@@ -113,7 +124,7 @@ pub fn plan(study: Study, difference: F64, max_total: Int = default_max_total) -
   // The search claims its answer in steps, and the plan in observations.
   prove study.groups_at(steps).total() == steps * stride(study)
   prove if are_shortcuts_sound(study, difference, searched) {
-    none_reaches(study, difference, steps * stride(study) - 1)
+    is_small_enough(study, difference, study.groups_at(steps))
   }
 
   prove if study.aim is :difference and is_ceiling_sound(study, difference, searched) {
@@ -129,6 +140,24 @@ pub fn plan(study: Study, difference: F64, max_total: Int = default_max_total) -
 fn Study.enough_steps(self, difference: F64, last: Int) -> Int? {
   require last >= 1
   proved require has_design(self)
+
+  claim if result is some(steps) {
+    1 <= steps <= last and @chance(difference, @groups_at(steps)).actual >= @target_power
+  }
+
+  claim if last * stride(self) <= max_count
+      and are_shortcuts_sound(self, difference, last * stride(self)) {
+    match result {
+      some(steps) => is_small_enough(self, difference, @groups_at(steps))
+      none => none_reaches(self, difference, (last + 1) * stride(self) - 1)
+    }
+  }
+
+  claim if last * stride(self) <= max_count
+      and @aim is :difference
+      and is_ceiling_sound(self, difference, last * stride(self)) {
+    none_reaches(self, difference, min((result else last + 1) * stride(self) - 1, 1_000_000))
+  }
 
   small = max_smallest_score_total / @step().total()
   if @has_score_test() and small < last {
@@ -166,13 +195,10 @@ fn Study.fewest_steps(self, difference: F64, last: Int) -> Int? {
     none_reaches(self, difference, min((result else last + 1) * stride(self) - 1, 1_000_000))
   }
 
+  tried_in_turn = if @aim == :difference { max_total_tried_in_turn } else { 0 }
   found = sizes.smallest(
     last,
-    skip_runs_after: if @aim == :difference {
-      max_total_tried_in_turn / @step().total()
-    } else {
-      0
-    },
+    skip_runs_after: tried_in_turn / @step().total(),
     reaches: steps => @chance(difference, @groups_at(steps)).actual >= @target_power,
     is_hopeless: steps => @chance(difference, @groups_at(steps)).ceiling < @target_power,
     is_ruled_out: (from, through) => @chance_bound(
@@ -245,7 +271,7 @@ pub fn smallest_effect(study: Study, total: Int, direction: Direction = :increas
   claim terminates
   claim (fails :invalid(_)) == not given.makes_sense()
   claim if fails :invalid(input) { given.breaks(input) }
-  claim if succeeds { reaches_target(study, result) }
+  claim if succeeds { reaches_target(study, result) and states_aim(study, result) }
   claim if succeeds { fits_design(study, result.groups, total) }
   claim if succeeds { allows_for_dropouts(study, result) }
   claim if succeeds { reports_average(study, result) }
@@ -263,6 +289,7 @@ pub fn smallest_effect(study: Study, total: Int, direction: Direction = :increas
 
   claim if succeeds { has_true_notes(study, result, total) }
 
+  claim if succeeds { not result.notes.any(note => note is :maybe_not_smallest) }
   claim if succeeds { is_largest(study, result.groups, total) }
   claim if succeeds { points_toward(direction, result.difference) }
   claim if succeeds { misses_next_smaller(study, result.difference, result.groups) }
@@ -307,6 +334,59 @@ pub fn smallest_effect(study: Study, total: Int, direction: Direction = :increas
 // groups are the largest that the design allows within that total. It fails as `:unreachable` if no
 // allowed margin will do, and as `:every_margin` if there's no smallest because they all will.
 pub fn smallest_margin(study: Study, total: Int, difference: F64 = 0.0) -> Plan fails Problem {
+  spec given = Given { study, difference, total, is_planning: true, seeks_margin: true }
+
+  claim terminates
+  claim (fails :invalid(_)) == not given.makes_sense()
+  claim if fails :invalid(input) { given.breaks(input) }
+  claim if succeeds { identical(result.difference, difference) }
+  claim if succeeds { is_largest(study, result.groups, total) }
+  claim if succeeds {
+    result.margin is some(margin) and is_smallest_margin(study, difference, result.groups, margin)
+  }
+
+  // The rest of the plan is that of the study with this margin.
+  claim if succeeds {
+    planned = Study { ..study, margin: result.margin }
+    is_showable(planned, difference)
+      and reaches_target(planned, result)
+      and states_aim(planned, result)
+  }
+
+  claim if succeeds {
+    planned = Study { ..study, margin: result.margin }
+    allows_for_dropouts(planned, result)
+      and reports_average(planned, result)
+      and has_true_curve(planned, result)
+      and names_test(planned, result.test)
+  }
+
+  claim if succeeds {
+    planned = Study { ..study, margin: result.margin }
+    reports_shortfalls(planned, result)
+      and notes_adjustments(planned, result.notes)
+      and has_true_notes(planned, result, total)
+  }
+
+  claim if succeeds {
+    result.notes.any(note => note is :rounded_down(_)) == (result.groups.total() < total)
+      and not result.notes.any(note => note is :maybe_not_smallest)
+  }
+
+  claim if fails :unreachable(obstacle) { blocks_margin(obstacle, study, total, difference) }
+  claim if fails :every_margin {
+    any groups: Groups {
+      is_largest(study, groups, total) and is_enough_margin(study, difference, groups, 5e-324)
+    }
+  }
+
+  claim if fails :too_many_events {
+    any groups: Groups {
+      is_largest(study, groups, total)
+        and has_too_many_events(study, difference, groups.control + groups.treatment)
+    }
+  }
+
   demand(study.aim != :difference, :aim)
   study.check()
   study.check_difference(difference)
@@ -327,6 +407,10 @@ pub fn smallest_margin(study: Study, total: Int, difference: F64 = 0.0) -> Plan 
   if margin == least_margin { fail :every_margin }
 
   last = study.countable_steps(difference)
+
+  // The curve can reach the plan's own size, since that was countable.
+  prove groups.total() == steps * stride(study) and steps <= last
+
   study.with_margin(margin)
     .plan_at(difference, steps, last, unused: total - groups.total(), is_bisected: false)
 }
