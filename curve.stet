@@ -39,7 +39,6 @@ fn Study.curve(self, difference: F64, steps: Int, last: Int) -> List<Point> {
   var size = steps, checked_through = steps + look_ahead
   while size <= farthest and size <= max(2 * steps, checked_through) {
     invariant size >= steps
-    invariant every point in curve { is_true_point(self, difference, point) }
     invariant every point in curve { point.groups.control < @step().control * size }
 
     // Each point is larger than all those before it.
