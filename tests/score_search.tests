@@ -1,0 +1,63 @@
+// Compares the search for a score test's size with trying every size, in studies that are large
+// enough for its bounds to matter, and on both sides of 10,000 observations.
+
+import samplesize { Aim, Study, plan, power }
+import ./helpers { aimed, groups, higher, lower, proportions, rates, ratio }
+
+type Kind = rate | proportion | proportion_near_one
+
+data Case {
+  kind: Kind,
+  // The control's value is halved this many times, so its events go from common to rare.
+  halvings: Int where 0 <= it <= 12,
+  // The margin would suit about this many thousands in each group.
+  thousands: Int where 1 <= it <= 12,
+  difference_percent: Int where -30 <= it <= 30,
+  treatment_share: Int where 1 <= it <= 3,
+  dropout_percent: Int where 0 <= it <= 30,
+  target_percent: Int where 6 <= it <= 95,
+  last: Int where 1 <= it <= 160,
+}
+
+// Returns the study and its difference. The ratio's large steps leave few enough sizes to try.
+fn Case.question(self, aim: Aim) -> (Study, F64) {
+  rarer = F64(2).powi(-@halvings) * if @kind == :rate { 4.0 } else { 0.5 }
+  base = match @kind {
+    :rate => rates(rarer)
+    :proportion => proportions(rarer)
+    :proportion_near_one => proportions(1.0 - rarer)
+  }
+
+  margin = min(0.9 * rarer, 3.0 * (rarer / F64(@thousands * 1000)).sqrt())
+  study = Study {
+    ..aimed(base, aim, margin),
+    ratio: ratio(67, 64 * @treatment_share),
+    dropout: F64(@dropout_percent) / 100.0,
+    target_power: F64(@target_percent) / 100.0,
+  }
+
+  (study, margin * F64(@difference_percent) / 100.0)
+}
+
+test "a score test gets its first size up to 10,000, and is unreachable only if it has none" (
+  case: Case,
+) {
+  (study, difference) = case.question(each(higher, lower, Aim.equivalence))
+  step = groups(study.ratio.control, study.ratio.treatment)
+  limit = case.last * step.total()
+  reached = List.filled_by(case.last, i => {
+    power(study, difference, groups((i + 1) * step.control, (i + 1) * step.treatment))
+      >= study.target_power
+  })
+
+  first = reached.find(true) else {
+    expect plan(study, difference, limit) fails :unreachable(:size_limit(_))
+    return
+  }
+
+  found = plan(study, difference, limit)
+  index = found.groups.control / step.control - 1
+  is_large = (first + 1) * step.total() > 10_000
+  expect found.notes.has(:maybe_not_smallest) == is_large
+  expect if is_large { reached[index] and not reached[index - 1] } else { index == first }
+}
