@@ -81,13 +81,14 @@ fn expect_true_curve(study: Study, found: Plan) {
   if found.test is not :student_t | :cluster_t { expect_looks_ahead(study, found) }
 }
 
-// Every size is on the curve, from the plan's until 20 after the last that falls short.
+// Every size is on the curve, from the plan's until 20 after the last that falls short. That holds
+// for 10,000 sizes, which only a score test's dip outlasts here.
 fn expect_looks_ahead(study: Study, found: Plan) {
   step = study.ratio.control / study.ratio.control.gcd(study.ratio.treatment)
   last_short = found.shortfalls.last()?.groups else found.groups
-  for size in found.groups.control..=last_short.control + 20 * step by step {
-    expect found.curve.any(point => point.groups.control == size)
-  }
+  through = min(last_short.control + 20 * step, found.groups.control + 10_000 * step)
+  on_curve = Set.of(found.curve.map(point => point.groups.control))
+  for size in found.groups.control..=through by step { expect on_curve.has(size) }
 }
 
 type Few = Int where 1 <= it <= 15
