@@ -1,4 +1,4 @@
-// Plans three studies, and shows how a target that can't be reached is reported.
+// Plans four studies, and shows how a target that can't be reached is reported.
 
 import samplesize { Clusters, Plan, Ratio, Study }
 
@@ -17,6 +17,17 @@ fn main() {
   attendance = samplesize.plan(Study { outcome: :proportions(control: 0.4) }, difference: 0.2)
   Console.print("{attendance}")
   draw_curve(attendance)
+
+  Console.print(
+    "\nIs a cheaper drug's cure rate within 10 points of the standard's 85%, or better?"
+  )
+  cures = Study {
+    outcome: :proportions(control: 0.85),
+    aim: :non_inferiority(:higher),
+    margin: 0.1,
+  }
+
+  Console.print("{samplesize.plan(cures, difference: 0.0)}")
 
   Console.print("\nHow small a drop in falls could 300 residents show, over two years?")
   falls = Study { outcome: :rates(control: 0.8, exposure: 2.0), target_power: 0.9 }
