@@ -68,3 +68,8 @@ test "a bad total is refused" {
 test "a control with too many events to count is refused" {
   expect smallest_effect(rates(1e11), 100, each(Direction.all)) fails :too_many_events
 }
+
+// README.md gives this as a known limit.
+test "a treatment's rate that overflows is reported as too many events" {
+  expect smallest_effect(rates(8e307, exposure: 5e-324), 100) fails :too_many_events
+}
