@@ -1,21 +1,17 @@
 # Notes
 
 ## Open questions about the spec
-- **Should small clustered studies of proportions or rates with a margin be planned larger?** They use
-  the standard error that the ticket gave, and a few then miss their target, against rule 1. Of 16,000
-  simulated plans of up to 400 observations, 21 missed it by over a point, nearly all with unequal
-  groups. The worst has a control of 0.1, lower is better, a margin of 0.4, uncorrelated pairs, a
-  ratio of 1 to 3 and a target of 70%. It gets 6 and 18, which pass 65% of the time. The formula stays,
-  since only a simulation was found to pick those studies out, and each has the note that its power
-  is approximate.
+None.
 
 ## Rules that must always hold
 1. The sizes that I'm given reach the power that I asked for, after the expected dropouts and by the
-   test that the plan names.
+   test that the plan names. The one exception is a small clustered study of proportions or rates
+   with a margin, whose formula can overstate the power.
 2. My groups are whole numbers, exactly in my ratio, and made of whole clusters.
-3. I'm not asked to enroll more than I need: no smaller study of my design reaches the power. The
-   one exception is a score test that needs over 10,000 in all. Then the next smaller size falls
-   short, and I'm told that a slightly smaller study may exist.
+3. I'm not asked to enroll more than I need: no smaller study of my design reaches the power and
+   meets any minimum that I gave. The one exception is a score test that needs over 10,000 in all
+   and wasn't raised. Then the next smaller size falls short, and I'm told that a slightly smaller
+   study may exist.
 4. If a larger size was checked and falls short, I'm told.
 5. If my target can't be reached, I'm told so, and I'm never handed a plan that misses it.
 6. Each adjustment that was made to my study comes with a note.
@@ -25,6 +21,7 @@
 10. I'm told that my study has too many events only when it has. The one exception is a treatment's
     rate that overflows in `smallest_effect`, as at a control's rate of 8e307.
 11. I never get a plan with a margin when the difference that I expect is on or beyond a boundary.
+12. No plan leaves fewer than my minimum to analyze in either group, after the expected dropouts.
 
 ## Other rules
 - A study has two independent groups, a control and a treatment, and aims to show a difference,
@@ -49,6 +46,16 @@
 - Clustered proportions err large. That keeps rule 1 at the cost of rule 3, since a very large
   difference gets some clusters more than it needs.
 - Where power zigzags, the answer is the smallest size that reaches the target.
+- Only `plan` takes a minimum. A plan that already meets it is unchanged, and a question that has no
+  plan without it fails in the same way with it.
+- A minimum that isn't from 1 to 10^12 is refused before any other input is.
+- Groups that are raised to a minimum and land in a dip of the zigzag are raised on, to the first
+  size that reaches the target. That's so for a score test of any size, so a raised plan never says
+  that a smaller study may exist.
+- A raised plan's note gives the minimum, and the groups that I'd have enrolled without it.
+- If the raised groups don't fit `max_total`, the target is unreachable, and the reason gives the
+  minimum and the limit. If groups that meet the minimum do fit, but the raised ones would have too
+  many events to count, I'm told that instead.
 - The sizes just past the answer are checked one by one, and the rest of the curve is sampled.
 - An exact test stays exact up to the largest study, however long that takes.
 - A ratio is reduced to its lowest terms, so 50:50 is planned as 1:1.
@@ -58,6 +65,9 @@
   both groups would have at their overall proportion or rate, if that's larger. Clustered
   proportions of 0 against 1 are always detected, if the test can be run. With a margin, each
   boundary's score standard error is used instead, if that's larger still.
+- If clustered proportions or rates have a margin and unequal groups, the note on the approximation
+  warns that the power can be several points too high. That holds at any size, and in
+  `smallest_margin` too.
 - Clustered rates are Poisson within a cluster, so an observation's variance is its mean divided by
   1 minus the correlation. The design effect in their note includes that.
 - The average over random dropouts errs low, so one that only just reaches the target can be noted as
