@@ -10,7 +10,8 @@ pub type Note =
   // Each group is this many whole clusters. They raise the variance by the design effect.
   | clustered(size: Int, counts: Groups, design_effect: F64)
   // Clustered proportions or rates were treated as normal, since their counts have no exact test.
-  | approximated
+  // With a margin and unequal groups, that may overstate even a high power by several points.
+  | approximated(may_overstate: Bool)
   // The power is for the observations that are expected to be left.
   | dropouts(lost: Groups, analyzed: Groups)
   // Over random dropouts, the plan's `average_power` is under the target.
@@ -53,7 +54,9 @@ fn Study.notes(
     notes.push(:clustered(@cluster_size(), @cluster_counts(groups), @design_effect()))
   }
 
-  if @is_approximated() { notes.push(:approximated) }
+  if @is_approximated() {
+    notes.push(:approximated(@aim != :difference and groups.control != groups.treatment))
+  }
 
   if @dropout > 0.0 {
     analyzed = @analyzed(groups)
@@ -88,9 +91,12 @@ pub Note is Shown {
       :clustered(size, counts, design_effect) =>
         "The groups are {counts} clusters of {size.with_commas()}. "
           + "Clustering multiplies the variance by {design_effect.to_fixed(2)}."
-      :approximated =>
-        "Exact tests don't hold for clusters, so the power is a normal approximation. "
+      :approximated(may_overstate) => {
+        text = "Exact tests don't hold for clusters, so the power is a normal approximation. "
           + "With few events it's rough, and a power under 70% can be much too high."
+        if not may_overstate { return text }
+        "{text} With a margin and unequal groups, the power can be several points too high."
+      }
       :dropouts(lost, analyzed) =>
         "The sizes allow for {lost} dropouts, which leaves {analyzed} to analyze. "
           + "The power is for exactly that many."

@@ -64,7 +64,7 @@ spec fn notes_adjustments(study: Study, notes: [Note]) -> Bool {
 
   notes.any(note => note is :unequal_groups(_)) == (study.ratio.control != study.ratio.treatment)
     and notes.any(note => note is :clustered(_, _, _)) == do_clusters_matter(study)
-    and notes.any(note => note is :approximated) == is_approximate(study)
+    and notes.any(note => note is :approximated(_)) == is_approximate(study)
     and notes.any(note => note is :dropouts(_, _)) == (study.dropout > 0.0)
 }
 
@@ -162,7 +162,9 @@ spec fn is_true_note(
       and counts.control * size == groups.control
       and counts.treatment * size == groups.treatment
       and identical(design_effect, study.design_effect())
-    :approximated | :low_average | :unchecked_average | :maybe_not_smallest => true
+    :approximated(may_overstate) => may_overstate
+      == (study.aim is not :difference and study.ratio.control != study.ratio.treatment)
+    :low_average | :unchecked_average | :maybe_not_smallest => true
     :dropouts(lost, analyzed) => analyzed == study.analyzed(groups)
       and lost.control + analyzed.control == groups.control
       and lost.treatment + analyzed.treatment == groups.treatment

@@ -295,20 +295,20 @@ test "an unweighted test on small, uneven clusters has less power than the plan"
 test "with few events, a low power for clustered proportions is much too high" {
   study = Study { ..clustered(proportions(0.0), 2, 0.1), ratio: ratio(1, 3), target_power: 0.7 }
   found = plan(study, 0.1)
-  expect found.notes.has(:approximated) and found.curve.any(point => point.power < 0.3)
+  expect found.notes.has(:approximated(false)) and found.curve.any(point => point.power < 0.3)
 
   // `power` gives these groups 30%.
   smaller = Plan { ..found, groups: groups(22, 66) }
   expect detection_rate(study, smaller, :precision).is_near(0.05, noise)
 }
 
-// README.md gives this example, and NOTES.md asks what to do about it. The t test's estimate of its
-// error rises with the larger group's events, and the formula doesn't allow for that. Summing over
-// every outcome gives 65.09%.
+// README.md gives this example, as the reason for the warning in its note. The t test's estimate of
+// its error rises with the larger group's events, and the formula doesn't allow for that. Summing
+// over every outcome gives 65.09%.
 test "with a margin, a small plan for unequal groups of clustered proportions can miss its target" {
   base = aimed(clustered(proportions(0.1), 2, 0.0), lower, 0.4)
   study = Study { ..base, ratio: ratio(1, 3), target_power: 0.7 }
   found = plan(study, 0.0)
-  expect found.groups == groups(6, 18) and found.notes.has(:approximated)
+  expect found.groups == groups(6, 18) and found.notes.has(:approximated(true))
   expect detection_rate(study, found, :precision).is_near(0.6509, noise)
 }

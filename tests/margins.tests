@@ -1,6 +1,7 @@
 // Plans for non-inferiority and equivalence. The sizes and powers are the owner's.
 
 import samplesize { Aim, Groups, Plan, Problem, Study, Test, max_count, plan, power }
+import samplesize { smallest_effect, smallest_margin }
 import ./helpers { aimed, clustered, groups, higher, lower, proportions, rates, ratio }
 
 const scores = Study { outcome: :means(standard_deviation: 10.0) }
@@ -93,8 +94,41 @@ test "clustered counts are planned with the largest standard error" {
     ),
   )
   found = expect_plan(study, difference, groups(size, size), expected, :cluster_t)
-  expect found.notes.has(:approximated)
+  expect found.notes.has(:approximated(false))
   expect plan(Study { ..study, target_power: 0.6 }, difference) fails :invalid(:target_power)
+}
+
+const pairs = Study { ..clustered(proportions(0.1), 2, 0.0), target_power: 0.7 }
+
+const rough = "Exact tests don't hold for clusters, so the power is a normal approximation. "
+  + "With few events it's rough, and a power under 70% can be much too high."
+
+test "clustered counts with a margin and unequal groups are warned that the power can be too high" {
+  found = plan(Study { ..aimed(pairs, lower, 0.4), ratio: ratio(1, 3) }, 0.0)
+  expect found.groups == groups(6, 18)
+  expect "{found}".ends_with(
+    "\n- {rough} With a margin and unequal groups, the power can be several points too high."
+  )
+}
+
+test "that's so for every aim with a margin, for rates, and for the smallest margin" {
+  base = each(clustered(proportions(0.5), 2, 0.0), clustered(rates(2.0), 1, 0.1))
+  study = Study {
+    ..aimed(base, each(higher, lower, Aim.equivalence), 0.3),
+    ratio: each(ratio(1, 3), ratio(3, 2)),
+  }
+
+  expect plan(study, 0.0).notes.has(:approximated(true))
+  expect smallest_margin(study, 400).notes.has(:approximated(true))
+}
+
+test "equal groups aren't warned, and nor is a study of a difference" {
+  equal = plan(Study { ..aimed(pairs, lower, 0.4), ratio: each(ratio(1, 1), ratio(3, 3)) }, 0.0)
+  expect equal.groups == groups(14, 14) and "{equal}".ends_with(rough)
+
+  unequal = Study { ..pairs, ratio: ratio(1, 3) }
+  expect plan(unequal, 0.4).groups == groups(14, 42) and "{plan(unequal, 0.4)}".ends_with(rough)
+  expect "{smallest_effect(unequal, 56)}".ends_with(rough)
 }
 
 test "a plan says what the study would show, and at which level" {
