@@ -95,6 +95,12 @@ fn Study.analyzed(self, enrolled: Groups) -> Groups {
   }
 }
 
+// Whether this many steps leave each group at least `minimum` observations to analyze.
+fn Study.meets_minimum(self, steps: Int, minimum: Int) -> Bool {
+  left = @analyzed(@groups_at(steps))
+  min(left.control, left.treatment) >= minimum
+}
+
 // Part of a dropout counts as a whole one. But 100 * 0.07 is 7.000000000000001 as a float, and
 // that's no reason to lose an eighth.
 fn remaining(enrolled: Int, dropout: F64) -> Int {

@@ -77,7 +77,7 @@ pub data Point { groups: Groups, power: F64 }
 
 // Describes the study of this many steps. Its curve stops at `last` steps, and `unused` is
 // how much of a given total it leaves over. `is_bisected` means that smaller sizes were passed
-// over.
+// over, and `raise` that they didn't meet a minimum.
 fn Study.plan_at(
   self,
   difference: F64,
@@ -85,6 +85,7 @@ fn Study.plan_at(
   last: Int,
   unused: Int,
   is_bisected: Bool,
+  raise: Raise? = none,
 ) -> Plan {
   proved require has_design(self), steps >= 1
 
@@ -108,7 +109,7 @@ fn Study.plan_at(
   shortfalls =
     curve.filter(point => point.groups.control > groups.control and point.power < @target_power)
   average_power = @average_power(difference, groups)
-  notes = @notes(groups, unused, is_bisected, average_power, shortfalls)
+  notes = @notes(groups, unused, is_bisected, raise, average_power, shortfalls)
   Plan {
     groups,
     analyzed: @analyzed(groups),

@@ -23,12 +23,19 @@ pub type Note =
   // This is a score test of over 10,000 observations. The next smaller size falls short, but not
   // every smaller one was ruled out.
   | maybe_not_smallest
+  // The groups were raised to leave this minimum to analyze in each. `without` is what would have
+  // been enrolled otherwise.
+  | raised(minimum: Int, without: Groups)
+
+// Why a plan is larger than its target needs.
+data Raise { minimum: Int, without: Groups }
 
 fn Study.notes(
   self,
   groups: Groups,
   unused: Int,
   is_bisected: Bool,
+  raise: Raise?,
   average: F64?,
   shortfalls: [Point],
 ) -> List<Note> {
@@ -43,6 +50,7 @@ fn Study.notes(
   claim every note in result { is_true_note(note, self, groups, unused, shortfalls) }
 
   var notes = List<Note>()
+  if raise is some(Raise { minimum, without }) { notes.push(:raised(minimum, without)) }
   if unused > 0 { notes.push(:rounded_down(unused)) }
   if @ratio.control != @ratio.treatment {
     reduced = @ratio.in_lowest_terms()
@@ -105,6 +113,8 @@ pub Note is Shown {
       :zigzag(count, largest, lowest_power) => "Power zigzags with size. It falls short at {count.with_commas()} of the larger sizes checked, up to {largest}, "
         + "and drops as low as {power_text(lowest_power)}. Every size checked above that reaches the target."
       :maybe_not_smallest => "The next smaller size falls short, but power zigzags, so a slightly smaller study may exist."
+      :raised(minimum, without) => "The groups were raised to leave the minimum of {minimum.with_commas()} to analyze in each. "
+        + "Without it, you'd enroll {without}."
     }
   }
 }

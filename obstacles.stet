@@ -12,6 +12,7 @@ spec fn blocks_plan(obstacle: Obstacle, study: Study, difference: F64, total: In
     :no_room(smallest) => is_no_room(study, total) and is_smallest(study, smallest)
     :size_limit(largest) =>
       is_largest(study, largest.groups, total) and is_true_point(study, difference, largest)
+    :minimum_limit(_, limit) => limit == total
     :too_few(_) | :effect_limit(_, _) | :no_margin => false
   }
 }
@@ -28,7 +29,7 @@ spec fn blocks_effect(obstacle: Obstacle, study: Study, total: Int, direction: D
         is_largest(study, groups, total)
           and identical(power, study.chance(difference, groups).actual)
       }
-    :size_limit(_) | :beyond_boundary(_) | :no_margin => false
+    :size_limit(_) | :beyond_boundary(_) | :no_margin | :minimum_limit(_, _) => false
   }
 }
 
@@ -40,6 +41,7 @@ spec fn blocks_margin(obstacle: Obstacle, study: Study, total: Int, difference: 
       is_largest(study, groups, total) and misses_largest_margin(study, difference, groups)
     }
     :no_difference | :size_limit(_) | :effect_limit(_, _) | :beyond_boundary(_) => false
+    :minimum_limit(_, _) => false
   }
 }
 

@@ -26,6 +26,8 @@ pub type Obstacle =
   | beyond_boundary(boundary: F64)
   // Even the largest margin that's allowed falls short, or doesn't clear the expected difference.
   | no_margin
+  // There's a plan within the limit, but raising it to the minimum would pass the limit.
+  | minimum_limit(minimum: Int, max_total: Int)
 
 // Something that a caller gives, and the rule that it has to meet.
 pub table Input        | rule: Str {
@@ -47,6 +49,7 @@ pub table Input        | rule: Str {
   whole_clusters       | "each group must be a whole number of clusters"
   margin               | "the margin must be positive and finite, keep each boundary's proportion strictly between 0 and 1 or its rate above 0, and be given just for non-inferiority or equivalence"
   aim                  | "the aim must be a difference to find the smallest effect, and non-inferiority or equivalence to find the smallest margin"
+  minimum              | "the minimum must be from 1 to 10^12"
 }
 
 pub Problem is Shown {
@@ -73,6 +76,9 @@ pub Obstacle is Shown {
       :beyond_boundary(boundary) =>
         "the expected difference is on or beyond the margin's boundary, {difference_text(boundary)}"
       :no_margin => "no margin that's allowed is large enough"
+      :minimum_limit(minimum, max_total) =>
+        "groups that reach it and leave the minimum of {minimum.with_commas()} to analyze in each "
+          + "don't fit within max_total, {max_total.with_commas()}"
     }
   }
 }

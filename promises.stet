@@ -164,7 +164,7 @@ spec fn is_true_note(
       and identical(design_effect, study.design_effect())
     :approximated(may_overstate) => may_overstate
       == (study.aim is not :difference and study.ratio.control != study.ratio.treatment)
-    :low_average | :unchecked_average | :maybe_not_smallest => true
+    :low_average | :unchecked_average | :maybe_not_smallest | :raised(_, _) => true
     :dropouts(lost, analyzed) => analyzed == study.analyzed(groups)
       and lost.control + analyzed.control == groups.control
       and lost.treatment + analyzed.treatment == groups.treatment

@@ -8,6 +8,7 @@ spec data Given {
   study: Study,
   difference: F64? = none,
   total: Int? = none,
+  minimum: Int? = none,
   groups: Groups? = none,
   // Whether the call answers with a plan, which has to reach the target.
   is_planning: Bool = false,
@@ -43,6 +44,7 @@ spec fn Given.breaks(self, input: Input) -> Bool {
     :correlation => study.clusters is some(clusters) and not 0.0 <= clusters.correlation < 1.0
     :dropout => not 0.0 <= study.dropout < 1.0
     :total => @total is some(total) and not is_size(total)
+    :minimum => @minimum is some(minimum) and not is_size(minimum)
     :groups => @groups is some(groups) and not are_two_sizes(groups.control, groups.treatment)
     :whole_clusters => @groups is some(groups) and not are_whole_clusters(study, groups)
     :margin => match study.margin {

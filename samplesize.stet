@@ -29,10 +29,15 @@ const max_smallest_score_total = 10_000
 // the treatment's value minus the control's. With a margin it's the one that's expected, and the
 // power is the chance of showing the study's aim. It fails as `:unreachable` if no study of at most
 // `max_total` observations will do. A score test of over 10,000 may not be quite the smallest, and
-// has a note that says so.
-pub fn plan(study: Study, difference: F64, max_total: Int = default_max_total) -> Plan
-    fails Problem {
-  spec given = Given { study, difference, total: max_total, is_planning: true }
+// has a note that says so. If the study would leave a group fewer than `minimum` observations to
+// analyze, it's raised to the first size that leaves enough and reaches the target, with a note.
+pub fn plan(
+  study: Study,
+  difference: F64,
+  max_total: Int = default_max_total,
+  minimum: Int? = none,
+) -> Plan fails Problem {
+  spec given = Given { study, difference, total: max_total, minimum, is_planning: true }
   spec searched = min(max_total, study.countable_total(difference))
 
   claim terminates
@@ -103,6 +108,7 @@ pub fn plan(study: Study, difference: F64, max_total: Int = default_max_total) -
     }
   }
 
+  if minimum is some(fewest) { demand(1 <= fewest <= max_count, :minimum) }
   study.check()
   study.check_has_margin()
   study.check_difference(difference)
@@ -129,6 +135,16 @@ pub fn plan(study: Study, difference: F64, max_total: Int = default_max_total) -
 
   prove if study.aim is :difference and is_ceiling_sound(study, difference, searched) {
     none_reaches(study, difference, min(steps * stride(study) - 1, 1_000_000))
+  }
+
+  if minimum is some(fewest) and not study.meets_minimum(steps, fewest) {
+    raised = study.raised_steps(difference, fewest, last) else {
+      if last < allowed and study.meets_minimum(allowed, fewest) { fail :too_many_events }
+      fail :unreachable(:minimum_limit(fewest, max_total))
+    }
+
+    raise = Raise { minimum: fewest, without: study.groups_at(steps) }
+    return study.plan_at(difference, raised, countable, unused: 0, is_bisected: false, raise)
   }
 
   is_bisected = study.has_score_test() and study.groups_at(steps).total() > max_smallest_score_total
@@ -195,10 +211,9 @@ fn Study.fewest_steps(self, difference: F64, last: Int) -> Int? {
     none_reaches(self, difference, min((result else last + 1) * stride(self) - 1, 1_000_000))
   }
 
-  tried_in_turn = if @aim == :difference { max_total_tried_in_turn } else { 0 }
   found = sizes.smallest(
     last,
-    skip_runs_after: tried_in_turn / @step().total(),
+    skip_runs_after: @steps_tried_in_turn(),
     reaches: steps => @chance(difference, @groups_at(steps)).actual >= @target_power,
     is_hopeless: steps => @chance(difference, @groups_at(steps)).ceiling < @target_power,
     is_ruled_out: (from, through) => @chance_bound(
@@ -259,6 +274,30 @@ fn Study.fewest_steps(self, difference: F64, last: Int) -> Int? {
   }
 
   found
+}
+
+// Returns the fewest steps, up to `last`, that meet the minimum and reach the target. The first
+// that meet it can be in a dip. A smaller size is known to reach the target, so the ceiling would
+// rule nothing out.
+fn Study.raised_steps(self, difference: F64, minimum: Int, last: Int) -> Int? {
+  require last >= 1
+
+  sizes.smallest(
+    last,
+    skip_runs_after: @steps_tried_in_turn(),
+    reaches: steps => @meets_minimum(steps, minimum)
+      and @chance(difference, @groups_at(steps)).actual >= @target_power,
+    is_hopeless: steps => not @meets_minimum(steps, minimum),
+    is_ruled_out: (from, through) => @chance_bound(
+      difference,
+      @groups_at(from),
+      @groups_at(through),
+    ) < @target_power,
+  )
+}
+
+fn Study.steps_tried_in_turn(self) -> Int {
+  if @aim == :difference { max_total_tried_in_turn / @step().total() } else { 0 }
 }
 
 // Returns the smallest difference that a study of `total` observations detects with the target
