@@ -56,6 +56,17 @@ fn main() {
     compare("seconds for a score test", (Clock.monotonic() - started).float_seconds(), 0.0, 10.0)
   }
 
+  // These are raised far past what they need, where every size has all the power there is.
+  for (study, minimum) in [
+    (proportions, 5_000_000),
+    (Study { outcome: :rates(control: 0.5, exposure: 1.0) }, max_count / 2),
+    (Study { ..proportions, aim: :equivalence, margin: 0.09 }, max_count / 2),
+  ] {
+    found = samplesize.plan(study, 0.05, max_total: max_count, minimum)
+    compare("raised", F64(found.groups.control), F64(minimum), 0.0)
+    compare("its power", found.power, 1.0, 1e-10)
+  }
+
   // These have the most pairs of groups to average. Their power is smooth, so it barely moves.
   for outcome in [means.outcome, :rates(control: 10.0, exposure: 1.0)] {
     found = samplesize.smallest_effect(Study { outcome, dropout: 0.5 }, 1000, :decrease)

@@ -112,6 +112,24 @@ test "an extreme study is planned, or told why not" (extreme: Extreme) {
   expect_sensible(found)
 }
 
+test "an extreme study meets any minimum, or is told why not" (
+  extreme: Extreme,
+  margin: Margin?,
+  count: Count,
+  is_largest: Bool,
+) {
+  study =
+    plannable(if margin is some(given) { extreme.with_margin(given) } else { extreme.study() })
+  minimum = if is_largest { max_count / count.value } else { count.value }
+  found = plan(study, extreme.difference(), extreme.total(), minimum) catch problem {
+    expect problem is :invalid(:margin) | :unreachable(_) | :too_many_events
+    return
+  }
+
+  expect_sensible(found)
+  expect min(found.analyzed.control, found.analyzed.treatment) >= minimum
+}
+
 test "an extreme study that's small enough to average has a sensible one" (extreme: Extreme) {
   study = Study { ..extreme.study(), clusters: none }
   if study.outcome is :rates(control, exposure) and control * exposure * 60.0 > 10_000.0 { return }

@@ -212,10 +212,13 @@ test "with a margin, a plan is the first size that reaches the target" (
   inside: Inside,
 ) {
   study = case.with_margin(margin) else return
-  control = F64(case.control) / 20.0
+  expect_first_size(case, plannable(study), case.difference_inside(study, inside))
+}
+
+fn Case.difference_inside(self, study: Study, inside: Inside) -> F64 {
+  control = F64(@control) / 20.0
   shift = (study.margin else panic("it was just given one")) * F64(inside) / 100.0
-  difference = if case.kind == :mean { shift } else { shift.clamp(-control, 1.0 - control) }
-  expect_first_size(case, plannable(study), difference)
+  if @kind == :mean { shift } else { shift.clamp(-control, 1.0 - control) }
 }
 
 test "the smallest margin uses all the room, and no smaller one would do" (
@@ -249,4 +252,53 @@ test "the smallest margin uses all the room, and no smaller one would do" (
     reaches = power(Study { ..study, margin }, difference, largest) >= study.target_power
     expect (is_clear and reaches) == (margin >= smallest)
   }
+}
+
+// Counts what the smaller group has left in whole numbers, as the package doesn't.
+fn Case.fewest_left(self, enrolled: Groups) -> Int {
+  min(enrolled.control, enrolled.treatment) * (100 - @dropout_percent) / 100
+}
+
+// How far a minimum is above what the plan leaves without it. Dips are mostly just above.
+type Excess = Int where -3 <= it <= 20
+
+fn expect_first_with_minimum(case: Case, study: Study, difference: F64, excess: Excess) {
+  usual = plan(study, difference, case.total) catch problem {
+    expect plan(study, difference, case.total, minimum: excess + 4) fails problem
+    return
+  }
+
+  minimum = max(1, case.fewest_left(usual.groups) + excess)
+  if excess <= 0 {
+    expect plan(study, difference, case.total, minimum) == usual
+    return
+  }
+
+  allowed = case.allowed_groups()
+  expected = allowed.first_where(tried => {
+    case.fewest_left(tried) >= minimum and power(study, difference, tried) >= study.target_power
+  }) else {
+    expect plan(study, difference, case.total, minimum) fails Problem.unreachable(
+      :minimum_limit(minimum, case.total)
+    )
+    return
+  }
+
+  found = plan(study, difference, case.total, minimum)
+  expect found.groups == expected and found.power == power(study, difference, expected)
+  expect min(found.analyzed.control, found.analyzed.treatment) >= minimum
+  expect found.notes.filter(note => note is :raised(_, _)) == [:raised(minimum, usual.groups)]
+  expect_true_curve(study, found)
+}
+
+test "a raised plan is the first size that meets the minimum and reaches the target" (
+  case: Case,
+  excess: Excess,
+) {
+  expect_first_with_minimum(case, plannable(case.study()), case.difference(), excess)
+}
+
+test "so is one with a margin" (case: Case, margin: Margin, inside: Inside, excess: Excess) {
+  study = case.with_margin(margin) else return
+  expect_first_with_minimum(case, plannable(study), case.difference_inside(study, inside), excess)
 }

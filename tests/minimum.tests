@@ -1,6 +1,6 @@
 // Plans with a minimum for each group. The sizes and powers in the first tests are the owner's.
 
-import samplesize { Groups, Note, Plan, Problem, Study, max_count, plan, power }
+import samplesize { Groups, Note, Plan, Problem, Study, max_count, plan, power, smallest_effect }
 import ./helpers { aimed, clustered, groups, higher, proportions, rates, ratio }
 
 const scores = Study { outcome: :means(standard_deviation: 10.0) }
@@ -95,6 +95,25 @@ test "a limit in that dip is unreachable, though groups that meet the minimum fi
   expect plan(proportions(0.4), 0.2, max_total: 215, minimum: 103) fails :unreachable(
     :minimum_limit(103, 215)
   )
+}
+
+test "a dip that's half a billion sizes wide is passed without trying them all" {
+  study = Study { ..rates(4e-11), ratio: ratio(1, 100) }
+  usual = smallest_effect(study, max_count / 2)
+  minimum = usual.shortfalls[0].groups.control
+  size = plan(study, usual.difference, max_total: max_count, minimum).groups.control
+  expect usual.shortfalls.all(point => point.groups.control < size)
+  expect power(study, usual.difference, groups(size - 1, 100 * (size - 1))) < 0.8
+}
+
+test "a tiny score test's luck is lost when it's raised" {
+  study = Study { ..aimed(proportions(0.5), higher, 0.1), sides: :one, target_power: 0.06 }
+  expect plan(study, -0.099).groups == groups(3, 3)
+
+  var first = 300
+  while power(study, -0.099, groups(first, first)) < 0.06 { first += 1 }
+
+  expect first > 3000 and plan(study, -0.099, minimum: 300).groups == groups(first, first)
 }
 
 test "a raised plan notes the larger sizes that fall short" {
