@@ -95,9 +95,17 @@ fn Study.analyzed(self, enrolled: Groups) -> Groups {
   }
 }
 
-// Whether this many steps leave each group at least `minimum` observations to analyze.
-fn Study.meets_minimum(self, steps: Int, minimum: Int) -> Bool {
-  left = @analyzed(@groups_at(steps))
+// Whether each group has at least `minimum` observations left to analyze.
+fn Study.meets_minimum(self, enrolled: Groups, minimum: Int) -> Bool {
+  require is_valid_pair(enrolled.control, enrolled.treatment)
+  require 1 <= minimum <= max_count, 0.0 <= @dropout < 1.0
+
+  claim never panics
+  claim result == leaves_enough(self, enrolled, minimum)
+  claim result
+    == (@analyzed(enrolled).control >= minimum and @analyzed(enrolled).treatment >= minimum)
+
+  left = @analyzed(enrolled)
   min(left.control, left.treatment) >= minimum
 }
 
@@ -105,7 +113,13 @@ fn Study.meets_minimum(self, steps: Int, minimum: Int) -> Bool {
 // that's no reason to lose an eighth.
 fn remaining(enrolled: Int, dropout: F64) -> Int {
   claim if is_size(enrolled) and 0.0 <= dropout < 1.0 { is_left_of(result, enrolled, dropout) }
+  claim if is_size(enrolled) and 0.0 <= dropout < 1.0 {
+    every minimum in 1..=max_count {
+      (result >= minimum) == can_spare_dropouts(enrolled, dropout, minimum)
+    }
+  }
 
   lost = (F64(enrolled) * dropout * (1.0 - 1e-14)).ceil()
+  prove if is_size(enrolled) and 0.0 <= dropout < 1.0 { 0.0 <= lost < F64(enrolled + 1) }
   enrolled - (lost.to_int(0, enrolled) else panic("the dropout was checked to be below 1"))
 }

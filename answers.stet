@@ -89,7 +89,8 @@ fn Study.plan_at(
 ) -> Plan {
   proved require has_design(self), steps >= 1
 
-  claim result.groups == @groups_at(steps)
+  claim result.groups == @groups_at(steps) and result.analyzed == @analyzed(result.groups)
+  claim names_test(self, result.test)
   claim identical(result.difference, difference) and states_aim(self, result)
   claim if result.groups.total() <= max_count and 0.0 <= @dropout < 1.0 {
     allows_for_dropouts(self, result)
@@ -100,6 +101,7 @@ fn Study.plan_at(
   claim reports_shortfalls(self, result) and notes_adjustments(self, result.notes)
   claim result.notes.any(note => note is :rounded_down(_)) == (unused > 0)
   claim result.notes.any(note => note is :maybe_not_smallest) == is_bisected
+  claim notes_raise(raise, result.notes)
   claim every note in result.notes {
     is_true_note(note, self, result.groups, unused, result.shortfalls)
   }

@@ -47,6 +47,7 @@ fn Study.notes(
   claim result.any(note => note is :rounded_down(_)) == (unused > 0)
   claim result.any(note => note is :maybe_not_smallest) == is_bisected
   claim result.any(note => note is :zigzag(_, _, _)) == (shortfalls.size > 0)
+  claim notes_raise(raise, result)
   claim every note in result { is_true_note(note, self, groups, unused, shortfalls) }
 
   var notes = List<Note>()

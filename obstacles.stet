@@ -12,7 +12,8 @@ spec fn blocks_plan(obstacle: Obstacle, study: Study, difference: F64, total: In
     :no_room(smallest) => is_no_room(study, total) and is_smallest(study, smallest)
     :size_limit(largest) =>
       is_largest(study, largest.groups, total) and is_true_point(study, difference, largest)
-    :minimum_limit(_, limit) => limit == total
+    :minimum_limit(minimum, limit) => limit == total
+      and any groups: Groups { is_short_plan(study, difference, minimum, groups, total) }
     :too_few(_) | :effect_limit(_, _) | :no_margin => false
   }
 }

@@ -212,6 +212,67 @@ spec fn is_small_enough(study: Study, difference: F64, groups: Groups) -> Bool {
       or not (study.chance(difference, smaller).actual >= study.target_power))
 }
 
+spec fn leaves_enough(study: Study, groups: Groups, minimum: Int) -> Bool {
+  can_spare_dropouts(groups.control, study.dropout, minimum)
+    and can_spare_dropouts(groups.treatment, study.dropout, minimum)
+}
+
+// What's enrolled above the minimum covers the expected dropouts, apart from a float's rounding.
+spec fn can_spare_dropouts(enrolled: Int, dropout: F64, minimum: Int) -> Bool {
+  opaque
+
+  is_size(enrolled)
+    and 1 <= minimum <= enrolled
+    and (F64(enrolled) * dropout * (1.0 - 1e-14)).ceil() <= F64(enrolled - minimum)
+}
+
+// These groups would have been a plan, but for the minimum.
+spec fn is_short_plan(
+  study: Study,
+  difference: F64,
+  minimum: Int,
+  groups: Groups,
+  total: Int,
+) -> Bool {
+  fits_design(study, groups, total)
+    and study.chance(difference, groups).actual >= study.target_power
+    and not leaves_enough(study, groups, minimum)
+}
+
+// Above this, a float's rounding in a group of 10^12 could outweigh one more observation. So more
+// enrolled isn't known to leave as many.
+const max_steady_dropout = 0.999
+
+spec fn suits(study: Study, difference: F64, minimum: Int, groups: Groups) -> Bool {
+  leaves_enough(study, groups, minimum)
+    and study.chance(difference, groups).actual >= study.target_power
+}
+
+// No study of this design both meets the minimum and reaches the target within `total`.
+spec fn none_suits(study: Study, difference: F64, minimum: Int, total: Int) -> Bool {
+  every groups: Groups {
+    if fits_design(study, groups, total) { not suits(study, difference, minimum, groups) }
+  }
+}
+
+spec fn is_raised(found: Plan) -> Bool { found.notes.any(note => note is :raised(_, _)) }
+
+// The groups that the plan says it would have had without a minimum.
+spec fn unraised(found: Plan) -> Groups {
+  if found.notes.first() is some(:raised(_, without)) { without } else { found.groups }
+}
+
+// A raise is the first note, and no other is noted.
+spec fn notes_raise(raise: Raise?, notes: [Note]) -> Bool {
+  match raise {
+    some(Raise { minimum, without }) => notes.first() is some(:raised(_, _))
+      and every note in notes {
+        if note is :raised(noted, usual) { noted == minimum and usual == without }
+      }
+    none => not notes.any(note => note is :raised(_, _))
+  }
+}
+
 spec fn is_large_score(study: Study, groups: Groups) -> Bool {
   study.aim is not :difference
     and study.outcome is not :means(_)

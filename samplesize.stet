@@ -3,8 +3,8 @@
 
 pub module
 
-part study, answers, notes, problems, allocation, model, margins, curve, average
-part promises, refusals, obstacles, proofs/ratios
+part study, answers, notes, problems, allocation, model, margins, minimum, curve, average
+part promises, refusals, obstacles, proofs/ratios, proofs/dropouts
 
 import ./chance/counts
 import ./chance/exact { Arm, Arms, Power }
@@ -67,17 +67,47 @@ pub fn plan(
   }
 
   claim if succeeds {
-    result.notes.any(note => note is :maybe_not_smallest) == is_large_score(study, result.groups)
+    result.notes.any(note => note is :maybe_not_smallest)
+      == (is_large_score(study, result.groups) and not is_raised(result))
   }
+
+  // No group is left short of the minimum, and only a plan that would have been is raised.
+  claim if succeeds and minimum is some(fewest) {
+    result.analyzed.control >= fewest and result.analyzed.treatment >= fewest
+  }
+
+  claim if succeeds {
+    every note in result.notes {
+      if note is :raised(noted, without) {
+        minimum == noted and is_short_plan(study, difference, noted, without, max_total)
+      }
+    }
+  }
+
+  claim if fails :unreachable(:minimum_limit(noted, _)) { minimum == noted }
 
   // The plan is the smallest, and there's one whenever a size that can be counted would do.
   claim if given.makes_sense() and are_shortcuts_sound(study, difference, searched) {
     if succeeds {
-      is_small_enough(study, difference, result.groups)
+      is_small_enough(study, difference, unraised(result))
     } else if fails :too_many_events {
-      none_reaches(study, difference, searched)
-    } else if fails :unreachable(_) and is_showable(study, difference) {
-      none_reaches(study, difference, max_total)
+      minimum is not none or none_reaches(study, difference, searched)
+    } else if fails :unreachable(obstacle) and is_showable(study, difference) {
+      obstacle is :minimum_limit(_, _) or none_reaches(study, difference, max_total)
+    }
+  }
+
+  // The same goes for raising it, among the sizes that meet the minimum.
+  claim if given.makes_sense()
+      and minimum is some(fewest)
+      and study.dropout <= max_steady_dropout
+      and are_shortcuts_sound(study, difference, searched) {
+    if succeeds {
+      not is_raised(result) or none_suits(study, difference, fewest, result.groups.total() - 1)
+    } else if fails :too_many_events {
+      none_suits(study, difference, fewest, searched)
+    } else if fails :unreachable(:minimum_limit(_, _)) {
+      none_suits(study, difference, fewest, max_total)
     }
   }
 
@@ -86,15 +116,12 @@ pub fn plan(
       and study.aim is :difference
       and is_ceiling_sound(study, difference, searched) {
     if succeeds {
-      none_reaches(
-        study,
-        difference,
-        min(result.groups.control + result.groups.treatment - 1, 1_000_000),
-      )
+      usual = unraised(result)
+      none_reaches(study, difference, min(usual.control + usual.treatment - 1, 1_000_000))
     } else if fails :too_many_events {
-      none_reaches(study, difference, min(searched, 1_000_000))
-    } else if fails :unreachable(_) and is_showable(study, difference) {
-      none_reaches(study, difference, min(max_total, 1_000_000))
+      minimum is not none or none_reaches(study, difference, min(searched, 1_000_000))
+    } else if fails :unreachable(obstacle) and is_showable(study, difference) {
+      obstacle is :minimum_limit(_, _) or none_reaches(study, difference, min(max_total, 1_000_000))
     }
   }
 
@@ -137,10 +164,14 @@ pub fn plan(
     none_reaches(study, difference, min(steps * stride(study) - 1, 1_000_000))
   }
 
-  if minimum is some(fewest) and not study.meets_minimum(steps, fewest) {
-    raised = study.raised_steps(difference, fewest, last) else {
-      if last < allowed and study.meets_minimum(allowed, fewest) { fail :too_many_events }
-      fail :unreachable(:minimum_limit(fewest, max_total))
+  if minimum is some(fewest) and not study.meets_minimum(study.groups_at(steps), fewest) {
+    prove is_short_plan(study, difference, fewest, study.groups_at(steps), max_total)
+    raised = study.raised_steps(difference, fewest, max_total, allowed, last)
+
+    prove study.groups_at(raised).total() == raised * stride(study)
+    prove if study.dropout <= max_steady_dropout
+        and are_shortcuts_sound(study, difference, searched) {
+      none_suits(study, difference, fewest, raised * stride(study) - 1)
     }
 
     raise = Raise { minimum: fewest, without: study.groups_at(steps) }
@@ -276,28 +307,9 @@ fn Study.fewest_steps(self, difference: F64, last: Int) -> Int? {
   found
 }
 
-// Returns the fewest steps, up to `last`, that meet the minimum and reach the target. The first
-// that meet it can be in a dip. A smaller size is known to reach the target, so the ceiling would
-// rule nothing out.
-fn Study.raised_steps(self, difference: F64, minimum: Int, last: Int) -> Int? {
-  require last >= 1
-
-  sizes.smallest(
-    last,
-    skip_runs_after: @steps_tried_in_turn(),
-    reaches: steps => @meets_minimum(steps, minimum)
-      and @chance(difference, @groups_at(steps)).actual >= @target_power,
-    is_hopeless: steps => not @meets_minimum(steps, minimum),
-    is_ruled_out: (from, through) => @chance_bound(
-      difference,
-      @groups_at(from),
-      @groups_at(through),
-    ) < @target_power,
-  )
-}
-
 fn Study.steps_tried_in_turn(self) -> Int {
-  if @aim == :difference { max_total_tried_in_turn / @step().total() } else { 0 }
+  total = if @aim == :difference { max_total_tried_in_turn } else { 0 }
+  total / @step().total()
 }
 
 // Returns the smallest difference that a study of `total` observations detects with the target
@@ -329,6 +341,7 @@ pub fn smallest_effect(study: Study, total: Int, direction: Direction = :increas
   claim if succeeds { has_true_notes(study, result, total) }
 
   claim if succeeds { not result.notes.any(note => note is :maybe_not_smallest) }
+  claim if succeeds { not is_raised(result) }
   claim if succeeds { is_largest(study, result.groups, total) }
   claim if succeeds { points_toward(direction, result.difference) }
   claim if succeeds { misses_next_smaller(study, result.difference, result.groups) }
@@ -410,6 +423,7 @@ pub fn smallest_margin(study: Study, total: Int, difference: F64 = 0.0) -> Plan 
   claim if succeeds {
     result.notes.any(note => note is :rounded_down(_)) == (result.groups.total() < total)
       and not result.notes.any(note => note is :maybe_not_smallest)
+      and not is_raised(result)
   }
 
   claim if fails :unreachable(obstacle) { blocks_margin(obstacle, study, total, difference) }
