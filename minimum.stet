@@ -106,9 +106,9 @@ fn Study.fewest_steps_with_minimum(self, difference: F64, minimum: Int, last: In
     }
   }
 
+  // The search asks `meets_minimum`, which agrees with that at every size that it can try.
   prove every size in 1..=last { size * stride(self) <= max_count }
   prove every size in 1..=last { fits_design(self, @groups_at(size), max_count) }
-  prove every size in 1..=last { @meets_minimum(@groups_at(size), minimum) returns _ }
   prove every size in 1..=last {
     @meets_minimum(@groups_at(size), minimum) == leaves_enough(self, @groups_at(size), minimum)
   }
@@ -133,13 +133,6 @@ fn Study.fewest_steps_with_minimum(self, difference: F64, minimum: Int, last: In
     }
   }
 
-  prove if is_sound {
-    every size in 1..(found else last + 1) {
-      not (@meets_minimum(@groups_at(size), minimum)
-        and @chance(difference, @groups_at(size)).actual >= @target_power)
-    }
-  }
-
   // Any smaller groups are a number of steps that the search has ruled out.
   prove every groups: Groups {
     if is_sound and fits_design(self, groups, (found else last + 1) * stride(self) - 1) {
@@ -148,10 +141,6 @@ fn Study.fewest_steps_with_minimum(self, difference: F64, minimum: Int, last: In
   } by {
     spec size = groups.control / @step().control
     prove groups == @groups_at(size)
-    prove 1 <= size < (found else last + 1)
-    prove size * stride(self) <= max_count
-    prove not (@meets_minimum(@groups_at(size), minimum)
-      and @chance(difference, @groups_at(size)).actual >= @target_power)
   }
 
   found

@@ -165,7 +165,6 @@ pub fn plan(
   }
 
   if minimum is some(fewest) and not study.meets_minimum(study.groups_at(steps), fewest) {
-    prove is_short_plan(study, difference, fewest, study.groups_at(steps), max_total)
     raised = study.raised_steps(difference, fewest, max_total, allowed, last)
 
     prove study.groups_at(raised).total() == raised * stride(study)

@@ -10,6 +10,8 @@ proof fn one_more_can_spare(enrolled: Int, dropout: F64, minimum: Int) {
 
   lost = F64(enrolled) * dropout * (1.0 - 1e-14)
   next = F64(enrolled + 1) * dropout * (1.0 - 1e-14)
+
+  // One more observation adds less than one dropout, so the count that's lost grows by one at most.
   prove next - lost <= 0.9999
   prove 0.0 <= next.ceil() < F64(enrolled - minimum + 2)
   count = next.ceil().to_int() else 0
