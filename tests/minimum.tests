@@ -148,6 +148,18 @@ test "raised groups have too many events only if they could fit the limit" {
   )
 }
 
+test "the first size is found even if nearly everyone drops out" {
+  study = Study { ..scores, dropout: 0.999999 }
+  minimum = each(10, 512, 513, 400_000)
+  found = plan(study, 15.0, max_total: max_count, minimum)
+  expect found.analyzed == groups(minimum, minimum)
+  expect F64(found.groups.control).is_near(F64(minimum) * 1e6, F64(minimum) * 0.02)
+
+  // This is what the next smaller size leaves.
+  smaller = smallest_effect(study, found.groups.total() - 2)
+  expect smaller.analyzed == groups(minimum - 1, minimum - 1)
+}
+
 test "the largest minimums are met, or are unreachable" {
   half = max_count / 2
   expect plan(scores, 15.0, max_total: max_count, minimum: half).groups == groups(half, half)
