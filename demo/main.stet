@@ -29,6 +29,9 @@ fn main() {
 
   Console.print("{samplesize.plan(cures, difference: 0.0)}")
 
+  Console.print("\nWhat if 300 in each group are needed to show that it's safe?")
+  Console.print("{samplesize.plan(cures, difference: 0.0, minimum: 300)}")
+
   Console.print("\nHow small a drop in falls could 300 residents show, over two years?")
   falls = Study { outcome: :rates(control: 0.8, exposure: 2.0), target_power: 0.9 }
   Console.print("{samplesize.smallest_effect(falls, total: 300, direction: :decrease)}")
