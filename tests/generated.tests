@@ -262,7 +262,7 @@ fn Case.fewest_left(self, enrolled: Groups) -> Int {
 // How far a minimum is above what the plan leaves without it. Dips are mostly just above.
 type Excess = Int where -3 <= it <= 20
 
-fn expect_first_with_minimum(case: Case, study: Study, difference: F64, excess: Excess) {
+fn expect_first_with_minimum(case: Case, study: Study, difference: F64, excess: Int) {
   usual = plan(study, difference, case.total) catch problem {
     expect plan(study, difference, case.total, minimum: excess + 4) fails problem
     return
@@ -301,4 +301,14 @@ test "a raised plan is the first size that meets the minimum and reaches the tar
 test "so is one with a margin" (case: Case, margin: Margin, inside: Inside, excess: Excess) {
   study = case.with_margin(margin) else return
   expect_first_with_minimum(case, plannable(study), case.difference_inside(study, inside), excess)
+}
+
+// Few of those minimums land in a dip, so these are put there.
+test "so is one whose minimum is first met by a size that falls short" (case: Case) {
+  zigzagging = Case { ..case, kind: :proportion, has_clusters: false, total: 300 }
+  (study, difference) = (zigzagging.study(), case.difference())
+  usual = plan(study, difference, 300) catch :unreachable(_) { return }
+  dip = usual.shortfalls.first() else return
+  excess = case.fewest_left(dip.groups) - case.fewest_left(usual.groups)
+  expect_first_with_minimum(zigzagging, study, difference, excess)
 }
