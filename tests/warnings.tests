@@ -1,7 +1,7 @@
 // What the note on the approximation warns of, for clustered proportions and rates.
 
-import samplesize { Study, plan }
-import ./helpers { aimed, clustered, groups, lower, proportions, ratio }
+import samplesize { Aim, Plan, Study, plan, smallest_effect, smallest_margin }
+import ./helpers { aimed, clustered, groups, higher, lower, means, proportions, rates, ratio }
 
 const false_passes = "False passes can be several times as likely as the level."
 
@@ -11,4 +11,46 @@ test "a trial that passes falsely at three times its level is warned" {
   found = plan(Study { ..infections, ratio: ratio(3, 1) }, 0.0)
   expect found.groups == groups(660, 220) and found.power.is_near(0.80885, 5e-6)
   expect "{found}".contains(false_passes)
+}
+
+type Kind = mean | proportion | rate
+
+data Design {
+  kind: Kind,
+  aim: Aim,
+  cluster_size: Int where 1 <= it <= 3,
+  is_correlated: Bool,
+  control_share: Int where 1 <= it <= 3,
+  treatment_share: Int where 1 <= it <= 3,
+}
+
+fn Design.has_clustered_counts(self) -> Bool {
+  @kind != :mean and (@cluster_size > 1 or (@kind == :rate and @is_correlated))
+}
+
+// Returns a plan from each call that gives one, and one that's raised to a minimum.
+fn Design.plans(self) -> List<Plan> {
+  base = match @kind {
+    :mean => means
+    :proportion => proportions(0.5)
+    :rate => rates(0.5)
+  }
+
+  study = Study {
+    ..clustered(base, @cluster_size, if @is_correlated { 0.1 } else { 0.0 }),
+    aim: @aim,
+    ratio: ratio(@control_share, @treatment_share),
+  }
+
+  if @aim == :difference {
+    return [plan(study, 0.4), plan(study, 0.4, minimum: 300), smallest_effect(study, 600)]
+  }
+
+  given = Study { ..study, margin: 0.4 }
+  [plan(given, 0.0), plan(given, 0.0, minimum: 300), smallest_margin(study, 600)]
+}
+
+test "every plan has just the warnings that its design calls for" (design: Design) {
+  has_margin = design.has_clustered_counts() and design.aim != :difference
+  for found in design.plans() { expect "{found}".contains(false_passes) == has_margin }
 }
