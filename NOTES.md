@@ -22,6 +22,8 @@ None.
     rate that overflows in `smallest_effect`, as at a control's rate of 8e307.
 11. I never get a plan with a margin when the difference that I expect is on or beyond a boundary.
 12. No plan leaves fewer than my minimum to analyze in either group, after the expected dropouts.
+13. Clustered proportions or rates with a margin always warn me that false passes can be several
+    times as likely as the level.
 
 ## Other rules
 - A study has two independent groups, a control and a treatment, and aims to show a difference,

@@ -10,8 +10,7 @@ pub type Note =
   // Each group is this many whole clusters. They raise the variance by the design effect.
   | clustered(size: Int, counts: Groups, design_effect: F64)
   // Clustered proportions or rates were treated as normal, since their counts have no exact test.
-  // With a margin and unequal groups, that may overstate even a high power by several points.
-  | approximated(may_overstate: Bool)
+  | approximated(Warnings)
   // The power is for the observations that are expected to be left.
   | dropouts(lost: Groups, analyzed: Groups)
   // Over random dropouts, the plan's `average_power` is under the target.
@@ -26,6 +25,14 @@ pub type Note =
   // The groups were raised to leave this minimum to analyze in each. `without` is what would have
   // been enrolled otherwise.
   | raised(minimum: Int, without: Groups)
+
+// How the approximation for clustered proportions and rates can mislead.
+pub data Warnings {
+  // With a margin, false passes can be several times as likely as the level.
+  may_pass_falsely: Bool = false,
+  // With a margin and unequal groups, even a high power can be several points too high.
+  may_overstate: Bool = false,
+}
 
 // Why a plan is larger than its target needs.
 data Raise { minimum: Int, without: Groups }
@@ -64,7 +71,12 @@ fn Study.notes(
   }
 
   if @is_approximated() {
-    notes.push(:approximated(@aim != :difference and groups.control != groups.treatment))
+    warnings = Warnings {
+      may_pass_falsely: @aim != :difference,
+      may_overstate: @aim != :difference and groups.control != groups.treatment,
+    }
+
+    notes.push(:approximated(warnings))
   }
 
   if @dropout > 0.0 {
@@ -100,12 +112,7 @@ pub Note is Shown {
       :clustered(size, counts, design_effect) =>
         "The groups are {counts} clusters of {size.with_commas()}. "
           + "Clustering multiplies the variance by {design_effect.to_fixed(2)}."
-      :approximated(may_overstate) => {
-        text = "Exact tests don't hold for clusters, so the power is a normal approximation. "
-          + "With few events it's rough, and a power under 70% can be much too high."
-        if not may_overstate { return text }
-        "{text} With a margin and unequal groups, the power can be several points too high."
-      }
+      :approximated(warnings) => approximation_text(warnings)
       :dropouts(lost, analyzed) =>
         "The sizes allow for {lost} dropouts, which leaves {analyzed} to analyze. "
           + "The power is for exactly that many."
@@ -118,4 +125,18 @@ pub Note is Shown {
         + "Without it, you'd enroll {without}."
     }
   }
+}
+
+fn approximation_text(warnings: Warnings) -> Text {
+  var text = "Exact tests don't hold for clusters, so the power is a normal approximation. "
+    + "With few events it's rough, and a power under 70% can be much too high."
+  if warnings.may_pass_falsely {
+    text.add(" False passes can be several times as likely as the level.")
+  }
+
+  if warnings.may_overstate {
+    text.add(" With a margin and unequal groups, the power can be several points too high.")
+  }
+
+  text
 }

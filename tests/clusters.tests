@@ -1,4 +1,4 @@
-import samplesize { Study, plan, power, smallest_effect }
+import samplesize { Study, Warnings, plan, power, smallest_effect }
 import ./helpers { clustered, groups, means, proportions, rates, ratio }
 
 // The expected values come from a separate program, which worked from the variance of a cluster's
@@ -56,7 +56,7 @@ test "rates in clusters of one keep their correlation" {
   found = plan(clustered(rates(2.0), 1, 0.5), 0.5)
   expect found.groups == groups(284, 284) and found.power.is_near(0.80066, 5e-6)
   expect found.test == :cluster_t
-  expect found.notes == [:clustered(1, groups(284, 284), 2.0), :approximated(false)]
+  expect found.notes == [:clustered(1, groups(284, 284), 2.0), :approximated(Warnings {})]
 
   uncorrelated = plan(clustered(rates(2.0), 1, 0.0), 0.5)
   expect uncorrelated.groups == groups(145, 145) and uncorrelated.test == :conditional_poisson

@@ -3,7 +3,7 @@
 
 import math
 import random { Rng }
-import samplesize { Aim, Clusters, Plan, Study, plan }
+import samplesize { Aim, Clusters, Plan, Study, Warnings, plan, power }
 import ./helpers { aimed, clustered, groups, higher, lower, means, proportions, rates, ratio }
 
 // How much each cluster's mean counts in the t test. Its precision is the inverse of its variance.
@@ -295,7 +295,7 @@ test "an unweighted test on small, uneven clusters has less power than the plan"
 test "with few events, a low power for clustered proportions is much too high" {
   study = Study { ..clustered(proportions(0.0), 2, 0.1), ratio: ratio(1, 3), target_power: 0.7 }
   found = plan(study, 0.1)
-  expect found.notes.has(:approximated(false)) and found.curve.any(point => point.power < 0.3)
+  expect found.notes.has(:approximated(Warnings {})) and found.curve.any(point => point.power < 0.3)
 
   // `power` gives these groups 30%.
   smaller = Plan { ..found, groups: groups(22, 66) }
@@ -309,6 +309,17 @@ test "with a margin, a small plan for unequal groups of clustered proportions ca
   base = aimed(clustered(proportions(0.1), 2, 0.0), lower, 0.4)
   study = Study { ..base, ratio: ratio(1, 3), target_power: 0.7 }
   found = plan(study, 0.0)
-  expect found.groups == groups(6, 18) and found.notes.has(:approximated(true))
+  expect found.groups == groups(6, 18)
+  expect found.notes.any(note => note is :approximated(Warnings { may_overstate: true, .. }))
   expect detection_rate(study, found, :precision).is_near(0.6509, noise)
+}
+
+// README.md gives this example, as the reason for the warning of false passes.
+test "with a margin, clustered proportions can pass falsely at three times the level" {
+  study = Study { ..aimed(clustered(proportions(0.02), 10, 0.0), lower, 0.05), ratio: ratio(3, 1) }
+  found = plan(study, 0.0)
+  expect power(study, 0.05, found.groups).is_near(0.025, 1e-9)
+
+  // That's three standard errors, at so low a chance.
+  expect detection_rate(study, Plan { ..found, difference: 0.05 }, :precision).is_near(0.075, 0.013)
 }

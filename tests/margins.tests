@@ -1,6 +1,6 @@
 // Plans for non-inferiority and equivalence. The sizes and powers are the owner's.
 
-import samplesize { Aim, Groups, Plan, Problem, Study, Test, max_count, plan, power }
+import samplesize { Aim, Groups, Plan, Problem, Study, Test, Warnings, max_count, plan, power }
 import samplesize { smallest_effect, smallest_margin }
 import ./helpers { aimed, clustered, groups, higher, lower, proportions, rates, ratio }
 
@@ -94,7 +94,7 @@ test "clustered counts are planned with the largest standard error" {
     ),
   )
   found = expect_plan(study, difference, groups(size, size), expected, :cluster_t)
-  expect found.notes.has(:approximated(false))
+  expect found.notes.has(:approximated(Warnings { may_pass_falsely: true }))
   expect plan(Study { ..study, target_power: 0.6 }, difference) fails :invalid(:target_power)
 }
 
@@ -103,11 +103,13 @@ const pairs = Study { ..clustered(proportions(0.1), 2, 0.0), target_power: 0.7 }
 const rough = "Exact tests don't hold for clusters, so the power is a normal approximation. "
   + "With few events it's rough, and a power under 70% can be much too high."
 
+const false_passes = "False passes can be several times as likely as the level."
+
 test "clustered counts with a margin and unequal groups are warned that the power can be too high" {
   found = plan(Study { ..aimed(pairs, lower, 0.4), ratio: ratio(1, 3) }, 0.0)
   expect found.groups == groups(6, 18)
   expect "{found}".ends_with(
-    "\n- {rough} With a margin and unequal groups, the power can be several points too high."
+    "\n- {rough} {false_passes} With a margin and unequal groups, the power can be several points too high."
   )
 }
 
@@ -118,13 +120,14 @@ test "that's so for every aim with a margin, for rates, and for the smallest mar
     ratio: each(ratio(1, 3), ratio(3, 2)),
   }
 
-  expect plan(study, 0.0).notes.has(:approximated(true))
-  expect smallest_margin(study, 400).notes.has(:approximated(true))
+  warnings = Warnings { may_pass_falsely: true, may_overstate: true }
+  expect plan(study, 0.0).notes.has(:approximated(warnings))
+  expect smallest_margin(study, 400).notes.has(:approximated(warnings))
 }
 
 test "equal groups aren't warned, and nor is a study of a difference" {
   equal = plan(Study { ..aimed(pairs, lower, 0.4), ratio: each(ratio(1, 1), ratio(3, 3)) }, 0.0)
-  expect equal.groups == groups(14, 14) and "{equal}".ends_with(rough)
+  expect equal.groups == groups(14, 14) and "{equal}".ends_with("{rough} {false_passes}")
 
   unequal = Study { ..pairs, ratio: ratio(1, 3) }
   expect plan(unequal, 0.4).groups == groups(14, 42) and "{plan(unequal, 0.4)}".ends_with(rough)

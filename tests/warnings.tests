@@ -1,9 +1,17 @@
 // What the note on the approximation warns of, for clustered proportions and rates.
 
-import samplesize { Aim, Plan, Study, plan, smallest_effect, smallest_margin }
+import samplesize { Aim, Plan, Study, Warnings, plan, smallest_effect, smallest_margin }
 import ./helpers { aimed, clustered, groups, higher, lower, means, proportions, rates, ratio }
 
 const false_passes = "False passes can be several times as likely as the level."
+
+fn warnings_of(found: Plan) -> Warnings {
+  for note in found.notes {
+    if note is :approximated(warnings) { return warnings }
+  }
+
+  Warnings {}
+}
 
 const infections = aimed(clustered(proportions(0.02), 10, 0.0), lower, 0.05)
 
@@ -52,5 +60,8 @@ fn Design.plans(self) -> List<Plan> {
 
 test "every plan has just the warnings that its design calls for" (design: Design) {
   has_margin = design.has_clustered_counts() and design.aim != :difference
-  for found in design.plans() { expect "{found}".contains(false_passes) == has_margin }
+  for found in design.plans() {
+    expect "{found}".contains(false_passes) == has_margin
+    expect warnings_of(found).may_pass_falsely == has_margin
+  }
 }
