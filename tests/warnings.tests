@@ -4,6 +4,7 @@ import samplesize { Aim, Plan, Study, Warnings, plan, smallest_effect, smallest_
 import ./helpers { aimed, clustered, groups, higher, lower, means, proportions, rates, ratio }
 
 const false_passes = "False passes can be several times as likely as the level."
+const too_high = "the power can be several points too high"
 
 fn warnings_of(found: Plan) -> Warnings {
   for note in found.notes {
@@ -19,6 +20,12 @@ test "a trial that passes falsely at three times its level is warned" {
   found = plan(Study { ..infections, ratio: ratio(3, 1) }, 0.0)
   expect found.groups == groups(660, 220) and found.power.is_near(0.80885, 5e-6)
   expect "{found}".contains(false_passes)
+}
+
+test "equal groups whose power is 14 points too high are warned" {
+  found = plan(aimed(clustered(proportions(0.1), 50, 0.8), lower, 0.8), 0.05)
+  expect found.groups == groups(200, 200) and found.power.is_near(0.84404, 5e-6)
+  expect "{found}".contains(too_high) and "{found}".contains(false_passes)
 }
 
 type Kind = mean | proportion | rate
