@@ -163,8 +163,7 @@ spec fn is_true_note(
       and counts.treatment * size == groups.treatment
       and identical(design_effect, study.design_effect())
     :approximated(warnings) => warnings.may_pass_falsely == (study.aim is not :difference)
-      and warnings.may_overstate
-        == (study.aim is not :difference and study.ratio.control != study.ratio.treatment)
+      and warnings.may_overstate == (study.aim is not :difference)
     :low_average | :unchecked_average | :maybe_not_smallest | :raised(_, _) => true
     :dropouts(lost, analyzed) => analyzed == study.analyzed(groups)
       and lost.control + analyzed.control == groups.control

@@ -70,5 +70,7 @@ test "every plan has just the warnings that its design calls for" (design: Desig
   for found in design.plans() {
     expect "{found}".contains(false_passes) == has_margin
     expect warnings_of(found).may_pass_falsely == has_margin
+    expect "{found}".contains(too_high) == has_margin
+    expect warnings_of(found).may_overstate == has_margin
   }
 }
