@@ -5,8 +5,8 @@ None.
 
 ## Rules that must always hold
 1. The sizes that I'm given reach the power that I asked for, after the expected dropouts and by the
-   test that the plan names. The one exception is a small clustered study of proportions or rates
-   with a margin, whose formula can overstate the power.
+   test that the plan names. The one exception is a clustered study of proportions or rates with a
+   margin, whose formula can overstate the power.
 2. My groups are whole numbers, exactly in my ratio, and made of whole clusters.
 3. I'm not asked to enroll more than I need: no smaller study of my design reaches the power and
    meets any minimum that I gave. The one exception is a score test that needs over 10,000 in all
@@ -23,7 +23,7 @@ None.
 11. I never get a plan with a margin when the difference that I expect is on or beyond a boundary.
 12. No plan leaves fewer than my minimum to analyze in either group, after the expected dropouts.
 13. Clustered proportions or rates with a margin always warn me that false passes can be several
-    times as likely as the level.
+    times as likely as the level, and that the power can be too high.
 
 ## Other rules
 - A study has two independent groups, a control and a treatment, and aims to show a difference,
@@ -67,9 +67,6 @@ None.
   both groups would have at their overall proportion or rate, if that's larger. Clustered
   proportions of 0 against 1 are always detected, if the test can be run. With a margin, each
   boundary's score standard error is used instead, if that's larger still.
-- If clustered proportions or rates have a margin and unequal groups, the note on the approximation
-  warns that the power can be several points too high. That holds at any size, and in
-  `smallest_margin` too.
 - Clustered rates are Poisson within a cluster, so an observation's variance is its mean divided by
   1 minus the correlation. The design effect in their note includes that.
 - The average over random dropouts errs low, so one that only just reaches the target can be noted as

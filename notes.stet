@@ -30,7 +30,7 @@ pub type Note =
 pub data Warnings {
   // With a margin, false passes can be several times as likely as the level.
   may_pass_falsely: Bool = false,
-  // With a margin and unequal groups, even a high power can be several points too high.
+  // With a margin, even a high power can be too high.
   may_overstate: Bool = false,
 }
 
@@ -73,7 +73,7 @@ fn Study.notes(
   if @is_approximated() {
     warnings = Warnings {
       may_pass_falsely: @aim != :difference,
-      may_overstate: @aim != :difference and groups.control != groups.treatment,
+      may_overstate: @aim != :difference,
     }
 
     notes.push(:approximated(warnings))
@@ -135,7 +135,7 @@ fn approximation_text(warnings: Warnings) -> Text {
   }
 
   if warnings.may_overstate {
-    text.add(" With a margin and unequal groups, the power can be several points too high.")
+    text.add(" With a margin, the power can be several points too high, and sometimes over 10.")
   }
 
   text

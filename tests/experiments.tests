@@ -238,7 +238,7 @@ table Goal   | aim: Aim {
 }
 
 // Simulates the plan, unless its margin is refused or it's too large to simulate here. The formula
-// can overstate a small study's power by as much as README.md says, which the last test here shows.
+// can overstate these studies' power by a few points, and others' by more, as later tests show.
 fn expect_aim_kept(study: Study, difference: F64) {
   found = plan(study, difference, max_total: 400) catch :invalid(:margin) | :unreachable(_) {
     return
@@ -322,4 +322,10 @@ test "with a margin, clustered proportions can pass falsely at three times the l
 
   // That's three standard errors, at so low a chance.
   expect detection_rate(study, Plan { ..found, difference: 0.05 }, :precision).is_near(0.075, 0.013)
+}
+
+// README.md gives this one too, as the reason that equal groups are warned.
+test "with a wide margin and a high correlation, equal groups can miss it by 10 points" {
+  study = aimed(clustered(proportions(0.1), 50, 0.8), lower, 0.8)
+  expect detection_rate(study, plan(study, 0.05), :precision).is_near(0.7, noise)
 }

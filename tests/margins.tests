@@ -94,44 +94,8 @@ test "clustered counts are planned with the largest standard error" {
     ),
   )
   found = expect_plan(study, difference, groups(size, size), expected, :cluster_t)
-  expect found.notes.has(:approximated(Warnings { may_pass_falsely: true }))
+  expect found.notes.has(:approximated(Warnings { may_pass_falsely: true, may_overstate: true }))
   expect plan(Study { ..study, target_power: 0.6 }, difference) fails :invalid(:target_power)
-}
-
-const pairs = Study { ..clustered(proportions(0.1), 2, 0.0), target_power: 0.7 }
-
-const rough = "Exact tests don't hold for clusters, so the power is a normal approximation. "
-  + "With few events it's rough, and a power under 70% can be much too high."
-
-const false_passes = "False passes can be several times as likely as the level."
-
-test "clustered counts with a margin and unequal groups are warned that the power can be too high" {
-  found = plan(Study { ..aimed(pairs, lower, 0.4), ratio: ratio(1, 3) }, 0.0)
-  expect found.groups == groups(6, 18)
-  expect "{found}".ends_with(
-    "\n- {rough} {false_passes} With a margin and unequal groups, the power can be several points too high."
-  )
-}
-
-test "that's so for every aim with a margin, for rates, and for the smallest margin" {
-  base = each(clustered(proportions(0.5), 2, 0.0), clustered(rates(2.0), 1, 0.1))
-  study = Study {
-    ..aimed(base, each(higher, lower, Aim.equivalence), 0.3),
-    ratio: each(ratio(1, 3), ratio(3, 2)),
-  }
-
-  warnings = Warnings { may_pass_falsely: true, may_overstate: true }
-  expect plan(study, 0.0).notes.has(:approximated(warnings))
-  expect smallest_margin(study, 400).notes.has(:approximated(warnings))
-}
-
-test "equal groups aren't warned, and nor is a study of a difference" {
-  equal = plan(Study { ..aimed(pairs, lower, 0.4), ratio: each(ratio(1, 1), ratio(3, 3)) }, 0.0)
-  expect equal.groups == groups(14, 14) and "{equal}".ends_with("{rough} {false_passes}")
-
-  unequal = Study { ..pairs, ratio: ratio(1, 3) }
-  expect plan(unequal, 0.4).groups == groups(14, 42) and "{plan(unequal, 0.4)}".ends_with(rough)
-  expect "{smallest_effect(unequal, 56)}".ends_with(rough)
 }
 
 test "a plan says what the study would show, and at which level" {

@@ -28,6 +28,27 @@ test "equal groups whose power is 14 points too high are warned" {
   expect "{found}".contains(too_high) and "{found}".contains(false_passes)
 }
 
+const pairs = Study { ..clustered(proportions(0.1), 2, 0.0), target_power: 0.7 }
+
+const rough = "Exact tests don't hold for clusters, so the power is a normal approximation. "
+  + "With few events it's rough, and a power under 70% can be much too high."
+
+test "a margin's warnings follow the note's usual words, whatever the groups" {
+  (shares, sizes) =
+    each((ratio(1, 3), groups(6, 18)), (ratio(1, 1), groups(14, 14)), (ratio(3, 3), groups(14, 14)))
+  found = plan(Study { ..aimed(pairs, lower, 0.4), ratio: shares }, 0.0)
+  expect found.groups == sizes
+  expect "{found}".ends_with(
+    "\n- {rough} {false_passes} With a margin, {too_high}, and sometimes over 10."
+  )
+}
+
+test "a study of a difference has neither of those" {
+  unequal = Study { ..pairs, ratio: ratio(1, 3) }
+  expect plan(unequal, 0.4).groups == groups(14, 42) and "{plan(unequal, 0.4)}".ends_with(rough)
+  expect "{smallest_effect(unequal, 56)}".ends_with(rough)
+}
+
 type Kind = mean | proportion | rate
 
 data Design {
