@@ -3,8 +3,12 @@
 import samplesize { Aim, Plan, Study, Warnings, plan, smallest_effect, smallest_margin }
 import ./helpers { aimed, clustered, groups, higher, lower, means, proportions, rates, ratio }
 
+const rough = "Exact tests don't hold for clusters, so the power is a normal approximation. "
+  + "With few events it's rough, and a power under 70% can be much too high."
+
 const false_passes = "False passes can be several times as likely as the level."
 const too_high = "the power can be several points too high"
+const too_large = "With unequal groups, the plan can be much larger than it needs to be."
 
 fn warnings_of(found: Plan) -> Warnings {
   for note in found.notes {
@@ -28,10 +32,12 @@ test "equal groups whose power is 14 points too high are warned" {
   expect "{found}".contains(too_high) and "{found}".contains(false_passes)
 }
 
-const pairs = Study { ..clustered(proportions(0.1), 2, 0.0), target_power: 0.7 }
+test "a plan for rare events that has 80 clusters too many is warned, and of nothing else" {
+  found = plan(Study { ..clustered(rates(0.01), 10, 0.0), ratio: ratio(3, 1) }, 0.02)
+  expect found.groups == groups(1980, 660) and "{found}".ends_with("{rough} {too_large}")
+}
 
-const rough = "Exact tests don't hold for clusters, so the power is a normal approximation. "
-  + "With few events it's rough, and a power under 70% can be much too high."
+const pairs = Study { ..clustered(proportions(0.1), 2, 0.0), target_power: 0.7 }
 
 test "a margin's warnings follow the note's usual words, whatever the groups" {
   (shares, sizes) =
