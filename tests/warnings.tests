@@ -94,7 +94,9 @@ fn Design.plans(self) -> List<Plan> {
 
 test "every plan has just the warnings that its design calls for" (design: Design) {
   has_margin = design.has_clustered_counts() and design.aim != :difference
+  is_unequal = design.has_clustered_counts() and design.control_share != design.treatment_share
   for found in design.plans() {
+    expect "{found}".contains(too_large) == is_unequal
     expect "{found}".contains(false_passes) == has_margin
     expect warnings_of(found).may_pass_falsely == has_margin
     expect "{found}".contains(too_high) == has_margin
