@@ -9,9 +9,11 @@ None.
    margin, whose formula can overstate the power.
 2. My groups are whole numbers, exactly in my ratio, and made of whole clusters.
 3. I'm not asked to enroll more than I need: no smaller study of my design reaches the power and
-   meets any minimum that I gave. The one exception is a score test that needs over 10,000 in all
-   and wasn't raised. Then the next smaller size falls short, and I'm told that a slightly smaller
-   study may exist.
+   meets any minimum that I gave. There are two exceptions:
+   - A score test that needs over 10,000 in all and wasn't raised. Then the next smaller size falls
+     short, and I'm told that a slightly smaller study may exist.
+   - Clustered proportions and rates, whose formula can err large. With unequal groups they can be
+     much larger than they need to be, and I'm always told so.
 4. If a larger size was checked and falls short, I'm told.
 5. If my target can't be reached, I'm told so, and I'm never handed a plan that misses it.
 6. Each adjustment that was made to my study comes with a note.

@@ -32,6 +32,8 @@ pub data Warnings {
   may_pass_falsely: Bool = false,
   // With a margin, even a high power can be too high.
   may_overstate: Bool = false,
+  // With unequal groups, the plan can be much larger than it needs to be.
+  may_be_too_large: Bool = false,
 }
 
 // Why a plan is larger than its target needs.
@@ -74,6 +76,7 @@ fn Study.notes(
     warnings = Warnings {
       may_pass_falsely: @aim != :difference,
       may_overstate: @aim != :difference,
+      may_be_too_large: groups.control != groups.treatment,
     }
 
     notes.push(:approximated(warnings))
@@ -136,6 +139,10 @@ fn approximation_text(warnings: Warnings) -> Text {
 
   if warnings.may_overstate {
     text.add(" With a margin, the power can be several points too high, and sometimes over 10.")
+  }
+
+  if warnings.may_be_too_large {
+    text.add(" With unequal groups, the plan can be much larger than it needs to be.")
   }
 
   text

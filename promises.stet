@@ -164,6 +164,7 @@ spec fn is_true_note(
       and identical(design_effect, study.design_effect())
     :approximated(warnings) => warnings.may_pass_falsely == (study.aim is not :difference)
       and warnings.may_overstate == (study.aim is not :difference)
+      and warnings.may_be_too_large == (study.ratio.control != study.ratio.treatment)
     :low_average | :unchecked_average | :maybe_not_smallest | :raised(_, _) => true
     :dropouts(lost, analyzed) => analyzed == study.analyzed(groups)
       and lost.control + analyzed.control == groups.control

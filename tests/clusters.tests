@@ -29,7 +29,8 @@ test "every adjustment is noted" {
   expect plan(study, 0.1).notes.map(note => "{note}") == [
     "The groups are unequal, with exactly 1 control to every 2 treatment.",
     "The groups are 14 control and 28 treatment clusters of 30. Clustering multiplies the variance by 1.52.",
-    "Exact tests don't hold for clusters, so the power is a normal approximation. With few events it's rough, and a power under 70% can be much too high.",
+    "Exact tests don't hold for clusters, so the power is a normal approximation. With few events it's rough, and a power under 70% can be much too high. "
+      + "With unequal groups, the plan can be much larger than it needs to be.",
     "The sizes allow for 42 control and 84 treatment dropouts, which leaves 378 control and 756 treatment to analyze. "
       + "The power is for exactly that many.",
     "Random dropouts weren't checked, and can lower the power.",

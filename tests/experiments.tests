@@ -295,7 +295,8 @@ test "an unweighted test on small, uneven clusters has less power than the plan"
 test "with few events, a low power for clustered proportions is much too high" {
   study = Study { ..clustered(proportions(0.0), 2, 0.1), ratio: ratio(1, 3), target_power: 0.7 }
   found = plan(study, 0.1)
-  expect found.notes.has(:approximated(Warnings {})) and found.curve.any(point => point.power < 0.3)
+  expect found.notes.has(:approximated(Warnings { may_be_too_large: true }))
+  expect found.curve.any(point => point.power < 0.3)
 
   // `power` gives these groups 30%.
   smaller = Plan { ..found, groups: groups(22, 66) }
@@ -328,4 +329,12 @@ test "with a margin, clustered proportions can pass falsely at three times the l
 test "with a wide margin and a high correlation, equal groups can miss it by 10 points" {
   study = aimed(clustered(proportions(0.1), 50, 0.8), lower, 0.8)
   expect detection_rate(study, plan(study, 0.05), :precision).is_near(0.7, noise)
+}
+
+// README.md gives this one as the reason for the warning of too large a plan.
+test "with rare events, unequal groups can be much larger than they need to be" {
+  study = Study { ..clustered(rates(0.01), 10, 0.0), ratio: ratio(3, 1) }
+  (sizes, expected) = each((groups(1980, 660), 0.92), (groups(1380, 460), 0.81))
+  tried = Plan { ..plan(study, 0.02), groups: sizes }
+  expect detection_rate(study, tried, :precision).is_near(expected, noise)
 }

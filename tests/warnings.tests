@@ -23,7 +23,15 @@ const infections = aimed(clustered(proportions(0.02), 10, 0.0), lower, 0.05)
 test "a trial that passes falsely at three times its level is warned" {
   found = plan(Study { ..infections, ratio: ratio(3, 1) }, 0.0)
   expect found.groups == groups(660, 220) and found.power.is_near(0.80885, 5e-6)
-  expect "{found}".contains(false_passes)
+  expect [false_passes, too_high, too_large].all(warning => "{found}".contains(warning))
+}
+
+test "with equal groups it has the first two warnings only, and so has its smallest margin" {
+  study = clustered(infections, 30, 0.05)
+  found = plan(study, 0.0)
+  expect found.groups == groups(570, 570) and found.power.is_near(0.80413, 5e-6)
+  expect warnings_of(each(found, smallest_margin(study, 1140)))
+    == Warnings { may_pass_falsely: true, may_overstate: true }
 }
 
 test "equal groups whose power is 14 points too high are warned" {
@@ -39,20 +47,20 @@ test "a plan for rare events that has 80 clusters too many is warned, and of not
 
 const pairs = Study { ..clustered(proportions(0.1), 2, 0.0), target_power: 0.7 }
 
-test "a margin's warnings follow the note's usual words, whatever the groups" {
-  (shares, sizes) =
-    each((ratio(1, 3), groups(6, 18)), (ratio(1, 1), groups(14, 14)), (ratio(3, 3), groups(14, 14)))
-  found = plan(Study { ..aimed(pairs, lower, 0.4), ratio: shares }, 0.0)
-  expect found.groups == sizes
-  expect "{found}".ends_with(
-    "\n- {rough} {false_passes} With a margin, {too_high}, and sometimes over 10."
-  )
+test "the warnings follow the note's usual words" {
+  for_margin = "{rough} {false_passes} With a margin, {too_high}, and sometimes over 10."
+  equal = plan(Study { ..aimed(pairs, lower, 0.4), ratio: each(ratio(1, 1), ratio(3, 3)) }, 0.0)
+  expect equal.groups == groups(14, 14) and "{equal}".ends_with("\n- {for_margin}")
+
+  unequal = plan(Study { ..aimed(pairs, lower, 0.4), ratio: ratio(1, 3) }, 0.0)
+  expect unequal.groups == groups(6, 18) and "{unequal}".ends_with("\n- {for_margin} {too_large}")
 }
 
-test "a study of a difference has neither of those" {
+test "a study of a difference is warned only of its unequal groups" {
   unequal = Study { ..pairs, ratio: ratio(1, 3) }
-  expect plan(unequal, 0.4).groups == groups(14, 42) and "{plan(unequal, 0.4)}".ends_with(rough)
-  expect "{smallest_effect(unequal, 56)}".ends_with(rough)
+  expect plan(unequal, 0.4).groups == groups(14, 42)
+  found = each(plan(unequal, 0.4), smallest_effect(unequal, 56))
+  expect "{found}".ends_with("{rough} {too_large}")
 }
 
 type Kind = mean | proportion | rate
@@ -97,6 +105,7 @@ test "every plan has just the warnings that its design calls for" (design: Desig
   is_unequal = design.has_clustered_counts() and design.control_share != design.treatment_share
   for found in design.plans() {
     expect "{found}".contains(too_large) == is_unequal
+    expect warnings_of(found).may_be_too_large == is_unequal
     expect "{found}".contains(false_passes) == has_margin
     expect warnings_of(found).may_pass_falsely == has_margin
     expect "{found}".contains(too_high) == has_margin
