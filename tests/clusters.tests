@@ -88,3 +88,20 @@ test "it's refused for clustered rates too, with the limit, and not for clustere
   expect message.starts_with("the target power must") and message.contains("at least 0.7")
   expect plan(Study { ..clustered(means, 2, 0.1), target_power: 0.3 }, 0.5).groups == groups(22, 22)
 }
+
+const loose = Study { ..clustered(proportions(0.02), 5, 0.0), target_power: 0.7, sides: :one }
+
+test "a one-sided level over 0.1 is refused for clustered counts, except by `power`" {
+  study = Study { ..loose, alpha: each(0.2, 0.11) }
+  expect plan(study, 0.28) fails :invalid(:alpha)
+  expect smallest_effect(study, 20) fails :invalid(:alpha)
+  expect power(study, 0.28, groups(10, 10)) succeeds
+}
+
+test "a level of 0.1 is still planned, and so are clustered means at any level" {
+  study = each(Study { ..loose, alpha: 0.1 }, Study { ..loose, alpha: 0.2, sides: :two })
+  expect plan(study, 0.28).groups == groups(15, 15)
+
+  scores = Study { outcome: :means(10.0), alpha: 0.2, sides: :one }
+  expect plan(clustered(scores, 20, 0.05), 4.0).groups == groups(80, 80)
+}
