@@ -36,6 +36,9 @@ spec fn Given.breaks(self, input: Input) -> Bool {
       and not is_rate(control + gap)
     :exposure => study.outcome is :rates(_, exposure) and not is_positive(exposure)
     :alpha => not 1e-100 <= study.alpha < 0.5
+      or (@is_planning
+        and is_approximate(study)
+        and study.alpha > if study.sides is :one { 0.1 } else { 0.2 })
     :target_power => not study.alpha < study.target_power < 1.0
       or (@is_planning and is_approximate(study) and study.target_power < 0.7)
     :ratio => not are_two_sizes(study.ratio.control, study.ratio.treatment)
