@@ -38,7 +38,7 @@ pub table Input        | rule: Str {
   control_rate         | "the control's rate must be finite and not negative"
   treatment_rate       | "the control's rate plus the difference must be finite and not negative"
   exposure             | "the exposure must be positive and finite"
-  alpha                | "alpha must be at least 1e-100 and below 0.5"
+  alpha                | "alpha must be at least 1e-100 and below 0.5, and give a one-sided level of at most 0.1 to plan clustered proportions or rates"
   target_power         | "the target power must be above alpha and below 1, and at least 0.7 to plan clustered proportions or rates"
   ratio                | "each part of the ratio must be at least 1, and their sum can't pass 10^12"
   cluster_size         | "a cluster must have an observation, and one round of the ratio can't pass 10^12"

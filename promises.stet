@@ -21,10 +21,7 @@ spec fn is_showable(study: Study, difference: F64) -> Bool {
 spec fn states_aim(study: Study, found: Plan) -> Bool {
   found.aim == study.aim
     and identical(found.margin, study.margin)
-    and identical(
-      found.one_sided_level,
-      if study.sides is :one { study.alpha } else { study.alpha / 2.0 },
-    )
+    and identical(found.one_sided_level, one_sided_level(study))
 }
 
 spec fn fits_design(study: Study, groups: Groups, total: Int) -> Bool {

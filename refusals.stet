@@ -36,9 +36,7 @@ spec fn Given.breaks(self, input: Input) -> Bool {
       and not is_rate(control + gap)
     :exposure => study.outcome is :rates(_, exposure) and not is_positive(exposure)
     :alpha => not 1e-100 <= study.alpha < 0.5
-      or (@is_planning
-        and is_approximate(study)
-        and study.alpha > if study.sides is :one { 0.1 } else { 0.2 })
+      or (@is_planning and is_approximate(study) and one_sided_level(study) > 0.1)
     :target_power => not study.alpha < study.target_power < 1.0
       or (@is_planning and is_approximate(study) and study.target_power < 0.7)
     :ratio => not are_two_sizes(study.ratio.control, study.ratio.treatment)
@@ -80,6 +78,10 @@ spec fn has_room_above(outcome: Outcome, margin: F64) -> Bool {
 
 spec fn is_approximate(study: Study) -> Bool {
   do_clusters_matter(study) and study.outcome is not :means(_)
+}
+
+spec fn one_sided_level(study: Study) -> F64 {
+  if study.sides is :one { study.alpha } else { study.alpha / 2.0 }
 }
 
 spec fn is_positive(number: F64) -> Bool { number.is_finite() and number > 0.0 }

@@ -116,7 +116,11 @@ fn Study.check_has_margin(self) fails Problem {
 // With few events, an approximate power under this can be much too high.
 const min_approximate_target = 0.7
 
+// At a one-sided level over this, so can a higher one.
+const max_approximate_level = 0.1
+
 fn Study.check_plannable(self) fails Problem {
+  demand(not @is_approximated() or @tail_alpha() <= max_approximate_level, :alpha)
   demand(not @is_approximated() or @target_power >= min_approximate_target, :target_power)
 }
 

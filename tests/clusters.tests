@@ -1,5 +1,5 @@
-import samplesize { Study, Warnings, plan, power, smallest_effect }
-import ./helpers { clustered, groups, means, proportions, rates, ratio }
+import samplesize { Study, Warnings, plan, power, smallest_effect, smallest_margin }
+import ./helpers { aimed, clustered, groups, lower, means, proportions, rates, ratio }
 
 // The expected values come from a separate program, which worked from the variance of a cluster's
 // mean and not from a design effect.
@@ -96,6 +96,13 @@ test "a one-sided level over 0.1 is refused for clustered counts, except by `pow
   expect plan(study, 0.28) fails :invalid(:alpha)
   expect smallest_effect(study, 20) fails :invalid(:alpha)
   expect power(study, 0.28, groups(10, 10)) succeeds
+}
+
+test "it's refused with a margin too, for rates, and on two sides" {
+  base = each(loose, Study { ..clustered(rates(2.0), 1, 0.1), sides: :one })
+  study = each(Study { ..base, alpha: 0.11 }, Study { ..base, alpha: 0.21, sides: :two })
+  expect plan(aimed(study, lower, 0.3), 0.0) fails :invalid(:alpha)
+  expect smallest_margin(Study { ..study, aim: lower }, 200) fails :invalid(:alpha)
 }
 
 test "a level of 0.1 is still planned, and so are clustered means at any level" {

@@ -22,7 +22,8 @@ pub const lower = Aim.non_inferiority(:lower)
 
 pub fn aimed(study: Study, aim: Aim, margin: F64) -> Study { Study { ..study, aim, margin } }
 
-// Raises the target to 70% for clustered proportions and rates, which aren't planned for less.
+// Clustered proportions and rates aren't planned for a target under 70%, or a one-sided level over
+// 0.1. This brings those within the limits.
 pub fn plannable(study: Study) -> Study {
   clusters = study.clusters else return study
   is_limited = match study.outcome {
@@ -31,9 +32,11 @@ pub fn plannable(study: Study) -> Study {
     :rates(_, _) => clusters.size > 1 or clusters.correlation > 0.0
   }
 
-  if is_limited {
-    Study { ..study, target_power: max(study.target_power, 0.7) }
-  } else {
-    study
+  if not is_limited { return study }
+
+  Study {
+    ..study,
+    target_power: max(study.target_power, 0.7),
+    alpha: min(study.alpha, if study.sides == :one { 0.1 } else { 0.2 }),
   }
 }

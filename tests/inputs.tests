@@ -132,7 +132,10 @@ test "the smallest margin is refused for a difference, a bad margin or a bad tot
 
 test "a problem says what's wrong" {
   (problem, ending) = each(
-    (Problem.invalid(:alpha), "alpha must be at least 1e-100 and below 0.5"),
+    (
+      Problem.invalid(:alpha),
+      "alpha must be at least 1e-100 and below 0.5, and give a one-sided level of at most 0.1 to plan clustered proportions or rates",
+    ),
     (Problem.too_many_events, "more than 10^12 events, which is too many to count"),
     (Problem.unreachable(:no_difference), "can't be reached: there's no difference to detect"),
     (Problem.unreachable(:beyond_boundary(-5.0)), "on or beyond the margin's boundary, -5"),

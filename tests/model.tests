@@ -5,7 +5,9 @@ import samplesize { Aim, Clusters, Groups, Sides, Study, plan, power, smallest_e
 import ../chance/exact { Arm }
 import ../chance/plain { plain_fisher, plain_joint_student, plain_poisson, plain_student }
 import ../chance/plain { plain_score, plain_score_error }
-import ./helpers { aimed, clustered, groups, higher, lower, means, proportions, rates, ratio }
+import ./helpers {
+  aimed, clustered, groups, higher, lower, means, plannable, proportions, rates, ratio,
+}
 
 // The study's dropout has to be a whole percentage.
 fn model_power(study: Study, difference: F64, enrolled: Groups) -> F64 {
@@ -107,7 +109,7 @@ test "so is every test of a margin, on either side of each boundary" {
 }
 
 test "both searches reach the target at the study's own alpha and sides, by the model" {
-  study = Study { ..each_test(), ratio: ratio(2, 1), dropout: 0.1 }
+  study = plannable(Study { ..each_test(), ratio: ratio(2, 1), dropout: 0.1 })
   for found in [plan(study, 0.7), smallest_effect(study, 72)] {
     expected = model_power(study, found.difference, found.groups)
     expect found.power.is_near(expected, 1e-6) and expected >= study.target_power - 1e-6
