@@ -69,7 +69,7 @@ fn plain_t_tail(t: F64, degrees: Int, noncentrality: F64) -> F64 {
   sum * width / 3.0
 }
 
-fn plain_critical_t(degrees: Int, alpha: F64) -> F64 {
+pub fn plain_critical_t(degrees: Int, alpha: F64) -> F64 {
   var low = 0.0, high = 64.0
   for _ in 0..36 {
     middle = (low + high) / 2.0

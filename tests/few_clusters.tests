@@ -1,6 +1,8 @@
 // Plans to detect a difference in proportions or rates that have only a few clusters.
 
-import samplesize { Study, Warnings, plan, power, smallest_effect }
+import random { Rng }
+import samplesize { Clusters, Direction, Plan, Study, Warnings, plan, power, smallest_effect }
+import ../chance/plain { plain_critical_t }
 import ./helpers { clustered, groups, proportions, rates, ratio }
 
 const no_events = Study { ..clustered(rates(0.0), 10, 0.0), target_power: 0.95 }
@@ -48,4 +50,143 @@ test "ordinary trials keep their sizes, and have no warning" {
   )
   found = plan(study, difference)
   expect found.groups == groups(size, size) and found.notes.has(:approximated(Warnings {}))
+}
+
+// Returns the chance that a cluster has at most each count of events, if its observations have this
+// mean. The count is gamma-Poisson for rates, and beta-binomial for proportions.
+fn cluster_counts(is_rate: Bool, clusters: Clusters, mean: F64) -> List<F64> {
+  size = F64(clusters.size)
+  if mean == 0.0 { return [1.0] }
+  if mean == 1.0 and not is_rate { return List.filled(clusters.size, 0.0) + [1.0] }
+
+  spread = clusters.correlation / (1.0 - clusters.correlation)
+  rate_reach = size * mean + 10.0 * (size * (mean + spread) * (1.0 + size * spread)).sqrt() + 20.0
+  most = if is_rate { rate_reach.to_int_clamped() } else { clusters.size }
+  var logs: List<F64> = [0.0]
+  for count in 0..most {
+    k = F64(count)
+    growth = if is_rate {
+      size * (mean + k * spread) / (1.0 + size * spread)
+    } else {
+      (size - k) * (mean + k * spread) / (1.0 - mean + (size - k - 1.0) * spread)
+    }
+
+    logs.push(logs[count] + (growth / (k + 1.0)).ln())
+  }
+
+  peak = logs.max() else panic("0 is always a count")
+  var at_most = List<F64>(), total = 0.0
+  for log in logs {
+    total += (log - peak).exp()
+    at_most.push(total)
+  }
+
+  at_most.map(weight => weight / total)
+}
+
+// Draws a group's clusters, and returns their mean count and their squares about it.
+fn draw_group(edit rng: Rng, at_most: [F64], clusters: Int) -> (F64, F64) {
+  var sum = 0, squares = 0
+  for _ in 0..clusters {
+    luck = rng.float()
+    count = at_most.partition_point(chance => chance <= luck)
+    sum += count
+    squares += count * count
+  }
+
+  (F64(sum) / F64(clusters), F64(squares * clusters - sum * sum) / F64(clusters))
+}
+
+const runs = 20_000
+
+// Runs the plan's t test on made-up clusters. A study of rates has to have an exposure of 1.
+fn detection_rate(study: Study, found: Plan) -> F64 {
+  clusters = study.clusters else panic("these studies are clustered")
+  (is_rate, control) = match study.outcome {
+    :rates(rate, _) => (true, rate)
+    :proportions(chance) => (false, chance)
+    :means(_) => panic("these studies are of counts")
+  }
+
+  control_counts = cluster_counts(is_rate, clusters, control)
+  treatment_counts = cluster_counts(is_rate, clusters, control + found.difference)
+  (m, n) = (found.groups.control / clusters.size, found.groups.treatment / clusters.size)
+  t = plain_critical_t(m + n - 2, found.one_sided_level)
+  var rng = random.new(1), detections = 0
+  for _ in 0..runs {
+    (x, control_squares) = draw_group(edit rng, control_counts, m)
+    (y, treatment_squares) = draw_group(edit rng, treatment_counts, n)
+    variance = (control_squares + treatment_squares) / F64(m + n - 2) * F64(m + n) / F64(m * n)
+    if (y - x) * found.difference.sign() > t * variance.sqrt() { detections += 1 }
+  }
+
+  F64(detections) / F64(runs)
+}
+
+// Returns four standard errors of that simulation.
+fn noise(chance: F64) -> F64 { 4.0 * (chance * (1.0 - chance) / F64(runs)).sqrt() }
+
+test "the simulation agrees with true powers that were worked out apart from it" {
+  (study, difference, sizes, expected) = each(
+    (no_events, 3.1, groups(20, 20), 0.93),
+    (Study { ..clustered(rates(3.0), 50, 0.05), alpha: 0.01 }, -2.9, groups(150, 100), 0.868),
+    (Study { ..clustered(proportions(0.02), 5, 0.0), alpha: 0.2 }, 0.28, groups(15, 15), 0.782),
+  )
+  tried = Plan { ..plan(study, difference), groups: sizes }
+  expect detection_rate(study, tried).is_near(expected, noise(expected))
+}
+
+table Level | alpha: F64 {
+  loosest   | 0.2
+  loose     | 0.1
+  usual     | 0.05
+  strict    | 0.01
+  strictest | 0.001
+}
+
+table Control | proportion: F64 | rate: F64 {
+  zero        | 0.0             | 0.0
+  rare        | 0.02            | 0.1
+  low         | 0.2             | 1.0
+  high        | 0.8             | 5.0
+  highest     | 1.0             | 30.0
+}
+
+table Correlation | value: F64 {
+  zero            | 0.0
+  usual           | 0.05
+  high            | 0.3
+  extreme         | 0.9
+}
+
+data Trial {
+  is_rate: Bool,
+  control: Control,
+  direction: Direction,
+  control_clusters: Int where 2 <= it <= 12,
+  treatment_clusters: Int where 2 <= it <= 12,
+  cluster_size: Int where 2 <= it <= 20,
+  correlation: Correlation,
+  level: Level,
+  target_percent: Int where 70 <= it <= 99,
+}
+
+fn Trial.study(self) -> Study {
+  base = if @is_rate { rates(@control.rate) } else { proportions(@control.proportion) }
+  Study {
+    ..clustered(base, @cluster_size, @correlation.value),
+    ratio: ratio(@control_clusters, @treatment_clusters),
+    alpha: @level.alpha,
+    target_power: F64(@target_percent) / 100.0,
+  }
+}
+
+// The smallest effect leaves a plan no power to spare, so it's the hardest case for its groups.
+// README.md allows a miss of under a point.
+test "a plan with few clusters reaches its target, by the t test on those clusters" (trial: Trial) {
+  study = trial.study()
+  total = (trial.control_clusters + trial.treatment_clusters) * trial.cluster_size
+  found = smallest_effect(study, total, trial.direction) catch :unreachable(_) { return }
+  expect plan(study, found.difference).groups == found.groups
+  expect detection_rate(study, found) > study.target_power - 0.01 - noise(study.target_power)
 }
