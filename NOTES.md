@@ -6,7 +6,7 @@ None.
 ## Rules that must always hold
 1. The sizes that I'm given reach the power that I asked for, after the expected dropouts and by the
    test that the plan names. The one exception is a clustered study of proportions or rates with a
-   margin, whose formula can overstate the power.
+   margin, whose formula can overstate the power. Without a margin, it's held to within a point.
 2. My groups are whole numbers, exactly in my ratio, and made of whole clusters.
 3. I'm not asked to enroll more than I need: no smaller study of my design reaches the power and
    meets any minimum that I gave. There are two exceptions:
@@ -69,6 +69,11 @@ None.
   both groups would have at their overall proportion or rate, if that's larger. Clustered
   proportions of 0 against 1 are always detected, if the test can be run. With a margin, each
   boundary's score standard error is used instead, if that's larger still.
+- To detect a difference in clustered proportions or rates, the power is capped by a more cautious
+  one if a group has few clusters: at most 6, or twice the natural log of 1 over the one-sided level.
+  That one takes 0.4 of an event, times the design effect, off the smaller group's difference. It uses
+  the pooled standard error that the test expects, or the true one if that's larger, and gives the
+  test's estimate of it Satterthwaite's degrees of freedom. With more clusters, nothing is capped.
 - Clustered rates are Poisson within a cluster, so an observation's variance is its mean divided by
   1 minus the correlation. The design effect in their note includes that.
 - The average over random dropouts errs low, so one that only just reaches the target can be noted as

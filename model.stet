@@ -59,7 +59,7 @@ fn Study.chance(self, difference: F64, enrolled: Groups) -> Power {
     :proportion_score | :rate_score =>
       unsteady(score.power(@hypothesis(), control, treatment, @tail_alpha()))
     :student_t | :cluster_t => match @aim {
-      :difference => steady(@t_test_chance(control, treatment, @units(enrolled)))
+      :difference => steady(@t_test_chance(control, treatment, enrolled))
       :non_inferiority(_) => steady(@shifted_t_chance(difference, enrolled))
       // A small study can show equivalence by a lucky estimate of its error, more often than a
       // larger one does.
@@ -106,11 +106,13 @@ fn Study.tail_alpha(self) -> F64 {
   }
 }
 
-fn Study.t_test_chance(self, control: Arm, treatment: Arm, units: Groups) -> F64 {
+fn Study.t_test_chance(self, control: Arm, treatment: Arm, enrolled: Groups) -> F64 {
   effect = (treatment.mean - control.mean).abs()
   error = @standard_error(control, treatment) * @design_effect().sqrt()
   noncentrality = if effect == 0.0 { 0.0 } else { effect / error }  // The error can be 0 too.
-  student.power(noncentrality, units.total() - 2, @tail_alpha())
+  usual = student.power(noncentrality, @degrees(enrolled), @tail_alpha())
+  if not (@is_approximated() and @has_few_clusters(enrolled)) { return usual }
+  min(usual, @few_clusters_chance(control, treatment, enrolled))
 }
 
 // Returns the expected value of one observation, in a group that's this far from the control. A

@@ -3,8 +3,8 @@
 
 pub module
 
-part study, answers, notes, problems, allocation, model, margins, minimum, curve, average
-part promises, refusals, obstacles, proofs/ratios, proofs/dropouts
+part study, answers, notes, problems, allocation, model, few_clusters, margins, minimum, curve
+part average, promises, refusals, obstacles, proofs/ratios, proofs/dropouts
 
 import ./chance/counts
 import ./chance/exact { Arm, Arms, Power }

@@ -73,6 +73,8 @@ pub data Groups { control: Int, treatment: Int }
 
 pub fn Groups.total(self) -> Int { @control + @treatment }
 
+fn Groups.smaller(self) -> Int { min(@control, @treatment) }
+
 pub Groups is Shown {
   fn text(self) -> Text {
     "{@control.with_commas()} control and {@treatment.with_commas()} treatment"

@@ -54,11 +54,18 @@ pub fn plain_poisson(low: Arm, high: Arm, alpha: F64) -> F64 {
 
 // Returns the chance that Z + noncentrality passes t times the estimated standard deviation, by
 // Simpson's rule over the chi distribution of that estimate.
-fn plain_t_tail(t: F64, degrees: Int, noncentrality: F64) -> F64 {
+pub fn plain_t_tail(t: F64, degrees: Int, noncentrality: F64) -> F64 {
   v = F64(degrees)
   ln_scale = (1.0 - v / 2.0) * F64(2).ln() - (v / 2.0).ln_gamma()
   (pieces, width) = (2000, (v.sqrt() + 8.0) / 2000.0)
-  var sum = 0.0
+
+  // The density at 0 is 0, except with one degree.
+  var sum = if degrees == 1 {
+    ln_scale.exp() * (-noncentrality / F64(2).sqrt()).erfc() / 2.0
+  } else {
+    0.0
+  }
+
   for i in 1..pieces {
     chi = F64(i) * width
     density = (ln_scale + (v - 1.0) * chi.ln() - chi * chi / 2.0).exp()

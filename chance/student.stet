@@ -8,6 +8,18 @@ pub fn power(noncentrality: F64, degrees: Int, alpha: F64) -> F64 {
   noncentral_tail(critical_value(alpha, degrees), degrees, noncentrality)
 }
 
+// Does the same for a test whose estimate of its error is only as steady as one with `effective`
+// degrees of freedom, or its own if those are fewer. Between whole degrees, it's interpolated.
+pub fn uneven_power(noncentrality: F64, degrees: Int, effective: F64, alpha: F64) -> F64 {
+  require effective >= 1.0
+
+  t = critical_value(alpha, degrees)
+  steadiness = min(effective, F64(degrees))
+  whole = steadiness.floor().to_int() else panic("it's from 1 to the test's own degrees")
+  below = noncentral_tail(t, whole, noncentrality)
+  below + (steadiness - F64(whole)) * (noncentral_tail(t, whole + 1, noncentrality) - below)
+}
+
 // Returns the chance that two tests of opposite boundaries are both significant, when they share
 // one estimate of the difference and one of its error. Each noncentrality is how many standard
 // errors the true difference is inside that boundary.

@@ -45,6 +45,16 @@ test "a steep drop matches the closed form for 2 degrees of freedom" {
   expect noncentral_tail(1e30, 2, 1.5e30).is_near(1.0 - F64(-2.25).exp(), 1e-13)
 }
 
+test "an error that's estimated from one degree of freedom matches the closed form" {
+  // S is then a normal's size. With no effect, Z / S is Cauchy, and this test's t is 4.30265.
+  expected = F64(1.0 / 4.302652729749464).atan() / pi
+  expect uneven_power(0.0, 2, 1.0, 0.025).is_near(expected, 1e-13)
+}
+
+test "an error is never steadier than its test's own degrees make it" {
+  expect uneven_power(3.0, 4, each(4.0, 4.5, F64.infinity()), 0.025) == power(3.0, 4, 0.025)
+}
+
 test "an overwhelming effect is always detected" {
   expect power(each(1e3, F64.infinity()), each(2, 500), 0.025) == 1.0
 }

@@ -38,6 +38,11 @@ test "groups that really fall short aren't planned, and their power is under the
   expect power(study, difference, short) < study.target_power
 }
 
+// README.md gives this example. Summing over every outcome gives 93.00%.
+test "their power errs low" {
+  expect power(no_events, 3.1, groups(20, 20)).is_near(0.9234, 5e-5)
+}
+
 test "their smallest effect is one that really reaches the target" {
   expect 3.62 <= smallest_effect(no_events, 40).difference <= 4.0
 }
@@ -187,6 +192,65 @@ test "a plan with few clusters reaches its target, by the t test on those cluste
   study = trial.study()
   total = (trial.control_clusters + trial.treatment_clusters) * trial.cluster_size
   found = smallest_effect(study, total, trial.direction) catch :unreachable(_) { return }
-  expect plan(study, found.difference).groups == found.groups
   expect detection_rate(study, found) > study.target_power - 0.01 - noise(study.target_power)
+
+  // `plan` gives those groups too, except for 0 against 1, which even the smallest ones detect.
+  is_certain = not trial.is_rate and found.difference.abs() == 1.0
+  expect is_certain or plan(study, found.difference).groups == found.groups
+}
+
+// README.md gives this example of the limit that's left. Summing over every outcome gives 69.62%.
+test "whole counts can still cost a tiny plan part of a point" {
+  study = Study {
+    ..clustered(proportions(0.0), 2, 0.0),
+    ratio: ratio(3, 4),
+    alpha: 0.2,
+    target_power: 0.7,
+  }
+
+  found = plan(study, 0.476)
+  expect found.groups == groups(6, 8) and found.power.is_near(0.701, 1e-4)
+  expect detection_rate(study, found).is_near(0.6962, noise(0.6962))
+}
+
+table Dropout | share: F64 {
+  zero        | 0.0
+  usual       | 0.2
+  heavy       | 0.7
+  extreme     | 0.97
+}
+
+// Both searches rely on this, for powers that can be a target.
+test "their power never falls from 70% as the groups or the effect grow" (
+  trial: Trial,
+  dropout: Dropout,
+) {
+  study = Study { ..trial.study(), dropout: dropout.share }
+  divisor = trial.control_clusters.gcd(trial.treatment_clusters)
+  m = trial.control_clusters / divisor * trial.cluster_size
+  n = trial.treatment_clusters / divisor * trial.cluster_size
+  steps = (F64(divisor) / (1.0 - dropout.share)).ceil().to_int_clamped()
+  found = smallest_effect(study, steps * (m + n), trial.direction) catch :unreachable(_) { return }
+  expect_no_fall(
+    List.filled_by(
+      steps + 12,
+      i => power(study, found.difference, groups((i + 1) * m, (i + 1) * n)),
+    )
+  )
+
+  largest = match (trial.direction, trial.is_rate) {
+    (:decrease, true) => -trial.control.rate
+    (:decrease, false) => -trial.control.proportion
+    (:increase, true) => 3.0 * found.difference
+    (:increase, false) => 1.0 - trial.control.proportion
+  }
+
+  expect_no_fall(List.filled_by(33, i => power(study, largest * F64(i) / 32.0, found.groups)))
+}
+
+// A power is only right to 10 decimal places.
+fn expect_no_fall(powers: [F64]) {
+  for i in 1..powers.size {
+    expect powers[i - 1] < 0.7 or powers[i] > powers[i - 1] - 1e-10
+  }
 }

@@ -4,7 +4,7 @@
 import samplesize { Aim, Clusters, Groups, Sides, Study, plan, power, smallest_effect }
 import ../chance/exact { Arm }
 import ../chance/plain { plain_fisher, plain_joint_student, plain_poisson, plain_student }
-import ../chance/plain { plain_score, plain_score_error }
+import ../chance/plain { plain_critical_t, plain_score, plain_score_error, plain_t_tail }
 import ./helpers {
   aimed, clustered, groups, higher, lower, means, plannable, proportions, rates, ratio,
 }
@@ -66,11 +66,36 @@ fn model_power(study: Study, difference: F64, enrolled: Groups) -> F64 {
 
   error = (largest * (1.0 + neighbors * clusters.correlation)).sqrt()
   degrees = control_units + treatment_units - 2
-  match boundaries.map(boundary => (boundary - (y - x)) * boundary.sign() / error) {
+  usual = match boundaries.map(boundary => (boundary - (y - x)) * boundary.sign() / error) {
     [only] => plain_student(only, degrees, level)
     [a, b] => plain_joint_student(a, b, degrees, level)
     else => plain_student(if x == y { 0.0 } else { (y - x).abs() / error }, degrees, level)
   }
+
+  fewest = F64(min(control_units, treatment_units))
+  has_few = fewest <= max(6.0, 2.0 * (1.0 / level).ln())
+  if study.outcome is :means(_) or boundaries.size > 0 or not has_few or true_variance == 0.0 {
+    return usual
+  }
+
+  // These are each group's degrees of freedom, and its part of the variance that the test expects.
+  scale = fewest / F64(min(enrolled.control, enrolled.treatment))
+  (j, k) = (F64(enrolled.control) * scale - 1.0, F64(enrolled.treatment) * scale - 1.0)
+  x_part = x_variance * j / (j + k) * (1.0 / F64(m) + 1.0 / F64(n))
+  y_part = y_variance * k / (j + k) * (1.0 / F64(m) + 1.0 / F64(n))
+  variance = max(true_variance, x_part + y_part)
+  effective = min(F64(degrees), variance.powi(2) / (x_part.powi(2) / j + y_part.powi(2) / k))
+
+  shared = 1.0 + neighbors * clusters.correlation
+  design_effect = if is_rate { shared / (1.0 - clusters.correlation) } else { shared }
+  effect = max(0.0, (y - x).abs() - 0.4 * design_effect / F64(min(m, n)))
+  (t, errors) = (plain_critical_t(degrees, level), effect / (variance * shared).sqrt())
+  whole = effective.to_int_clamped(1, degrees)
+  part = effective - F64(whole)
+  min(
+    usual,
+    (1.0 - part) * plain_t_tail(t, whole, errors) + part * plain_t_tail(t, whole + 1, errors),
+  )
 }
 
 // For rates, these are in events for each observation.
