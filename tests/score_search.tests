@@ -61,3 +61,16 @@ test "a score test gets its first size up to 10,000, and is unreachable only if 
   expect found.notes.has(:maybe_not_smallest) == is_large
   expect if is_large { reached[index] and not reached[index - 1] } else { index == first }
 }
+
+test "a large score test of rare events is at most 2% over the smallest" {
+  (base, difference, shares, fewest, most) = each(
+    (proportions(0.0002), -0.0001, ratio(1, 2), 3734, 3808),
+    (proportions(0.0002), 0.0, ratio(1, 3), 4949, 4977),
+    (rates(0.0002), -0.0001, ratio(1, 2), 3736, 3810),
+  )
+  study = Study { ..aimed(base, lower, 0.0006), ratio: shares, sides: :one, target_power: 0.9 }
+  found = plan(study, difference)
+  expect fewest <= found.groups.control <= most and found.power >= 0.9
+  expect found.groups.treatment == found.groups.control * shares.treatment
+  expect found.notes.has(:maybe_not_smallest)
+}
