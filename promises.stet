@@ -193,7 +193,7 @@ spec fn none_reaches(study: Study, difference: F64, total: Int) -> Bool {
 }
 
 // No smaller groups reach the target. For a large score test, that's only promised of the next
-// smaller ones, and of those up to 10,000 in all.
+// smaller ones, of those up to 10,000 in all, and of those that these groups are over 2% above.
 spec fn is_small_enough(study: Study, difference: F64, groups: Groups) -> Bool {
   if not is_large_score(study, groups) {
     return none_reaches(study, difference, groups.control + groups.treatment - 1)
@@ -206,6 +206,7 @@ spec fn is_small_enough(study: Study, difference: F64, groups: Groups) -> Bool {
   }
 
   none_reaches(study, difference, 10_000)
+    and none_reaches(study, difference, ((groups.control + groups.treatment) * 100 - 1) / 102)
     and (smaller.control == 0
       or not (study.chance(difference, smaller).actual >= study.target_power))
 }

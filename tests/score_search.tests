@@ -60,6 +60,7 @@ test "a score test gets its first size up to 10,000, and is unreachable only if 
   is_large = (first + 1) * step.total() > 10_000
   expect found.notes.has(:maybe_not_smallest) == is_large
   expect if is_large { reached[index] and not reached[index - 1] } else { index == first }
+  expect F64(index + 1) <= 1.02 * F64(first + 1)
 }
 
 test "a large score test of rare events is at most 2% over the smallest" {
@@ -73,4 +74,52 @@ test "a large score test of rare events is at most 2% over the smallest" {
   expect fewest <= found.groups.control <= most and found.power >= 0.9
   expect found.groups.treatment == found.groups.control * shares.treatment
   expect found.notes.has(:maybe_not_smallest)
+}
+
+// These have so few events that one dip can be a third of the size.
+data RareCase {
+  kind: Kind,
+  // These are in events for each 100,000 observations.
+  control: Int where 0 <= it <= 200,
+  margin: Int where 30 <= it <= 90,
+  difference_percent: Int where -30 <= it <= 30,
+  control_share: Int where 1 <= it <= 4,
+  treatment_share: Int where 1 <= it <= 4,
+  dropout_tenths: Int where 0 <= it <= 3,
+  target_percent: Int where 50 <= it <= 95,
+  minimum: Int where 1 <= it <= 20_000,
+}
+
+test "no score test is over 2% larger than a size that reaches the target and meets its minimum" (
+  case: RareCase,
+) {
+  (rarer, margin) = (F64(case.control) / 1e5, F64(case.margin) / 1e5)
+  base = match case.kind {
+    :rate => rates(rarer)
+    :proportion => proportions(rarer)
+    :proportion_near_one => proportions(1.0 - rarer)
+  }
+
+  study = Study {
+    ..aimed(base, each(higher, lower, Aim.equivalence), margin),
+    ratio: ratio(case.control_share, case.treatment_share),
+    dropout: F64(case.dropout_tenths) / 10.0,
+    target_power: F64(case.target_percent) / 100.0,
+  }
+
+  difference = min(margin, rarer) * F64(case.difference_percent) / 100.0
+  minimum = each(1, case.minimum)
+  found = plan(study, difference, 100_000, minimum) catch :invalid(:margin) | :unreachable(_) {
+    return
+  }
+
+  divisor = case.control_share.gcd(case.treatment_share)
+  (m, n) = (case.control_share / divisor, case.treatment_share / divisor)
+  for size in 1..found.groups.control / m {
+    is_much_smaller = 1.02 * F64(size * m) < F64(found.groups.control)
+    left = size * min(m, n) * (10 - case.dropout_tenths) / 10
+    if is_much_smaller and left >= minimum {
+      expect power(study, difference, groups(size * m, size * n)) < study.target_power
+    }
+  }
 }
