@@ -58,10 +58,3 @@ pub fn Counts.at_least(self, count: Int) -> F64 {
 }
 
 pub fn Counts.exactly(self, count: Int) -> F64 { @at_least(count) - @at_least(count + 1) }
-
-// Returns the chance of the likeliest count.
-pub fn Counts.peak(self) -> F64 {
-  var peak = 0.0
-  for count in @first..=@last() { peak = max(peak, @exactly(count)) }
-  peak
-}

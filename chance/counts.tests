@@ -4,7 +4,6 @@ test "a small binomial has the chances of Pascal's triangle" {
     expect coins.exactly(heads).is_near(ways / 16.0, 1e-15)
   }
 
-  expect coins.peak().is_near(6.0 / 16.0, 1e-15)
   expect coins.at_least(0) == 1.0 and coins.at_least(5) == 0.0
 }
 

@@ -39,8 +39,6 @@ pub fn poisson(a: Arm, b: Arm, alpha: F64) -> Power {
 // Groups of every size from `fewest` through `most`, whose observations have this expected value.
 pub data Arms { fewest: Size, most: Size, mean: F64 }
 
-pub fn Arms.smallest(self) -> Arm { Arm { size: @fewest, mean: @mean } }
-
 // Returns a power that Fisher's test doesn't pass with any of these groups. It takes the counts
 // from the sizes that set them furthest apart, and the null from those that make them the most
 // surprising. That's close to the true powers while the sizes differ by few expected events.
@@ -70,7 +68,7 @@ pub fn poisson_bound(a: Arms, b: Arms, alpha: F64) -> F64 {
 }
 
 // A bound is summed apart from the powers that it covers, so it leaves this much for rounding.
-const rounding = 1e-12
+pub const rounding = 1e-12
 
 // Sums the chances of the significant outcomes, a count of the low group at a time.
 fn power(null: Null, low: Counts, high: Counts, alpha: F64) -> Power {

@@ -21,15 +21,22 @@ pub data Hypothesis {
 
 // Returns the chance of rejecting every boundary, each at the level `alpha`.
 pub fn power(null: Hypothesis, control: Arm, treatment: Arm, alpha: F64) -> F64 {
-  null.best_chance(null.group(control, 0), null.group(treatment, 0), critical_value(alpha))
+  null.chances(null.group(control), null.group(treatment), critical_value(alpha)).passing
 }
 
 // Returns a power that none of these groups pass. It's close to their true powers while the sizes
 // differ by few events, so it suits rare ones.
+//
+// The treatment's count passes if it's high enough, and yet not too high. Each of those is
+// likeliest where the treatment's counts are raised and the control's are lowered. So this takes
+// the most chance of the first, less the least chance of being too high.
 pub fn counted_bound(null: Hypothesis, control: Arms, treatment: Arms, alpha: F64) -> F64 {
-  a = null.group(control.smallest(), control.most - control.fewest)
-  b = null.group(treatment.smallest(), treatment.most - treatment.fewest)
-  null.best_chance(a, b, critical_value(alpha)) + a.drift() + b.drift()
+  (low_control, high_control) = null.extremes(control) else return 1.0
+  (low_treatment, high_treatment) = null.extremes(treatment) else return 1.0
+  z = critical_value(alpha)
+  raised = null.chances(low_control, high_treatment, z)
+  lowered = null.chances(high_control, low_treatment, z)
+  raised.passing + raised.too_high - lowered.too_high + exact.rounding
 }
 
 // Returns another such power, at no cost, which is close if there are many events. It's the normal
@@ -64,13 +71,17 @@ pub fn normal_bound(null: Hypothesis, control: Arms, treatment: Arms, alpha: F64
   max(alpha, 1.0 - missed)
 }
 
-// Sums the chances of the counts that pass, when each test has the sizes that suit it best.
-fn Hypothesis.best_chance(self, control: Group, treatment: Group, z: F64) -> F64 {
+// The chances that the treatment's count passes, and that it fails only by being too high.
+data Chances { passing: F64, too_high: F64 }
+
+// Sums the chances of the counts, when each test has the sizes that suit it best. A shared copy of
+// this loop takes twice as long for rates.
+inline fn Hypothesis.chances(self, control: Group, treatment: Group, z: F64) -> Chances {
   (rows, columns) = (control.counts, treatment.counts)
 
   // The treatment's counts that pass are those from `first`, up to but not including `end`.
   var first = columns.first, end = if @has_upper { columns.first } else { columns.last() + 1 }
-  var passed = 0.0, total = 0.0
+  var passed = 0.0, too_high = 0.0, total = 0.0
   for row in rows.first..=rows.last() {
     while @has_lower
         and first <= columns.last()
@@ -88,13 +99,14 @@ fn Hypothesis.best_chance(self, control: Group, treatment: Group, z: F64) -> F64
 
     weight = rows.exactly(row)
     total += weight
+    too_high += weight * columns.at_least(max(first, end))
     if first < end {
       passed += weight * (columns.at_least(first) - columns.at_least(end))
     }
   }
 
   // The total is 1 but for rounding. Dividing by it lets a power reach 1, and never pass it.
-  passed / total
+  Chances { passing: passed / total, too_high: too_high / total }
 }
 
 // Returns the largest of the boundaries' standard errors, if each group has its expected count.
@@ -110,35 +122,44 @@ fn critical_value(alpha: F64) -> F64 {
     else panic("the tail falls to 0")
 }
 
-// A group that may have up to `extra` observations more than those whose events are in `counts`.
-// They're taken to have the commoner result, which is an event only if `is_common`.
-data Group { arm: Arm, counts: Counts, extra: Int, is_common: Bool }
+// A group with the distribution of its count, and the sizes that each count may be out of. If
+// events are common, it's the observations without one that are the same at every size. The count
+// is then the events out of `counted`.
+data Group { counts: Counts, counted: Int, fewest: Int, most: Int, is_common: Bool }
 
-fn Hypothesis.group(self, arm: Arm, extra: Int) -> Group {
+fn Hypothesis.group(self, arm: Arm) -> Group {
   table = if @can_recur {
     counts.poisson(F64(arm.size) * arm.mean)
   } else {
     counts.binomial(arm.size, arm.mean)
   }
 
-  Group { arm, counts: table, extra, is_common: not @can_recur and arm.mean > 0.5 }
+  is_common = not @can_recur and arm.mean > 0.5
+  Group { counts: table, counted: arm.size, fewest: arm.size, most: arm.size, is_common }
+}
+
+// Returns groups of all these sizes, with the lowest counts and the highest that any of them has.
+// It's none if the largest has counts that the smallest has no room for.
+fn Hypothesis.extremes(self, arms: Arms) -> (Group, Group)? {
+  Arms { fewest, most, mean } = arms
+  small = Group { ..@group(Arm { size: fewest, mean }), most }
+  large = Group { ..@group(Arm { size: most, mean }), fewest }
+  rarer = if large.is_common { most - large.counts.first } else { large.counts.last() }
+  if not @can_recur and rarer > fewest { return none }
+  if large.is_common { (large, small) } else { (small, large) }
 }
 
 // These return the samples with the highest and the lowest mean that a count can come with.
 fn Group.highest(self, count: Int) -> Sample {
-  added = if @is_common { @extra } else { 0 }
-  Sample.of(@arm.size + added, count + added)
+  @sample(if @is_common { @most } else { @fewest }, count)
 }
 
 fn Group.lowest(self, count: Int) -> Sample {
-  Sample.of(@arm.size + if @is_common { 0 } else { @extra }, count)
+  @sample(if @is_common { @fewest } else { @most }, count)
 }
 
-// Returns how much the extra observations can change any chance by having the rarer result. Each
-// that does shifts the counts by one, which changes no chance by more than their peak.
-fn Group.drift(self) -> F64 {
-  rarer = if @is_common { 1.0 - @arm.mean } else { @arm.mean }
-  F64(@extra) * rarer * @counts.peak()
+fn Group.sample(self, size: Int, count: Int) -> Sample {
+  Sample.of(size, if @is_common { count + size - @counted } else { count })
 }
 
 // What was seen in one group.

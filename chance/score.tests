@@ -134,3 +134,19 @@ test "the normal bound gives up where a count can't fall as far as a normal one 
   null = Shape.upper.at(0.694, can_recur: true)
   expect_bounds(null, arm(13, 0.1347).with_more(0), arm(17_720, 0.6536).with_more(0), 0.4)
 }
+
+test "the counted bound stays close to a high power, over a run of several events" {
+  null = each(Shape.all).at(0.006, can_recur: each(false, true))
+  (a, b) = (arm(60_000, 0.05), arm(60_000, 0.05))
+  bound = counted_bound(null, a.with_more(100), b.with_more(100), 0.025)
+  expect 0.99 < power(null, a, b, 0.025) < bound < power(null, a, b, 0.025) + 0.005
+}
+
+// Many more observations can have counts that the fewest have no room for.
+test "the counted bound covers a long run too" (case: Case, more_m: Few, more_n: Few) {
+  (a, b) = (case.control().with_more(more_m), case.treatment().with_more(more_n))
+  bound = counted_bound(case.null(), a, b, case.level.alpha)
+  for (m, n) in [(a.fewest, b.most), (a.most, b.fewest), (a.most, b.most)] {
+    expect power(case.null(), arm(m, a.mean), arm(n, b.mean), case.level.alpha) <= bound
+  }
+}

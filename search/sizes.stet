@@ -3,8 +3,8 @@
 
 import ./bisection
 
-// Ruling out a run costs as much as trying a size, so it isn't worth asking about shorter ones.
-const shortest_run = 16
+// Ruling out a run costs as much as trying a size or two, so shorter ones are just tried.
+const shortest_run = 4
 
 // Returns the first size up to `last` that reaches the target. It has two shortcuts. `is_hopeless`
 // may only be true of a size if neither it nor any smaller one reaches the target, and
