@@ -10,8 +10,8 @@ None.
 2. My groups are whole numbers, exactly in my ratio, and made of whole clusters.
 3. I'm not asked to enroll more than I need: no smaller study of my design reaches the power and
    meets any minimum that I gave. There are two exceptions:
-   - A score test that needs over 10,000 in all and wasn't raised. Then the next smaller size falls
-     short, and I'm told that a slightly smaller study may exist.
+   - A score test that needs over 10,000 in all and wasn't raised. It's at most 2% larger than the
+     smallest, the next smaller size falls short, and I'm told that a slightly smaller study may exist.
    - Clustered proportions and rates, whose formula can err large. With unequal groups they can be
      much larger than they need to be, and I'm always told so.
 4. If a larger size was checked and falls short, I'm told.

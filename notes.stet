@@ -19,8 +19,8 @@ pub type Note =
   | unchecked_average
   // Some larger sizes fall short of the target. The plan's `shortfalls` lists them.
   | zigzag(count: Int, largest: Groups, lowest_power: F64)
-  // This is a score test of over 10,000 observations. The next smaller size falls short, but not
-  // every smaller one was ruled out.
+  // This is a score test of over 10,000 observations. The next smaller size falls short, but the
+  // plan may be up to 2% above the smallest.
   | maybe_not_smallest
   // The groups were raised to leave this minimum to analyze in each. `without` is what would have
   // been enrolled otherwise.

@@ -25,12 +25,15 @@ const max_total_tried_in_turn = 1_000_000
 // there are too many sizes that no bound rules out.
 const max_smallest_score_total = 10_000
 
+// That plan is at most this far above the smallest size that reaches the target.
+const max_excess_percent = 2
+
 // Returns the smallest study that detects the difference with the target power. The difference is
 // the treatment's value minus the control's. With a margin it's the one that's expected, and the
 // power is the chance of showing the study's aim. It fails as `:unreachable` if no study of at most
-// `max_total` observations will do. A score test of over 10,000 may not be quite the smallest, and
-// has a note that says so. If the study would leave a group fewer than `minimum` observations to
-// analyze, it's raised to the first size that leaves enough and reaches the target, with a note.
+// `max_total` observations will do. A score test of over 10,000 may be up to 2% above the smallest,
+// and has a note that says so. If the study would leave a group fewer than `minimum` observations
+// to analyze, it's raised to the first size that leaves enough and reaches the target, with a note.
 pub fn plan(
   study: Study,
   difference: F64,
@@ -181,8 +184,8 @@ pub fn plan(
   study.plan_at(difference, steps, countable, unused: 0, is_bisected)
 }
 
-// Returns steps that reach the target, up to `last`. They're the fewest, except for a large score
-// test.
+// Returns steps that reach the target, up to `last`. They're the fewest, or nearly so for a large
+// score test.
 fn Study.enough_steps(self, difference: F64, last: Int) -> Int? {
   require last >= 1
   proved require has_design(self)
@@ -211,7 +214,18 @@ fn Study.enough_steps(self, difference: F64, last: Int) -> Int? {
 
     found =
       sizes.crossing(last, steps => @chance(difference, @groups_at(steps)).actual >= @target_power)
-    if found is some(steps) { return steps }
+    if found is some(steps) {
+      // With rare events, the dip before that size can be a third of it.
+      much_smaller = (steps * 100 - 1) / (100 + max_excess_percent)
+
+      // The claim counts that in observations.
+      prove steps * 100 <= (much_smaller + 1) * 102
+      prove steps * stride(self) * 100 <= (much_smaller + 1) * stride(self) * 102
+      prove (steps * stride(self) * 100 - 1) / 102 < (max(much_smaller, small) + 1) * stride(self)
+
+      if much_smaller <= small { return steps }
+      return @fewest_steps(difference, much_smaller) else steps
+    }
 
     // The limit may be in a dip, so only the full search can say that no size will do.
   }

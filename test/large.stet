@@ -56,6 +56,20 @@ fn main() {
     compare("seconds for a score test", (Clock.monotonic() - started).float_seconds(), 0.0, 10.0)
   }
 
+  // The most sizes have to be ruled out for unequal groups, a strict level and a high target.
+  strict = Study {
+    outcome: :proportions(control: 0.05),
+    aim: :equivalence,
+    margin: 0.002,
+    ratio: samplesize.Ratio { control: 1, treatment: 10 },
+    alpha: 0.001,
+    target_power: 0.99,
+  }
+
+  began = Clock.monotonic()
+  compare("strict score test", size_for(strict, 0.0), 449_500.0, 2000.0)
+  compare("seconds for a strict score test", (Clock.monotonic() - began).float_seconds(), 0.0, 3.0)
+
   // These are raised far past what they need, where every size has all the power there is.
   for (study, minimum) in [
     (proportions, 5_000_000),

@@ -76,24 +76,46 @@ test "a large score test of rare events is at most 2% over the smallest" {
   expect found.notes.has(:maybe_not_smallest)
 }
 
+// Drawn cases found these two, whose first sizes were passed over.
+test "so is one with equal groups" {
+  (base, target_power, dropout) =
+    each((rates(0.00002), 0.94, 0.0), (proportions(0.00014), 0.5, 0.2))
+  study = Study { ..aimed(base, lower, 0.0003), target_power, dropout }
+  var first = 1
+  while power(study, 0.0, groups(first, first)) < target_power { first += 1 }
+
+  expect F64(plan(study, 0.0).groups.control) <= 1.02 * F64(first)
+}
+
+table Goal   | aim: Aim {
+  not_lower  | higher
+  not_higher | lower
+  equivalent | Aim.equivalence
+}
+
 // These have so few events that one dip can be a third of the size.
 data RareCase {
   kind: Kind,
-  // These are in events for each 100,000 observations.
-  control: Int where 0 <= it <= 200,
+  goal: Goal,
+  // These are in events for each 100,000 observations. The control has the margin's on top, if a
+  // boundary would otherwise leave no room for it.
+  control: Int where 1 <= it <= 30,
   margin: Int where 30 <= it <= 90,
   difference_percent: Int where -30 <= it <= 30,
   control_share: Int where 1 <= it <= 4,
   treatment_share: Int where 1 <= it <= 4,
   dropout_tenths: Int where 0 <= it <= 3,
   target_percent: Int where 50 <= it <= 95,
+  has_minimum: Bool,
   minimum: Int where 1 <= it <= 20_000,
 }
 
 test "no score test is over 2% larger than a size that reaches the target and meets its minimum" (
   case: RareCase,
 ) {
-  (rarer, margin) = (F64(case.control) / 1e5, F64(case.margin) / 1e5)
+  has_room = case.goal == if case.kind == :proportion_near_one { :not_lower } else { :not_higher }
+  margin = F64(case.margin) / 1e5
+  rarer = F64(case.control) / 1e5 + if has_room { 0.0 } else { margin }
   base = match case.kind {
     :rate => rates(rarer)
     :proportion => proportions(rarer)
@@ -101,17 +123,15 @@ test "no score test is over 2% larger than a size that reaches the target and me
   }
 
   study = Study {
-    ..aimed(base, each(higher, lower, Aim.equivalence), margin),
+    ..aimed(base, case.goal.aim, margin),
     ratio: ratio(case.control_share, case.treatment_share),
     dropout: F64(case.dropout_tenths) / 10.0,
     target_power: F64(case.target_percent) / 100.0,
   }
 
   difference = min(margin, rarer) * F64(case.difference_percent) / 100.0
-  minimum = each(1, case.minimum)
-  found = plan(study, difference, 100_000, minimum) catch :invalid(:margin) | :unreachable(_) {
-    return
-  }
+  minimum = if case.has_minimum { case.minimum } else { 1 }
+  found = plan(study, difference, 100_000, minimum) catch :unreachable(_) { return }
 
   divisor = case.control_share.gcd(case.treatment_share)
   (m, n) = (case.control_share / divisor, case.treatment_share / divisor)
