@@ -36,7 +36,10 @@ pub fn counted_bound(null: Hypothesis, control: Arms, treatment: Arms, alpha: F6
   z = critical_value(alpha)
   raised = null.chances(low_control, high_treatment, z)
   lowered = null.chances(high_control, low_treatment, z)
-  raised.passing + raised.too_high - lowered.too_high + exact.rounding
+  bound = raised.passing + raised.too_high - lowered.too_high
+
+  // The room for rounding shrinks near 1, or no run could be ruled out for a target that's closer.
+  bound + min(exact.rounding, (1.0 - bound).abs() / 1000.0)
 }
 
 // Returns another such power, at no cost, which is close if there are many events. It's the normal

@@ -147,6 +147,6 @@ test "the counted bound covers a long run too" (case: Case, more_m: Few, more_n:
   (a, b) = (case.control().with_more(more_m), case.treatment().with_more(more_n))
   bound = counted_bound(case.null(), a, b, case.level.alpha)
   for (m, n) in [(a.fewest, b.most), (a.most, b.fewest), (a.most, b.most)] {
-    expect power(case.null(), arm(m, a.mean), arm(n, b.mean), case.level.alpha) <= bound
+    expect power(case.null(), arm(m, a.mean), arm(n, b.mean), case.level.alpha) <= bound + 1e-14
   }
 }

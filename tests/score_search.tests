@@ -1,7 +1,7 @@
 // Compares the search for a score test's size with trying every size, in studies that are large
 // enough for its bounds to matter, and on both sides of 10,000 observations.
 
-import samplesize { Aim, Study, plan, power }
+import samplesize { Aim, Study, max_count, plan, power }
 import ./helpers { aimed, groups, higher, lower, proportions, rates, ratio }
 
 type Kind = rate | proportion | proportion_near_one
@@ -85,6 +85,11 @@ test "so is one with equal groups" {
   while power(study, 0.0, groups(first, first)) < target_power { first += 1 }
 
   expect F64(plan(study, 0.0).groups.control) <= 1.02 * F64(first)
+}
+
+test "a target that's all but 1 is planned without trying every size" {
+  study = Study { ..aimed(proportions(1e-7), lower, 1e-7), sides: :one, target_power: 1.0 - 1e-13 }
+  expect 1_600_000_000 < plan(study, 0.0, max_total: max_count).groups.control < 1_700_000_000
 }
 
 table Goal   | aim: Aim {
