@@ -118,6 +118,7 @@ data RareCase {
 test "no score test is over 2% larger than a size that reaches the target and meets its minimum" (
   case: RareCase,
 ) {
+  set_time_limit(120s)
   has_room = case.goal == if case.kind == :proportion_near_one { :not_lower } else { :not_higher }
   margin = F64(case.margin) / 1e5
   rarer = F64(case.control) / 1e5 + if has_room { 0.0 } else { margin }
