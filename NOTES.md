@@ -1,17 +1,21 @@
 # Notes
 
 ## Open questions about the spec
-None.
+- Is it enough for a plan to detect a difference in clustered proportions to come within a point of
+  its target? A few tiny or very lopsided ones still miss it by that little, as README.md shows. It's
+  taken to be, since closing the gap would need an exact sum over every outcome, or larger plans
+  where the owner asked for today's.
 
 ## Rules that must always hold
 1. The sizes that I'm given reach the power that I asked for, after the expected dropouts and by the
    test that the plan names. The one exception is a clustered study of proportions or rates with a
-   margin, whose formula can overstate the power. Without a margin, it's held to within a point.
+   margin, whose formula can overstate the power. One without a margin is held to within a point.
 2. My groups are whole numbers, exactly in my ratio, and made of whole clusters.
 3. I'm not asked to enroll more than I need: no smaller study of my design reaches the power and
    meets any minimum that I gave. There are two exceptions:
    - A score test that needs over 10,000 in all and wasn't raised. It's at most 2% larger than the
-     smallest, the next smaller size falls short, and I'm told that a slightly smaller study may exist.
+     smallest, the next smaller size falls short, and I'm told that a slightly smaller study may
+     exist.
    - Clustered proportions and rates, whose formula can err large. With unequal groups they can be
      much larger than they need to be, and I'm always told so.
 4. If a larger size was checked and falls short, I'm told.
