@@ -34,9 +34,15 @@ pub fn counted_bound(null: Hypothesis, control: Arms, treatment: Arms, alpha: F6
   (low_control, high_control) = null.extremes(control) else return 1.0
   (low_treatment, high_treatment) = null.extremes(treatment) else return 1.0
   z = critical_value(alpha)
-  raised = null.chances(low_control, high_treatment, z)
-  lowered = null.chances(high_control, low_treatment, z)
-  bound = raised.passing + raised.too_high - lowered.too_high
+  var bound = 1.0
+  if null.has_lower {
+    raised = null.chances(low_control, high_treatment, z)
+    bound = raised.passing + raised.too_high
+  }
+
+  if null.has_upper {
+    bound -= null.chances(high_control, low_treatment, z).too_high
+  }
 
   // The room for rounding shrinks near 1, or no run could be ruled out for a target that's closer.
   bound + min(exact.rounding, (1.0 - bound).abs() / 1000.0)

@@ -4,7 +4,7 @@
 import ./bisection
 
 // Ruling out a run costs as much as trying a size or two, so shorter ones are just tried.
-const shortest_run = 4
+const shortest_run = 8
 
 // Returns the first size up to `last` that reaches the target. It has two shortcuts. `is_hopeless`
 // may only be true of a size if neither it nor any smaller one reaches the target, and
