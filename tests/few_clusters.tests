@@ -57,6 +57,12 @@ test "ordinary trials keep their sizes, and have no warning" {
   expect found.groups == groups(size, size) and found.notes.has(:approximated(Warnings {}))
 }
 
+test "at the usual level, the power is capped with 7 clusters in a group and not with 8" {
+  // Without the cap, groups of 70 would have 0.75449.
+  (size, expected) = each((70, 0.74386), (80, 0.81786))
+  expect power(clustered(rates(1.0), 10, 0.05), 0.7, groups(size, size)).is_near(expected, 5e-6)
+}
+
 // Returns the chance that a cluster has at most each count of events, if its observations have this
 // mean. The count is gamma-Poisson for rates, and beta-binomial for proportions.
 fn cluster_counts(is_rate: Bool, clusters: Clusters, mean: F64) -> List<F64> {

@@ -130,6 +130,35 @@ test "the smallest margin is refused for a difference, a bad margin or a bad tot
   )
 }
 
+fn expect_each_call_fails(study: Study, total: Int, problem: Problem) {
+  expect plan(study, 0.1, total) fails problem
+  expect smallest_effect(study, total) fails problem
+  expect smallest_margin(Study { ..study, aim: lower }, total) fails problem
+}
+
+test "the total is refused first, then the level, then the target, and then a lack of room" {
+  study = Study {
+    ..clustered(proportions(0.3), 10, 0.05),
+    sides: :one,
+    alpha: 0.2,
+    target_power: 0.5,
+  }
+
+  expect_each_call_fails(study, 0, :invalid(:total))
+  expect_each_call_fails(study, 1, :invalid(:alpha))
+  expect_each_call_fails(Study { ..study, alpha: 0.05 }, 1, :invalid(:target_power))
+
+  valid = Study { ..study, alpha: 0.05, target_power: 0.8 }
+  expect_each_call_fails(valid, 1, :unreachable(:no_room(groups(10, 10))))
+}
+
+test "a wrong aim is refused before a bad outcome, and a missing margin after it" {
+  study = Study { outcome: :means(standard_deviation: 0.0) }
+  expect smallest_effect(Study { ..study, aim: :equivalence }, 100) fails :invalid(:aim)
+  expect smallest_margin(study, 100) fails :invalid(:aim)
+  expect plan(Study { ..study, aim: :equivalence }, 0.0, 100) fails :invalid(:standard_deviation)
+}
+
 test "a problem says what's wrong" {
   (problem, ending) = each(
     (

@@ -170,3 +170,14 @@ test "the largest minimums are met, or are unreachable" {
     minimum: each(half + 1, max_count),
   ) fails :unreachable(:minimum_limit(_, _))
 }
+
+test "unclustered rates that can't be raised have too many events only if the minimum fits" {
+  (study, minimum) = (rates(1e6), 1_000_000_000)
+  expect plan(study, 1e5, minimum: minimum) fails Problem.unreachable(
+    :minimum_limit(minimum, 100_000_000)
+  )
+  expect plan(study, 1e5, 1_999_999_999, minimum) fails Problem.unreachable(
+    :minimum_limit(minimum, 1_999_999_999)
+  )
+  expect plan(study, 1e5, 2_000_000_000, minimum) fails :too_many_events
+}

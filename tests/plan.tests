@@ -1,4 +1,4 @@
-import samplesize { Problem, Study, max_count, plan }
+import samplesize { Problem, Study, Test, max_count, plan }
 import ./helpers { groups, means, rates, ratio }
 
 test "sizes for means match the published tables" {
@@ -52,6 +52,11 @@ test "the default limit is 100 million" {
 test "a plan says which test its power is for" {
   expect "{plan(means, 0.5)}".ends_with("power, by Student's t test.")
   expect "{plan(rates(0.5), 0.5)}".ends_with("power, by the exact conditional Poisson test.")
+}
+
+test "only Fisher's test and the conditional Poisson test are marked as exact" {
+  expect Test.all.size == 6
+  expect Test.all.filter(named => named.is_exact) == [:fisher_exact, :conditional_poisson]
 }
 
 test "raising the limit reaches a tiny difference" {
