@@ -42,7 +42,7 @@ pub fn smallest(
     every size in 1..(result else last + 1) { size > skip_runs_after or not reaches(size) }
   }
 
-  start = try first_hopeful(last, is_hopeless)
+  start = try crossing(last, size => not is_hopeless(size))
   var done = start - 1, run = shortest_run
   while done < last {
     // The first shortcut vouches for the sizes before `start`, and this loop for the rest.
@@ -76,30 +76,19 @@ pub fn smallest(
   none
 }
 
-// Returns a size that reaches the target where the one before it doesn't, which needn't be the
-// first. It tries only a few dozen, so it may find none though there is one, if `last` falls short.
-pub fn crossing(last: Int, reaches: pure fn(Int) -> Bool uses nothing) -> Int? {
-  require last >= 1
-
-  claim if result is some(size) {
-    1 <= size <= last and reaches(size) and (size == 1 or not reaches(size - 1))
-  }
-
-  first_hopeful(last, size => not reaches(size))
-}
-
-fn first_hopeful(last: Int, is_hopeless: pure fn(Int) -> Bool uses nothing) -> Int? {
+// Returns a size that passes where the one before it doesn't, which needn't be the first. It tries
+// only a few dozen, so it may find none though there is one, if `last` doesn't pass.
+pub fn crossing(last: Int, passes: pure fn(Int) -> Bool uses nothing) -> Int? {
   require last >= 1
 
   claim match result {
-    some(size) =>
-      1 <= size <= last and not is_hopeless(size) and (size == 1 or is_hopeless(size - 1))
-    none => is_hopeless(last)
+    some(size) => 1 <= size <= last and passes(size) and (size == 1 or not passes(size - 1))
+    none => not passes(last)
   }
 
   // Doubling keeps the search away from large sizes, which cost more to try, unless it needs them.
   var low = 0, high = 1
-  while is_hopeless(high) {
+  while not passes(high) {
     invariant 0 <= low < high <= last
     decreases last - high
 
@@ -108,5 +97,5 @@ fn first_hopeful(last: Int, is_hopeless: pure fn(Int) -> Bool uses nothing) -> I
     high += min(high, last - high)
   }
 
-  bisection.first_int(low, high, size => not is_hopeless(size))
+  bisection.first_int(low, high, passes)
 }
