@@ -1,0 +1,156 @@
+// Finds the size of a plan, as a number of the design's steps.
+
+part of samplesize
+
+// Up to this many observations, `plan` tries every size that its ceiling leaves, so that the answer
+// doesn't rest on `chance_bound`. For rare events, trying more would take too long. So would trying
+// this many with a margin, whose tests may have no ceiling.
+const max_total_tried_in_turn = 1_000_000
+
+// A score test that needs more observations than this is planned by bisection. Near its answer,
+// there are too many sizes that no bound rules out.
+const max_smallest_score_total = 10_000
+
+// That plan is at most this far above the smallest size that reaches the target.
+const max_excess_percent = 2
+
+// Returns steps that reach the target, up to `last`. They're the fewest, or nearly so for a large
+// score test.
+fn Study.enough_steps(self, difference: F64, last: Int) -> Int? {
+  require last >= 1
+  proved require has_design(self)
+
+  claim if result is some(steps) {
+    1 <= steps <= last and @chance(difference, @groups_at(steps)).actual >= @target_power
+  }
+
+  claim if last * stride(self) <= max_count
+      and are_shortcuts_sound(self, difference, last * stride(self)) {
+    match result {
+      some(steps) => is_small_enough(self, difference, @groups_at(steps))
+      none => none_reaches(self, difference, (last + 1) * stride(self) - 1)
+    }
+  }
+
+  claim if last * stride(self) <= max_count
+      and @aim is :difference
+      and is_ceiling_sound(self, difference, last * stride(self)) {
+    none_reaches(self, difference, min((result else last + 1) * stride(self) - 1, 1_000_000))
+  }
+
+  small = max_smallest_score_total / @step().total()
+  if @has_score_test() and small < last {
+    if small >= 1 and @fewest_steps(difference, small) is some(steps) { return steps }
+
+    found =
+      sizes.crossing(last, steps => @chance(difference, @groups_at(steps)).actual >= @target_power)
+    if found is some(steps) {
+      // With rare events, the dip before that size can be a third of it.
+      much_smaller = (steps * 100 - 1) / (100 + max_excess_percent)
+
+      // The claim counts that in observations.
+      prove steps * 100 <= (much_smaller + 1) * 102
+      prove steps * stride(self) * 100 <= (much_smaller + 1) * stride(self) * 102
+      prove (steps * stride(self) * 100 - 1) / 102 < (max(much_smaller, small) + 1) * stride(self)
+
+      if much_smaller <= small { return steps }
+      return @fewest_steps(difference, much_smaller) else steps
+    }
+
+    // The limit may be in a dip, so only the full search can say that no size will do.
+  }
+
+  @fewest_steps(difference, last)
+}
+
+// Returns the fewest steps, up to `last`, that reach the target.
+fn Study.fewest_steps(self, difference: F64, last: Int) -> Int? {
+  require last >= 1
+  proved require has_design(self)
+
+  spec step = @step()
+
+  claim if result is some(steps) {
+    1 <= steps <= last and @chance(difference, @groups_at(steps)).actual >= @target_power
+  }
+
+  claim if last * stride(self) <= max_count
+      and are_shortcuts_sound(self, difference, last * stride(self)) {
+    none_reaches(self, difference, (result else last + 1) * stride(self) - 1)
+  }
+
+  claim if last * stride(self) <= max_count
+      and @aim is :difference
+      and is_ceiling_sound(self, difference, last * stride(self)) {
+    none_reaches(self, difference, min((result else last + 1) * stride(self) - 1, 1_000_000))
+  }
+
+  found = sizes.smallest(
+    last,
+    skip_runs_after: @steps_tried_in_turn(),
+    reaches: steps => @chance(difference, @groups_at(steps)).actual >= @target_power,
+    is_hopeless: steps => @chance(difference, @groups_at(steps)).ceiling < @target_power,
+    is_ruled_out: (from, through) => @chance_bound(
+      difference,
+      @groups_at(from),
+      @groups_at(through),
+    ) < @target_power,
+  )
+  spec has_ceiling =
+    last * stride(self) <= max_count and is_ceiling_sound(self, difference, last * stride(self))
+  spec is_sound = has_ceiling and are_bounds_sound(self, difference, last * stride(self))
+
+  // This is the ceiling's condition as the search states it, in steps.
+  prove if has_ceiling {
+    every size in 1..=last {
+      if @chance(difference, @groups_at(size)).ceiling < @target_power {
+        none_reaches(self, difference, size * stride(self))
+      }
+    }
+  }
+
+  // So it covers each smaller number of steps.
+  prove if has_ceiling {
+    every size in 1..=last {
+      if none_reaches(self, difference, size * stride(self)) {
+        every smaller in 1..=size {
+          not (@chance(difference, @groups_at(smaller)).actual >= @target_power)
+        }
+      }
+    }
+  }
+
+  // This is the same for the bounds.
+  prove every from in 1..=last {
+    every through in from..=last {
+      if is_sound
+          and @chance_bound(difference, @groups_at(from), @groups_at(through)) < @target_power {
+        every size in from..=through {
+          not (@chance(difference, @groups_at(size)).actual >= @target_power)
+        }
+      }
+    }
+  }
+
+  // Any smaller groups are a number of steps that the search has ruled out.
+  prove every groups: Groups {
+    if (is_sound
+          or (has_ceiling
+            and @aim is :difference
+            and groups.control + groups.treatment <= 1_000_000))
+        and fits_design(self, groups, (found else last + 1) * stride(self) - 1) {
+      not (@chance(difference, groups).actual >= @target_power)
+    }
+  } by {
+    spec size = groups.control / step.control
+    prove groups == @groups_at(size)
+    prove is_sound or size <= 1_000_000 / stride(self)
+  }
+
+  found
+}
+
+fn Study.steps_tried_in_turn(self) -> Int {
+  total = if @aim == :difference { max_total_tried_in_turn } else { 0 }
+  total / @step().total()
+}
