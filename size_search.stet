@@ -63,44 +63,54 @@ fn Study.enough_steps(self, difference: F64, last: Int) -> Int? {
   @fewest_steps(difference, last)
 }
 
-// Returns the fewest steps, up to `last`, that reach the target.
-fn Study.fewest_steps(self, difference: F64, last: Int) -> Int? {
+// Returns the fewest steps, up to `last`, that reach the target and meet any minimum.
+fn Study.fewest_steps(self, difference: F64, last: Int, minimum: Int? = none) -> Int? {
   require last >= 1
   proved require has_design(self)
-
-  spec step = @step()
-
-  claim if result is some(steps) {
-    1 <= steps <= last and @chance(difference, @groups_at(steps)).actual >= @target_power
+  proved require if minimum is some(fewest) {
+    is_size(fewest) and 0.0 <= @dropout < 1.0 and last * stride(self) <= max_count
   }
 
-  claim if last * stride(self) <= max_count
-      and are_shortcuts_sound(self, difference, last * stride(self)) {
+  spec searched = last * stride(self)
+  spec has_ceiling = searched <= max_count and is_ceiling_sound(self, difference, searched)
+  spec has_bounds = searched <= max_count and are_bounds_sound(self, difference, searched)
+
+  claim if result is some(steps) { 1 <= steps <= last and @reaches(difference, steps) }
+  claim if result is some(steps) and minimum is some(fewest) {
+    leaves_enough(self, @groups_at(steps), fewest)
+  }
+
+  claim if minimum is none and has_ceiling and has_bounds {
     none_reaches(self, difference, (result else last + 1) * stride(self) - 1)
   }
 
-  claim if last * stride(self) <= max_count
-      and @aim is :difference
-      and is_ceiling_sound(self, difference, last * stride(self)) {
+  claim if minimum is none and has_ceiling and @aim is :difference {
     none_reaches(self, difference, min((result else last + 1) * stride(self) - 1, 1_000_000))
+  }
+
+  claim if minimum is some(fewest) and @dropout <= max_steady_dropout and has_bounds {
+    none_suits(self, difference, fewest, (result else last + 1) * stride(self) - 1)
   }
 
   found = sizes.smallest(
     last,
     skip_runs_after: @steps_tried_in_turn(),
-    reaches: steps => @chance(difference, @groups_at(steps)).actual >= @target_power,
-    is_hopeless: steps => @chance(difference, @groups_at(steps)).ceiling < @target_power,
+    reaches: steps => not @is_short(steps, minimum) and @reaches(difference, steps),
+    is_hopeless: steps => match minimum {
+      none => @chance(difference, @groups_at(steps)).ceiling < @target_power
+      // A plan is only raised from a size that reaches the target, so the ceiling would rule
+      // nothing out.
+      some(_) => @is_short(steps, minimum)
+    },
     is_ruled_out: (from, through) => @chance_bound(
       difference,
       @groups_at(from),
       @groups_at(through),
     ) < @target_power,
   )
-  spec has_ceiling =
-    last * stride(self) <= max_count and is_ceiling_sound(self, difference, last * stride(self))
-  spec is_sound = has_ceiling and are_bounds_sound(self, difference, last * stride(self))
 
-  // This is the ceiling's condition as the search states it, in steps.
+  // What's assumed of each shortcut is about groups, so these steps restate it for the search.
+  // First, a ceiling that's under the target covers each smaller size.
   prove if has_ceiling {
     every size in 1..=last {
       if @chance(difference, @groups_at(size)).ceiling < @target_power {
@@ -109,45 +119,68 @@ fn Study.fewest_steps(self, difference: F64, last: Int) -> Int? {
     }
   }
 
-  // So it covers each smaller number of steps.
   prove if has_ceiling {
     every size in 1..=last {
       if none_reaches(self, difference, size * stride(self)) {
-        every smaller in 1..=size {
-          not (@chance(difference, @groups_at(smaller)).actual >= @target_power)
-        }
+        every smaller in 1..=size { not @reaches(difference, smaller) }
       }
     }
   }
 
-  // This is the same for the bounds.
+  // A size that's short of the minimum does too.
+  prove every size in 1..=last {
+    every smaller in 1..=size {
+      if @dropout <= max_steady_dropout and @is_short(size, minimum) { @is_short(smaller, minimum) }
+    }
+  } by {
+    (fewer, more) = (@groups_at(smaller), @groups_at(size))
+    if minimum is some(fewest)
+        and @dropout <= max_steady_dropout
+        and leaves_enough(self, fewer, fewest) {
+      more_can_spare(fewer.control, more.control, @dropout, fewest)
+      more_can_spare(fewer.treatment, more.treatment, @dropout, fewest)
+    }
+  }
+
+  // A bound that's under the target covers its run of sizes.
   prove every from in 1..=last {
     every through in from..=last {
-      if is_sound
+      if has_bounds
           and @chance_bound(difference, @groups_at(from), @groups_at(through)) < @target_power {
-        every size in from..=through {
-          not (@chance(difference, @groups_at(size)).actual >= @target_power)
-        }
+        every size in from..=through { not @reaches(difference, size) }
       }
     }
   }
 
   // Any smaller groups are a number of steps that the search has ruled out.
+  spec passed_over = (found else last + 1) * stride(self) - 1
   prove every groups: Groups {
-    if (is_sound
-          or (has_ceiling
-            and @aim is :difference
-            and groups.control + groups.treatment <= 1_000_000))
-        and fits_design(self, groups, (found else last + 1) * stride(self) - 1) {
-      not (@chance(difference, groups).actual >= @target_power)
+    if fits_design(self, groups, passed_over) {
+      match minimum {
+        none => if has_ceiling
+            and (has_bounds or (@aim is :difference and groups.total() <= 1_000_000)) {
+          not (@chance(difference, groups).actual >= @target_power)
+        }
+        some(fewest) => if @dropout <= max_steady_dropout and has_bounds {
+          not suits(self, difference, fewest, groups)
+        }
+      }
     }
   } by {
-    spec size = groups.control / step.control
+    spec size = groups.control / @step().control
     prove groups == @groups_at(size)
-    prove is_sound or size <= 1_000_000 / stride(self)
+    prove groups.total() > 1_000_000 or size <= 1_000_000 / stride(self)
   }
 
   found
+}
+
+fn Study.reaches(self, difference: F64, steps: Int) -> Bool {
+  @chance(difference, @groups_at(steps)).actual >= @target_power
+}
+
+fn Study.is_short(self, steps: Int, minimum: Int?) -> Bool {
+  minimum is some(fewest) and not @meets_minimum(@groups_at(steps), fewest)
 }
 
 fn Study.steps_tried_in_turn(self) -> Int {
