@@ -7,8 +7,8 @@ part of samplesize
 // this many with a margin, whose tests may have no ceiling.
 const max_total_tried_in_turn = 1_000_000
 
-// A score test that needs more observations than this is planned by bisection. Near its answer,
-// there are too many sizes that no bound rules out.
+// A score test that needs more observations than this may not get the very smallest size. Near its
+// answer, there are too many sizes that no bound rules out.
 const max_smallest_score_total = 10_000
 
 // That plan is at most this far above the smallest size that reaches the target.
@@ -20,10 +20,7 @@ fn Study.enough_steps(self, difference: F64, last: Int) -> Int? {
   require last >= 1
   proved require has_design(self)
 
-  claim if result is some(steps) {
-    1 <= steps <= last and @chance(difference, @groups_at(steps)).actual >= @target_power
-  }
-
+  claim if result is some(steps) { 1 <= steps <= last and @reaches(difference, steps) }
   claim if last * stride(self) <= max_count
       and are_shortcuts_sound(self, difference, last * stride(self)) {
     match result {
@@ -38,29 +35,48 @@ fn Study.enough_steps(self, difference: F64, last: Int) -> Int? {
     none_reaches(self, difference, min((result else last + 1) * stride(self) - 1, 1_000_000))
   }
 
-  small = max_smallest_score_total / @step().total()
-  if @has_score_test() and small < last {
-    if small >= 1 and @fewest_steps(difference, small) is some(steps) { return steps }
-
-    found =
-      sizes.crossing(last, steps => @chance(difference, @groups_at(steps)).actual >= @target_power)
-    if found is some(steps) {
-      // With rare events, the dip before that size can be a third of it.
-      much_smaller = (steps * 100 - 1) / (100 + max_excess_percent)
-
-      // The claim counts that in observations.
-      prove steps * 100 <= (much_smaller + 1) * 102
-      prove steps * stride(self) * 100 <= (much_smaller + 1) * stride(self) * 102
-      prove (steps * stride(self) * 100 - 1) / 102 < (max(much_smaller, small) + 1) * stride(self)
-
-      if much_smaller <= small { return steps }
-      return @fewest_steps(difference, much_smaller) else steps
-    }
-
-    // The limit may be in a dip, so only the full search can say that no size will do.
+  // Up to this many steps, the answer has to be the very fewest.
+  small = if @has_score_test() {
+    min(last, max_smallest_score_total / @step().total())
+  } else {
+    last
   }
 
-  @fewest_steps(difference, last)
+  if small >= 1 and @fewest_steps(difference, small) is some(steps) { return steps }
+  if small < last { @nearly_fewest_steps(difference, small, last) } else { none }
+}
+
+// Returns steps that reach the target, up to `last`, and are at most 2% above the fewest. It's for
+// a large score test, whose first `small` steps were already found to fall short.
+fn Study.nearly_fewest_steps(self, difference: F64, small: Int, last: Int) -> Int? {
+  require 0 <= small < last
+  proved require has_design(self)
+
+  claim if result is some(steps) { 1 <= steps <= last and @reaches(difference, steps) }
+  claim if last * stride(self) <= max_count
+      and are_shortcuts_sound(self, difference, last * stride(self))
+      and none_reaches(self, difference, (small + 1) * stride(self) - 1) {
+    match result {
+      some(steps) => none_reaches(self, difference, (steps * stride(self) * 100 - 1) / 102)
+        and (steps == 1 or not @reaches(difference, steps - 1))
+      none => none_reaches(self, difference, (last + 1) * stride(self) - 1)
+    }
+  }
+
+  steps = sizes.crossing(last, tried => @reaches(difference, tried)) else {
+    // The limit may be in a dip, so only the full search can say that no size will do.
+    return @fewest_steps(difference, last)
+  }
+
+  // With rare events, the dip before that size can be a third of it.
+  much_smaller = (steps * 100 - 1) / (100 + max_excess_percent)
+
+  // The claim counts that in observations.
+  prove steps * 100 <= (much_smaller + 1) * 102
+  prove steps * stride(self) * 100 <= (much_smaller + 1) * stride(self) * 102
+  prove (steps * stride(self) * 100 - 1) / 102 < (max(much_smaller, small) + 1) * stride(self)
+
+  if much_smaller > small { @fewest_steps(difference, much_smaller) else steps } else { steps }
 }
 
 // Returns the fewest steps, up to `last`, that reach the target and meet any minimum.
