@@ -75,18 +75,8 @@ pub table Test        | title: Str                            | is_exact: Bool {
 // The power that enrolling some groups gives.
 pub data Point { groups: Groups, power: F64 }
 
-// Describes the study of this many steps. Its curve stops at `last` steps, and `unused` is
-// how much of a given total it leaves over. `is_bisected` means that smaller sizes were passed
-// over, and `raise` that they didn't meet a minimum.
-fn Study.plan_at(
-  self,
-  difference: F64,
-  steps: Int,
-  last: Int,
-  unused: Int,
-  is_bisected: Bool,
-  raise: Raise? = none,
-) -> Plan {
+// Describes the study of this many steps. Its curve stops at `last` steps.
+fn Study.plan_at(self, difference: F64, steps: Int, last: Int, sizing: Sizing) -> Plan {
   proved require has_design(self), steps >= 1
 
   claim result.groups == @groups_at(steps) and result.analyzed == @analyzed(result.groups)
@@ -99,11 +89,9 @@ fn Study.plan_at(
   claim reports_average(self, result)
   claim if steps <= last { has_true_curve(self, result) }
   claim reports_shortfalls(self, result) and notes_adjustments(self, result.notes)
-  claim result.notes.any(note => note is :rounded_down(_)) == (unused > 0)
-  claim result.notes.any(note => note is :maybe_not_smallest) == is_bisected
-  claim notes_raise(raise, result.notes)
+  claim notes_sizing(sizing, result.notes)
   claim every note in result.notes {
-    is_true_note(note, self, result.groups, unused, result.shortfalls)
+    is_true_note(note, self, result.groups, left_over(sizing), result.shortfalls)
   }
 
   Point { groups, power } = @point_at(difference, steps)
@@ -111,7 +99,7 @@ fn Study.plan_at(
   shortfalls =
     curve.filter(point => point.groups.control > groups.control and point.power < @target_power)
   average_power = @average_power(difference, groups)
-  notes = @notes(groups, unused, is_bisected, raise, average_power, shortfalls)
+  notes = @notes(groups, sizing, average_power, shortfalls)
   Plan {
     groups,
     analyzed: @analyzed(groups),

@@ -36,15 +36,21 @@ pub data Warnings {
   may_be_too_large: Bool = false,
 }
 
-// Why a plan is larger than its target needs.
-data Raise { minimum: Int, without: Groups }
+// How a plan got its size.
+type Sizing =
+  // No smaller size reaches the target.
+  | smallest
+  // It's a large score test, which may be up to 2% above the smallest.
+  | nearly_smallest
+  // The groups `without` reach the target, but they leave fewer than the minimum.
+  | raised(minimum: Int, without: Groups)
+  // It's the largest that fits in a given total, and leaves this much of that over.
+  | within_total(unused: Int)
 
 fn Study.notes(
   self,
   groups: Groups,
-  unused: Int,
-  is_bisected: Bool,
-  raise: Raise?,
+  sizing: Sizing,
   average: F64?,
   shortfalls: [Point],
 ) -> List<Note> {
@@ -53,15 +59,15 @@ fn Study.notes(
 
   claim notes_adjustments(self, result)
   claim notes_average(self, average, result)
-  claim result.any(note => note is :rounded_down(_)) == (unused > 0)
-  claim result.any(note => note is :maybe_not_smallest) == is_bisected
   claim result.any(note => note is :zigzag(_, _, _)) == (shortfalls.size > 0)
-  claim notes_raise(raise, result)
-  claim every note in result { is_true_note(note, self, groups, unused, shortfalls) }
+  claim notes_sizing(sizing, result)
+  claim every note in result {
+    is_true_note(note, self, groups, left_over(sizing), shortfalls)
+  }
 
   var notes = List<Note>()
-  if raise is some(Raise { minimum, without }) { notes.push(:raised(minimum, without)) }
-  if unused > 0 { notes.push(:rounded_down(unused)) }
+  if sizing is :raised(minimum, without) { notes.push(:raised(minimum, without)) }
+  if sizing is :within_total(unused) and unused > 0 { notes.push(:rounded_down(unused)) }
   if @ratio.control != @ratio.treatment {
     reduced = @ratio.in_lowest_terms()
     prove reduced.control * @ratio.treatment == reduced.treatment * @ratio.control
@@ -96,7 +102,7 @@ fn Study.notes(
     }
   }
 
-  if is_bisected { notes.push(:maybe_not_smallest) }
+  if sizing is :nearly_smallest { notes.push(:maybe_not_smallest) }
 
   if shortfalls.last() is some(largest)
       and shortfalls.min_by(point => point.power) is some(lowest) {

@@ -261,15 +261,21 @@ spec fn unraised(found: Plan) -> Groups {
   if found.notes.first() is some(:raised(_, without)) { without } else { found.groups }
 }
 
-// A raise is the first note, and no other is noted.
-spec fn notes_raise(raise: Raise?, notes: [Note]) -> Bool {
-  match raise {
-    some(Raise { minimum, without }) => notes.first() is some(:raised(_, _))
-      and every note in notes {
+// The notes say how the plan got its size, and don't say that it got it in any other way. A raise
+// is the first note.
+spec fn notes_sizing(sizing: Sizing, notes: [Note]) -> Bool {
+  notes.any(note => note is :rounded_down(_)) == (left_over(sizing) > 0)
+    and notes.any(note => note is :maybe_not_smallest) == (sizing is :nearly_smallest)
+    and match sizing {
+      :raised(minimum, without) => notes.first() is some(:raised(_, _)) and every note in notes {
         if note is :raised(noted, usual) { noted == minimum and usual == without }
       }
-    none => not notes.any(note => note is :raised(_, _))
-  }
+      else => not notes.any(note => note is :raised(_, _))
+    }
+}
+
+spec fn left_over(sizing: Sizing) -> Int {
+  if sizing is :within_total(unused) { unused } else { 0 }
 }
 
 spec fn is_large_score(study: Study, groups: Groups) -> Bool {

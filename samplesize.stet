@@ -145,17 +145,19 @@ pub fn plan(
     fail :unreachable(:size_limit(study.point_at(difference, last)))
   }
 
+  groups = study.groups_at(steps)
+
   // The search claims its answer in steps, and the plan in observations.
-  prove study.groups_at(steps).total() == steps * stride(study)
+  prove groups.total() == steps * stride(study)
   prove if are_shortcuts_sound(study, difference, searched) {
-    is_small_enough(study, difference, study.groups_at(steps))
+    is_small_enough(study, difference, groups)
   }
 
   prove if study.aim is :difference and is_ceiling_sound(study, difference, searched) {
     none_reaches(study, difference, min(steps * stride(study) - 1, 1_000_000))
   }
 
-  if minimum is some(fewest) and not study.meets_minimum(study.groups_at(steps), fewest) {
+  if minimum is some(fewest) and not study.meets_minimum(groups, fewest) {
     raised = study.raised_steps(difference, fewest, max_total, allowed, last)
 
     prove study.groups_at(raised).total() == raised * stride(study)
@@ -164,12 +166,11 @@ pub fn plan(
       none_suits(study, difference, fewest, raised * stride(study) - 1)
     }
 
-    raise = Raise { minimum: fewest, without: study.groups_at(steps) }
-    return study.plan_at(difference, raised, countable, unused: 0, is_bisected: false, raise)
+    return study.plan_at(difference, raised, countable, :raised(fewest, without: groups))
   }
 
-  is_bisected = study.has_score_test() and study.groups_at(steps).total() > max_smallest_score_total
-  study.plan_at(difference, steps, countable, unused: 0, is_bisected)
+  is_large = study.has_score_test() and groups.total() > max_smallest_score_total
+  study.plan_at(difference, steps, countable, if is_large { :nearly_smallest } else { :smallest })
 }
 
 // Returns the smallest difference that a study of `total` observations detects with the target
@@ -238,7 +239,7 @@ pub fn smallest_effect(study: Study, total: Int, direction: Direction = :increas
   // The curve can reach the plan's own size, since that was countable.
   prove groups.total() == steps * stride(study) and steps <= last
 
-  study.plan_at(difference, steps, last, unused: total - groups.total(), is_bisected: false)
+  study.plan_at(difference, steps, last, :within_total(unused: total - groups.total()))
 }
 
 // Returns the smallest margin with which `total` observations reach the target power, for the
@@ -325,7 +326,7 @@ pub fn smallest_margin(study: Study, total: Int, difference: F64 = 0.0) -> Plan 
   prove groups.total() == steps * stride(study) and steps <= last
 
   study.with_margin(margin)
-    .plan_at(difference, steps, last, unused: total - groups.total(), is_bisected: false)
+    .plan_at(difference, steps, last, :within_total(unused: total - groups.total()))
 }
 
 // Returns the chance that a study which enrolls these groups detects the difference. The groups
