@@ -72,19 +72,21 @@ fn Study.steps_within(self, total: Int) -> Int fails Problem {
   total / step.total()
 }
 
-// Returns the most steps whose power can be worked out, which is at least one.
-fn Study.countable_steps(self, difference: F64) -> Int fails Problem {
-  spec total = @countable_total(difference)
+// Returns the most steps that fit in a total, if they leave enough to run the test.
+fn Study.testable_steps(self, total: Int) -> Int fails Problem {
+  steps = @steps_within(total)
+  groups = @groups_at(steps)
+  if not @can_test(groups) { fail :unreachable(:too_few(groups)) }
+  steps
+}
 
-  claim if succeeds and has_design(self) {
-    result * stride(self) <= total < (result + 1) * stride(self)
+// Returns the most steps whose power can be worked out.
+fn Study.countable_steps(self, difference: F64) -> Int {
+  claim if has_design(self) {
+    result * stride(self) <= @countable_total(difference) < (result + 1) * stride(self)
   }
 
-  claim if fails and has_design(self) { is_no_room(self, total) }
-
-  steps = @countable_total(difference) / @step().total()
-  if steps == 0 { fail :too_many_events }
-  steps
+  @countable_total(difference) / @step().total()
 }
 
 // Returns what's left of the enrolled groups after their expected dropouts.

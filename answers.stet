@@ -75,8 +75,8 @@ pub table Test        | title: Str                            | is_exact: Bool {
 // The power that enrolling some groups gives.
 pub data Point { groups: Groups, power: F64 }
 
-// Describes the study of this many steps. Its curve stops at `last` steps.
-fn Study.plan_at(self, difference: F64, steps: Int, last: Int, sizing: Sizing) -> Plan {
+// Describes the study of this many steps.
+fn Study.plan_at(self, difference: F64, steps: Int, sizing: Sizing) -> Plan {
   proved require has_design(self), steps >= 1
 
   claim result.groups == @groups_at(steps) and result.analyzed == @analyzed(result.groups)
@@ -87,7 +87,7 @@ fn Study.plan_at(self, difference: F64, steps: Int, last: Int, sizing: Sizing) -
   }
 
   claim reports_average(self, result)
-  claim if steps <= last { has_true_curve(self, result) }
+  claim if not @is_uncountable(difference, result.groups) { has_true_curve(self, result) }
   claim reports_shortfalls(self, result) and notes_adjustments(self, result.notes)
   claim notes_sizing(sizing, result.notes)
   claim every note in result.notes {
@@ -95,7 +95,7 @@ fn Study.plan_at(self, difference: F64, steps: Int, last: Int, sizing: Sizing) -
   }
 
   Point { groups, power } = @point_at(difference, steps)
-  curve = @curve(difference, steps, last)
+  curve = @curve(difference, steps, last: @countable_steps(difference))
   shortfalls =
     curve.filter(point => point.groups.control > groups.control and point.power < @target_power)
   average_power = @average_power(difference, groups)

@@ -130,16 +130,16 @@ pub fn plan(
   study.check()
   study.check_has_margin()
   study.check_difference(difference)
-  demand(1 <= max_total <= max_count, :total)
-  study.check_plannable()
+  study.check_plannable(max_total)
   if study.aim == :difference and difference == 0.0 { fail :unreachable(:no_difference) }
   if study.crossed_boundary(difference) is some(boundary) {
     fail :unreachable(:beyond_boundary(boundary))
   }
 
   allowed = study.steps_within(max_total)
-  countable = study.countable_steps(difference)
-  last = min(allowed, countable)
+  last = min(allowed, study.countable_steps(difference))
+  if last == 0 { fail :too_many_events }
+
   steps = study.enough_steps(difference, last) else {
     if last < allowed { fail :too_many_events }
     fail :unreachable(:size_limit(study.point_at(difference, last)))
@@ -166,11 +166,11 @@ pub fn plan(
       none_suits(study, difference, fewest, raised * stride(study) - 1)
     }
 
-    return study.plan_at(difference, raised, countable, :raised(fewest, without: groups))
+    return study.plan_at(difference, raised, :raised(fewest, without: groups))
   }
 
   is_large = study.has_score_test() and groups.total() > max_smallest_score_total
-  study.plan_at(difference, steps, countable, if is_large { :nearly_smallest } else { :smallest })
+  study.plan_at(difference, steps, if is_large { :nearly_smallest } else { :smallest })
 }
 
 // Returns the smallest difference that a study of `total` observations detects with the target
@@ -211,20 +211,16 @@ pub fn smallest_effect(study: Study, total: Int, direction: Direction = :increas
 
   demand(study.aim == :difference, :aim)
   study.check()
-  demand(1 <= total <= max_count, :total)
-  study.check_plannable()
-  steps = study.steps_within(total)
+  study.check_plannable(total)
+  steps = study.testable_steps(total)
   groups = study.groups_at(steps)
-  if not study.can_test(groups) { fail :unreachable(:too_few(groups)) }
-
   limit = study.largest_effect(direction)
   if limit == 0.0 { fail :unreachable(:no_difference) }
 
   // The search also stops where there would be too many events to count.
   found = bisection.first_float(study.first_guess(groups), limit, effect => {
     tried = direction.signed(effect)
-    groups.total() > study.countable_total(tried)
-      or study.chance(tried, groups).actual >= study.target_power
+    study.is_uncountable(tried, groups) or study.chance(tried, groups).actual >= study.target_power
   })
 
   effect = found else {
@@ -233,13 +229,8 @@ pub fn smallest_effect(study: Study, total: Int, direction: Direction = :increas
   }
 
   difference = direction.signed(effect)
-  if groups.total() > study.countable_total(difference) { fail :too_many_events }
-  last = study.countable_steps(difference)
-
-  // The curve can reach the plan's own size, since that was countable.
-  prove groups.total() == steps * stride(study) and steps <= last
-
-  study.plan_at(difference, steps, last, :within_total(unused: total - groups.total()))
+  if study.is_uncountable(difference, groups) { fail :too_many_events }
+  study.plan_at(difference, steps, :within_total(unused: total - groups.total()))
 }
 
 // Returns the smallest margin with which `total` observations reach the target power, for the
@@ -304,12 +295,10 @@ pub fn smallest_margin(study: Study, total: Int, difference: F64 = 0.0) -> Plan 
   demand(study.aim != :difference, :aim)
   study.check()
   study.check_difference(difference)
-  demand(1 <= total <= max_count, :total)
-  study.check_plannable()
-  steps = study.steps_within(total)
+  study.check_plannable(total)
+  steps = study.testable_steps(total)
   groups = study.groups_at(steps)
-  if not study.can_test(groups) { fail :unreachable(:too_few(groups)) }
-  if groups.total() > study.countable_total(difference) { fail :too_many_events }
+  if study.is_uncountable(difference, groups) { fail :too_many_events }
 
   // The search also stops where margins are too large to be allowed.
   found = bisection.first_float(study.first_guess(groups), F64.max_value(), margin => {
@@ -320,13 +309,8 @@ pub fn smallest_margin(study: Study, total: Int, difference: F64 = 0.0) -> Plan 
   if not study.allows_margin(margin) { fail :unreachable(:no_margin) }
   if margin == least_margin { fail :every_margin }
 
-  last = study.countable_steps(difference)
-
-  // The curve can reach the plan's own size, since that was countable.
-  prove groups.total() == steps * stride(study) and steps <= last
-
   study.with_margin(margin)
-    .plan_at(difference, steps, last, :within_total(unused: total - groups.total()))
+    .plan_at(difference, steps, :within_total(unused: total - groups.total()))
 }
 
 // Returns the chance that a study which enrolls these groups detects the difference. The groups
@@ -354,6 +338,6 @@ pub fn power(study: Study, difference: F64, groups: Groups) -> F64 fails Problem
   study.check_has_margin()
   study.check_difference(difference)
   study.check_groups(groups)
-  if groups.total() > study.countable_total(difference) { fail :too_many_events }
+  if study.is_uncountable(difference, groups) { fail :too_many_events }
   study.chance(difference, groups).actual
 }

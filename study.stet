@@ -121,7 +121,9 @@ const min_approximate_target = 0.7
 // At a one-sided level over this, so can a higher one.
 const max_approximate_level = 0.1
 
-fn Study.check_plannable(self) fails Problem {
+// Checks what only the calls that give a plan have to, with the most that it may enroll.
+fn Study.check_plannable(self, total: Int) fails Problem {
+  demand(1 <= total <= max_count, :total)
   demand(not @is_approximated() or @tail_alpha() <= max_approximate_level, :alpha)
   demand(not @is_approximated() or @target_power >= min_approximate_target, :target_power)
 }
@@ -167,6 +169,10 @@ fn Study.countable_total(self, difference: F64) -> Int {
   } else {
     (F64(max_count) / events_each).to_int_clamped(0, max_count)
   }
+}
+
+fn Study.is_uncountable(self, difference: F64, groups: Groups) -> Bool {
+  groups.total() > @countable_total(difference)
 }
 
 fn Study.check_groups(self, groups: Groups) fails Problem {
