@@ -107,8 +107,7 @@ fn Study.meets_minimum(self, enrolled: Groups, minimum: Int) -> Bool {
   claim result
     == (@analyzed(enrolled).control >= minimum and @analyzed(enrolled).treatment >= minimum)
 
-  left = @analyzed(enrolled)
-  min(left.control, left.treatment) >= minimum
+  @analyzed(enrolled).smaller() >= minimum
 }
 
 // Part of a dropout counts as a whole one. But 100 * 0.07 is 7.000000000000001 as a float, and

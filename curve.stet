@@ -71,7 +71,7 @@ fn Study.look_ahead(self, difference: F64, steps: Int) -> Int {
     // Whole counts move the border by about an event. So the dips end once the smaller group
     // expects to clear the boundary by a couple of events more.
     :proportion_score | :rate_score => {
-      added = F64(min(@step().control, @step().treatment)) * (1.0 - @dropout)
+      added = F64(@step().smaller()) * (1.0 - @dropout)
       20 + (2.0 / (added * @clearance(difference))).to_int_clamped(0, min(steps, close_sizes))
     }
   }

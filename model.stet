@@ -43,8 +43,7 @@ fn Study.units(self, enrolled: Groups) -> Groups {
 
 // A t test needs two units in each group, since one shows nothing of its group's spread.
 fn Study.can_test(self, enrolled: Groups) -> Bool {
-  units = @units(enrolled)
-  min(units.control, units.treatment) >= if @test() is :student_t | :cluster_t { 2 } else { 1 }
+  @units(enrolled).smaller() >= if @test() is :student_t | :cluster_t { 2 } else { 1 }
 }
 
 // Only a significant result in the direction of the difference counts as detecting it. With a

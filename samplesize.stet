@@ -219,16 +219,23 @@ pub fn smallest_effect(study: Study, total: Int, direction: Direction = :increas
 
   // The search also stops where there would be too many events to count.
   found = bisection.first_float(study.first_guess(groups), limit, effect => {
-    tried = direction.signed(effect)
+    tried = direction.sign * effect
     study.is_uncountable(tried, groups) or study.chance(tried, groups).actual >= study.target_power
   })
 
+  // Multiplying by the sign is exact.
+  prove every size: F64 {
+    if size > 0.0 {
+      identical(1.0 * size, size) and identical(-1.0 * size, -size)
+    }
+  }
+
   effect = found else {
-    largest = direction.signed(limit)
+    largest = direction.sign * limit
     fail :unreachable(:effect_limit(largest, study.chance(largest, groups).actual))
   }
 
-  difference = direction.signed(effect)
+  difference = direction.sign * effect
   if study.is_uncountable(difference, groups) { fail :too_many_events }
   study.plan_at(difference, steps, :within_total(unused: total - groups.total()))
 }

@@ -53,14 +53,6 @@ pub table Direction | sign: F64 {
   decrease          | -1.0
 }
 
-// Turns the size of an effect into a difference.
-fn Direction.signed(self, effect: F64) -> F64 {
-  match self {
-    :increase => effect
-    :decrease => -effect
-  }
-}
-
 // The relative sizes of the groups. For half as many again on the treatment, write 2 and 3.
 pub data Ratio { control: Int, treatment: Int }
 

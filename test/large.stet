@@ -35,7 +35,8 @@ fn main() {
     compare("seconds for rare events", (Clock.monotonic() - started).float_seconds(), 0.0, 2.0)
   }
 
-  // The score test has no continuity correction. The first of these is the owner's case.
+  // The score test has no continuity correction. The first size was checked against a separate
+  // model of the rules.
   for (study, size, tolerance) in [
     (Study { ..proportions, aim: :non_inferiority(:higher), margin: 0.001 }, 1_413_000.0, 1000.0),
     (

@@ -1,4 +1,5 @@
-// Plans for non-inferiority and equivalence. The sizes and powers are the owner's.
+// Plans for non-inferiority and equivalence. The sizes and powers were checked against a separate
+// model of the rules.
 
 import samplesize { Aim, Groups, Plan, Problem, Study, Test, Warnings, max_count, plan, power }
 import samplesize { smallest_effect, smallest_margin }

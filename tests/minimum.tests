@@ -1,4 +1,5 @@
-// Plans with a minimum for each group. The sizes and powers in the first tests are the owner's.
+// Plans with a minimum for each group. The sizes and powers in the first tests were checked
+// against a separate model of the rules.
 
 import samplesize { Groups, Note, Plan, Problem, Study, max_count, plan, power, smallest_effect }
 import ./helpers { aimed, clustered, groups, higher, proportions, rates, ratio }
