@@ -1,4 +1,4 @@
-// The boundaries of a study that has a margin, and the chance of rejecting them.
+// The boundaries of a study that has a margin.
 
 part of samplesize
 
@@ -46,72 +46,4 @@ fn Study.clearance(self, difference: F64) -> F64 {
   }
 
   @scaled((@margin else 0.0) - toward)
-}
-
-fn Study.hypothesis(self) -> Hypothesis {
-  Hypothesis {
-    can_recur: @outcome is :rates(_, _),
-    margin: @scaled(@margin else 0.0),
-    has_lower: @aim.has_lower(),
-    has_upper: @aim.has_upper(),
-  }
-}
-
-// Returns the power of the t tests that are shifted to the boundaries.
-fn Study.shifted_t_chance(self, difference: F64, enrolled: Groups) -> F64 {
-  (lower, upper) = @noncentralities(difference, enrolled)
-  degrees = @degrees(enrolled)
-  if @aim == :equivalence {
-    return student.joint_power(lower, upper, degrees, @tail_alpha())
-  }
-
-  student.power(if @aim.has_lower() { lower } else { upper }, degrees, @tail_alpha())
-}
-
-// The standard error never grows with a group, so the largest groups' serves for them all.
-fn Study.joint_t_bound(self, difference: F64, fewest: Groups, most: Groups) -> F64 {
-  (lower, upper) = @noncentralities(difference, most)
-  student.joint_bound(lower, upper, @degrees(fewest), @degrees(most), @tail_alpha())
-}
-
-fn Study.score_bound(self, control: Arms, treatment: Arms) -> F64 {
-  quick = score.normal_bound(@hypothesis(), control, treatment, @tail_alpha())
-  if quick < @target_power { return quick }
-  score.counted_bound(@hypothesis(), control, treatment, @tail_alpha())
-}
-
-fn Study.degrees(self, enrolled: Groups) -> Int { @units(enrolled).total() - 2 }
-
-// Returns how many standard errors the difference is above the lower boundary, and below the upper.
-fn Study.noncentralities(self, difference: F64, enrolled: Groups) -> (F64, F64) {
-  error = @shifted_error(difference, enrolled)
-  if error == 0.0 { return (0.0, 0.0) }  // That takes a margin whose events round to 0.
-  (@plus_margin(difference) / error, @plus_margin(-difference) / error)
-}
-
-fn Study.shifted_error(self, difference: F64, enrolled: Groups) -> F64 {
-  (control, treatment) = @arms(difference, enrolled)
-  var error = @standard_error(control, treatment)
-  if @outcome is not :means(_) {
-    error = max(error, score.expected_error(@hypothesis(), control, treatment))
-  }
-
-  error * @design_effect().sqrt()
-}
-
-// Adding before scaling keeps the digits of a difference that's close to a boundary, but can
-// overflow.
-fn Study.plus_margin(self, difference: F64) -> F64 {
-  margin = @margin else 0.0
-  sum = difference + margin
-  if sum.is_finite() { @scaled(sum) } else { @scaled(difference) + @scaled(margin) }
-}
-
-// Puts a difference or a margin in the units of `mean_at`.
-fn Study.scaled(self, gap: F64) -> F64 {
-  match @outcome {
-    :means(deviation) => gap / deviation
-    :proportions(_) => gap
-    :rates(_, exposure) => gap * exposure
-  }
 }

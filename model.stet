@@ -57,13 +57,7 @@ fn Study.chance(self, difference: F64, enrolled: Groups) -> Power {
     :conditional_poisson => exact.poisson(control, treatment, @tail_alpha())
     :proportion_score | :rate_score =>
       unsteady(score.power(@hypothesis(), control, treatment, @tail_alpha()))
-    :student_t | :cluster_t => match @aim {
-      :difference => steady(@t_test_chance(control, treatment, enrolled))
-      :non_inferiority(_) => steady(@shifted_t_chance(difference, enrolled))
-      // A small study can show equivalence by a lucky estimate of its error, more often than a
-      // larger one does.
-      :equivalence => unsteady(@shifted_t_chance(difference, enrolled))
-    }
+    :student_t | :cluster_t => @t_test_power(difference, enrolled)
   }
 }
 
@@ -87,8 +81,22 @@ fn Study.chance_bound(self, difference: F64, fewest: Groups, most: Groups) -> F6
     :fisher_exact => exact.fisher_bound(control, treatment, @tail_alpha())
     :conditional_poisson => exact.poisson_bound(control, treatment, @tail_alpha())
     :proportion_score | :rate_score => @score_bound(control, treatment)
-    :student_t | :cluster_t if @aim == :equivalence => @joint_t_bound(difference, fewest, most)
-    :student_t | :cluster_t => 1.0  // Their ceilings leave no sizes to skip.
+    :student_t | :cluster_t => @t_test_bound(difference, fewest, most)
+  }
+}
+
+fn Study.score_bound(self, control: Arms, treatment: Arms) -> F64 {
+  quick = score.normal_bound(@hypothesis(), control, treatment, @tail_alpha())
+  if quick < @target_power { return quick }
+  score.counted_bound(@hypothesis(), control, treatment, @tail_alpha())
+}
+
+fn Study.hypothesis(self) -> Hypothesis {
+  Hypothesis {
+    can_recur: @outcome is :rates(_, _),
+    margin: @scaled(@margin else 0.0),
+    has_lower: @aim.has_lower(),
+    has_upper: @aim.has_upper(),
   }
 }
 
@@ -105,15 +113,6 @@ fn Study.tail_alpha(self) -> F64 {
   }
 }
 
-fn Study.t_test_chance(self, control: Arm, treatment: Arm, enrolled: Groups) -> F64 {
-  effect = (treatment.mean - control.mean).abs()
-  error = @standard_error(control, treatment) * @design_effect().sqrt()
-  noncentrality = if effect == 0.0 { 0.0 } else { effect / error }  // The error can be 0 too.
-  usual = student.power(noncentrality, @degrees(enrolled), @tail_alpha())
-  if not (@is_approximated() and @has_few_clusters(enrolled)) { return usual }
-  min(usual, @few_clusters_chance(control, treatment, enrolled))
-}
-
 // Returns the expected value of one observation, in a group that's this far from the control. A
 // mean is counted from the control's, in standard deviations.
 fn Study.mean_at(self, difference: F64) -> F64 {
@@ -124,38 +123,11 @@ fn Study.mean_at(self, difference: F64) -> F64 {
   }
 }
 
-// Returns the standard error that the difference would have if the observations were independent,
-// or the one that it would have if the groups were one population, if that's larger. The test has
-// to estimate the error, and planning for the true one alone overstates its power.
-fn Study.standard_error(self, a: Arm, b: Arm) -> F64 {
-  (spread_a, spread_b) = (@variance(a.mean).sqrt(), @variance(b.mean).sqrt())
-  (root_a, root_b) = (F64(a.size).sqrt(), F64(b.size).sqrt())
-  actual = (spread_a / root_a).hypot(spread_b / root_b)
-  if actual == 0.0 { return 0.0 }  // Outcomes that never vary leave nothing to estimate.
-
-  // The overall proportion has the variance within the groups, and also that between them.
-  within = (spread_a / root_b).hypot(spread_b / root_a)
-  between = if @outcome is :proportions(_) { (a.mean - b.mean) / root_a.hypot(root_b) } else { 0.0 }
-  max(actual, within.hypot(between))
-}
-
-// Returns the variance of an unclustered observation with this expected value.
-fn Study.variance(self, mean: F64) -> F64 {
+// Puts a difference or a margin in the units of `mean_at`.
+fn Study.scaled(self, gap: F64) -> F64 {
   match @outcome {
-    :means(_) => 1.0
-    :proportions(_) => mean * (1.0 - mean)
-    :rates(_, _) => mean
+    :means(deviation) => gap / deviation
+    :proportions(_) => gap
+    :rates(_, exposure) => gap * exposure
   }
-}
-
-// Returns what clustering multiplies the variance of a group's mean by.
-fn Study.design_effect(self) -> F64 {
-  correlation = @clusters?.correlation else 0.0
-
-  // This is 1 plus the correlation for each other member of an observation's cluster that's
-  // expected to stay. That also covers the uneven clusters which random dropouts leave.
-  shared = 1.0 + F64(@cluster_size() - 1) * (1.0 - @dropout) * correlation
-
-  // Counts are Poisson within a cluster, and the differences between clusters come on top.
-  if @outcome is :rates(_, _) { shared / (1.0 - correlation) } else { shared }
 }

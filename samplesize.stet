@@ -3,7 +3,7 @@
 
 pub module
 
-part study, answers, notes, problems, allocation, model, few_clusters, margins, size_search, minimum
+part study, answers, notes, problems, allocation, model, t_test, margins, size_search, minimum
 part curve, average, promises, refusals, obstacles, proofs/ratios, proofs/dropouts
 
 import ./chance/counts
