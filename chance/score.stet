@@ -34,8 +34,9 @@ fn Sample.opposite(self) -> Sample { Sample { ..self, events: @size - @events } 
 // The test is the same on the observations that have no event, with the groups swapped. Using
 // whichever are the rarer keeps the digits of a proportion that's near 1.
 fn Hypothesis.rarer(self, group: Sample, rival: Sample) -> (Sample, Sample) {
-  is_common = not @can_recur and 2.0 * (group.events + rival.events) > group.size + rival.size
-  if is_common { (rival.opposite(), group.opposite()) } else { (group, rival) }
+  saw_mostly_events =
+    not @can_recur and 2.0 * (group.events + rival.events) > group.size + rival.size
+  if saw_mostly_events { (rival.opposite(), group.opposite()) } else { (group, rival) }
 }
 
 // Whether `group` is shown to trail `rival` by less than the margin.
