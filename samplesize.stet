@@ -6,8 +6,9 @@ pub module
 part study, answers, notes, problems, allocation, model, t_test, margins, size_search, minimum
 part curve, average, promises, refusals, obstacles, proofs/ratios, proofs/dropouts
 
+import ./chance/arms { Arm, Arms }
 import ./chance/counts
-import ./chance/exact { Arm, Arms, Power }
+import ./chance/exact { Power }
 import ./chance/score { Hypothesis }
 import ./chance/student
 import ./search/bisection

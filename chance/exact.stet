@@ -6,10 +6,8 @@
 // the spread of the counts, where trying every pair of counts would take its square.
 
 import ../search/bisection
+import ./arms { Arm, Arms }
 import ./counts { Counts }
-
-// A group, with the expected value of each of its observations.
-pub data Arm { size: Size, mean: F64 }
 
 // `ceiling` is the power of the test if it also rejected each borderline outcome at random, just
 // often enough to use up alpha. No unbiased test beats that one, not even one that ignores some of
@@ -36,9 +34,6 @@ pub fn poisson(a: Arm, b: Arm, alpha: F64) -> Power {
   )
 }
 
-// Groups of every size from `fewest` through `most`, whose observations have this expected value.
-pub data Arms { fewest: Size, most: Size, mean: F64 }
-
 // Returns a power that Fisher's test doesn't pass with any of these groups. It takes the counts
 // from the sizes that set them furthest apart, and the null from those that make them the most
 // surprising. That's close to the true powers while the sizes differ by few expected events.
@@ -52,8 +47,6 @@ pub fn fisher_bound(a: Arms, b: Arms, alpha: F64) -> F64 {
   null = Null { low_size: low.most, high_size: high.fewest, can_recur: false }
   power(null, counts.binomial(low.fewest, low.mean), high_counts, alpha).actual + rounding
 }
-
-fn Arms.opposite(self) -> Arms { Arms { ..self, mean: 1.0 - @mean } }
 
 // Does the same for the conditional test of two Poisson rates.
 pub fn poisson_bound(a: Arms, b: Arms, alpha: F64) -> F64 {

@@ -1,7 +1,7 @@
 // Slow versions of each test's power, which share no code with the real ones. Those for the exact
 // tests try every pair of counts.
 
-import ./exact { Arm }
+import ./arms { Arm }
 
 fn ln_choose(n: Int, k: Int) -> F64 {
   F64(n + 1).ln_gamma() - F64(k + 1).ln_gamma() - F64(n - k + 1).ln_gamma()

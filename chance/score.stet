@@ -4,8 +4,9 @@
 part score_power, score_bounds, score_error
 
 import ../search/bisection
+import ./arms { Arm, Arms }
 import ./counts { Counts }
-import ./exact { Arm, Arms }
+import ./exact
 import ./student { normal_tail }
 
 // The boundaries are `margin` events for each observation below and above the control's mean.
@@ -22,7 +23,7 @@ fn critical_value(alpha: F64) -> F64 {
     else panic("the tail falls to 0")
 }
 
-// What was seen in one group.
+// What was seen in one group, where an Arm is what's expected of it.
 data Sample { size: F64, events: F64 }
 
 fn Sample.of(size: Int, events: Int) -> Sample { Sample { size: F64(size), events: F64(events) } }

@@ -2,7 +2,7 @@
 // package.
 
 import samplesize { Aim, Clusters, Groups, Sides, Study, plan, power, smallest_effect }
-import ../chance/exact { Arm }
+import ../chance/arms { Arm }
 import ../chance/plain { plain_fisher, plain_joint_student, plain_poisson, plain_student }
 import ../chance/plain { plain_critical_t, plain_score, plain_score_error, plain_t_tail }
 import ./helpers {
