@@ -1,5 +1,5 @@
 import samplesize { Study, Warnings, plan, power, smallest_effect, smallest_margin }
-import ./helpers { aimed, clustered, groups, lower, means, proportions, rates, ratio }
+import ./helpers { aimed, clustered, groups, lower, means, proportions, rates, ratio, scores }
 
 // The expected values come from a separate program, which worked from the variance of a cluster's
 // mean and not from a design effect.
@@ -109,6 +109,6 @@ test "a level of 0.1 is still planned, and so are clustered means at any level" 
   study = each(Study { ..loose, alpha: 0.1 }, Study { ..loose, alpha: 0.2, sides: :two })
   expect plan(study, 0.28).groups == groups(15, 15)
 
-  scores = Study { outcome: :means(10.0), alpha: 0.2, sides: :one }
-  expect plan(clustered(scores, 20, 0.05), 4.0).groups == groups(80, 80)
+  loose_scores = Study { ..scores, alpha: 0.2, sides: :one }
+  expect plan(clustered(loose_scores, 20, 0.05), 4.0).groups == groups(80, 80)
 }

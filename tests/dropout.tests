@@ -1,6 +1,6 @@
 import samplesize { Direction, Groups, Plan, Study, plan, power, smallest_effect }
 import ../chance/plain { plain_binomial }
-import ./helpers { clustered, groups, means, proportions, rates, ratio }
+import ./helpers { Kind, clustered, groups, means, proportions, rates, ratio, scores }
 
 test "enough are enrolled to leave what the test needs" {
   found = plan(Study { ..means, dropout: 0.15 }, 0.5)
@@ -113,14 +113,14 @@ test "a plan whose average over random dropouts is under the target says so" {
 }
 
 test "an average that reaches the target is given with no warning" {
-  found = plan(Study { outcome: :means(10.0), dropout: 0.1 }, 5.0)
+  found = plan(Study { ..scores, dropout: 0.1 }, 5.0)
   expect found.groups == groups(72, 72) and found.notes is [:dropouts(_, _)]
   expect_average(found, 0.8058)
   expect "{found}".contains("the power is 80.5")
 }
 
 test "a large plan says that random dropouts weren't checked" {
-  found = plan(Study { outcome: :means(10.0), dropout: 0.1 }, 1.0)
+  found = plan(Study { ..scores, dropout: 0.1 }, 1.0)
   expect found.groups == groups(1746, 1746) and found.average_power is none
   expect "{found}".ends_with("\n- Random dropouts weren't checked, and can lower the power.")
 }
@@ -147,8 +147,6 @@ test "the average is worked out up to 1,000 observations and 10,000 events, with
   expect (found.average_power is not none) == is_averaged
   expect found.notes.has(:unchecked_average) == not is_averaged
 }
-
-type Kind = mean | proportion | rate
 
 data Case {
   kind: Kind,

@@ -4,7 +4,7 @@
 import math
 import random { Rng }
 import samplesize { Aim, Clusters, Plan, Study, Warnings, plan, power }
-import ./helpers { aimed, clustered, groups, higher, lower, means, proportions, rates, ratio }
+import ./helpers { Goal, aimed, clustered, groups, higher, lower, means, proportions, rates, ratio }
 
 // How much each cluster's mean counts in the t test. Its precision is the inverse of its variance.
 type Weighting = equal | precision
@@ -229,12 +229,6 @@ test "a study with a margin shows its aim as often as promised" {
   study = aimed(base, each(higher, lower, Aim.equivalence), margin)
   found = plan(study, difference)
   expect found.power - noise < detection_rate(study, found, :precision) < found.power + 0.05
-}
-
-table Goal   | aim: Aim {
-  not_lower  | higher
-  not_higher | lower
-  equivalent | Aim.equivalence
 }
 
 // Simulates the plan, unless its margin is refused or it's too large to simulate here. The formula

@@ -1,14 +1,12 @@
 // Gives each call valid inputs from the ends of their ranges. The proofs say nothing of a call that
 // panics, or of a power that isn't a number.
 
-import samplesize { Aim, Clusters, Direction, Outcome, Plan, Sides, Study, max_count }
+import samplesize { Clusters, Direction, Outcome, Plan, Sides, Study, max_count }
 import samplesize { plan, power, smallest_effect, smallest_margin }
-import ./helpers { aimed, groups, higher, lower, plannable, ratio }
+import ./helpers { Goal, Kind, aimed, groups, plannable, ratio }
 
 const least = 5e-324
 const almost_one = 1.0 - F64.epsilon() / 2.0
-
-type Kind = mean | proportion | rate
 
 table Fraction | value: F64 {
   zero         | 0.0
@@ -150,12 +148,6 @@ test "an extreme study's smallest effect is one that `power` accepts" (
 
   expect_sensible(found)
   expect power(study, found.difference, found.groups) == found.power
-}
-
-table Goal   | aim: Aim {
-  not_lower  | higher
-  not_higher | lower
-  equivalent | Aim.equivalence
 }
 
 // The margin is a share of the control's value, or else of a scale of its own.

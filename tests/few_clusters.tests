@@ -3,7 +3,7 @@
 import random { Rng }
 import samplesize { Clusters, Direction, Plan, Study, Warnings, plan, power, smallest_effect }
 import ../chance/plain { plain_critical_t }
-import ./helpers { clustered, groups, proportions, rates, ratio }
+import ./helpers { clustered, groups, lowest_terms, proportions, rates, ratio }
 
 const no_events = Study { ..clustered(rates(0.0), 10, 0.0), target_power: 0.95 }
 
@@ -232,10 +232,10 @@ test "their power never falls from 70% as the groups or the effect grow" (
   dropout: Dropout,
 ) {
   study = Study { ..trial.study(), dropout: dropout.share }
-  divisor = trial.control_clusters.gcd(trial.treatment_clusters)
-  m = trial.control_clusters / divisor * trial.cluster_size
-  n = trial.treatment_clusters / divisor * trial.cluster_size
-  steps = (F64(divisor) / (1.0 - dropout.share)).ceil().to_int_clamped()
+  shares = lowest_terms(study.ratio)
+  (m, n) = (shares.control * trial.cluster_size, shares.treatment * trial.cluster_size)
+  rounds = trial.control_clusters / shares.control
+  steps = (F64(rounds) / (1.0 - dropout.share)).ceil().to_int_clamped()
   found = smallest_effect(study, steps * (m + n), trial.direction) catch :unreachable(_) { return }
   expect_no_fall(
     List.filled_by(

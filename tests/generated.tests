@@ -1,14 +1,13 @@
 // On generated studies, compares the power with a plain model, and the searches with trying every
 // size.
 
-import samplesize { Aim, Direction, Groups, Outcome, Plan, Problem, Study }
+import samplesize { Direction, Groups, Outcome, Plan, Problem, Study }
 import samplesize { plan, power, smallest_effect, smallest_margin }
 import ./helpers {
-  aimed, clustered, groups, higher, lower, means, plannable, proportions, rates, ratio,
+  Goal, Kind, aimed, clustered, groups, lowest_terms, plannable, proportions, rates, ratio,
 }
 import ./model { expect_model_power }
 
-type Kind = mean | proportion | rate
 type Twentieths = Int where 0 <= it <= 20
 type Share = Int where 1 <= it <= 4
 
@@ -84,7 +83,7 @@ fn expect_true_curve(study: Study, found: Plan) {
 // Every size is on the curve, from the plan's until 20 after the last that falls short. That holds
 // for 10,000 sizes, which only a score test's dip outlasts here.
 fn expect_looks_ahead(study: Study, found: Plan) {
-  step = study.ratio.control / study.ratio.control.gcd(study.ratio.treatment)
+  step = lowest_terms(study.ratio).control
   last_short = found.shortfalls.last()?.groups else found.groups
   through = min(last_short.control + 20 * step, found.groups.control + 10_000 * step)
   on_curve = Set.of(found.curve.map(point => point.groups.control))
@@ -170,12 +169,6 @@ test "the smallest effect uses all the room, and no smaller one is detected" (
   }
 
   expect_true_curve(study, found)
-}
-
-table Goal   | aim: Aim {
-  not_lower  | higher
-  not_higher | lower
-  equivalent | Aim.equivalence
 }
 
 type Percent = Int where 1 <= it <= 99

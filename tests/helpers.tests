@@ -3,15 +3,38 @@ import samplesize { Aim, Clusters, Groups, Ratio, Study }
 // A study of means whose differences are in standard deviations.
 pub const means = Study { outcome: :means(standard_deviation: 1.0) }
 
+// A study of means whose differences are in points of a score.
+pub const scores = Study { outcome: :means(standard_deviation: 10.0) }
+
 pub fn proportions(control: F64) -> Study { Study { outcome: :proportions(control) } }
 
 pub fn rates(control: F64, exposure: F64 = 1.0) -> Study {
   Study { outcome: :rates(control, exposure) }
 }
 
+pub type Kind = mean | proportion | rate
+
+// A proportion near 1 is as rare as one near 0, since what varies is how often it fails.
+pub type RareKind = rate | proportion | proportion_near_one
+
+// Returns a study whose control has events this often, or failures if it's near 1.
+pub fn RareKind.study(self, rarer: F64) -> Study {
+  match self {
+    :rate => rates(rarer)
+    :proportion => proportions(rarer)
+    :proportion_near_one => proportions(1.0 - rarer)
+  }
+}
+
 pub fn groups(control: Int, treatment: Int) -> Groups { Groups { control, treatment } }
 
 pub fn ratio(control: Int, treatment: Int) -> Ratio { Ratio { control, treatment } }
+
+// The package has its own way to do this, which the tests mustn't lean on.
+pub fn lowest_terms(shares: Ratio) -> Ratio {
+  divisor = shares.control.gcd(shares.treatment)
+  ratio(shares.control / divisor, shares.treatment / divisor)
+}
 
 pub fn clustered(study: Study, size: Int, correlation: F64) -> Study {
   Study { ..study, clusters: Clusters { size, correlation } }
@@ -19,6 +42,13 @@ pub fn clustered(study: Study, size: Int, correlation: F64) -> Study {
 
 pub const higher = Aim.non_inferiority(:higher)
 pub const lower = Aim.non_inferiority(:lower)
+
+// The aims that have a margin, for a test to draw from.
+pub table Goal | aim: Aim {
+  not_lower    | higher
+  not_higher   | lower
+  equivalent   | Aim.equivalence
+}
 
 pub fn aimed(study: Study, aim: Aim, margin: F64) -> Study { Study { ..study, aim, margin } }
 

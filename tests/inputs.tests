@@ -1,6 +1,8 @@
 import samplesize { Aim, Direction, Input, Problem, Study, max_count, plan, power }
 import samplesize { smallest_effect, smallest_margin }
-import ./helpers { aimed, clustered, groups, higher, lower, means, proportions, rates, ratio }
+import ./helpers {
+  aimed, clustered, groups, higher, lower, means, proportions, rates, ratio, scores,
+}
 
 const nan = F64.nan()
 const infinity = F64.infinity()
@@ -118,7 +120,7 @@ test "a margin is never ignored, or taken to be 0" {
 }
 
 test "a study with a margin has no smallest effect" {
-  study = aimed(Study { outcome: :means(10.0) }, each(higher, lower, Aim.equivalence), 5.0)
+  study = aimed(scores, each(higher, lower, Aim.equivalence), 5.0)
   expect smallest_effect(study, 128) fails :invalid(:aim)
 }
 

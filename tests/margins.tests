@@ -2,10 +2,7 @@
 // model of the rules.
 
 import samplesize { Aim, Groups, Plan, Problem, Study, Test, Warnings, max_count, plan, power }
-import samplesize { smallest_effect, smallest_margin }
-import ./helpers { aimed, clustered, groups, higher, lower, proportions, rates, ratio }
-
-const scores = Study { outcome: :means(standard_deviation: 10.0) }
+import ./helpers { aimed, clustered, groups, higher, lower, proportions, rates, ratio, scores }
 
 fn expect_plan(study: Study, difference: F64, sizes: Groups, expected: F64, named: Test) -> Plan {
   found = plan(study, difference)

@@ -2,9 +2,7 @@
 // against a separate model of the rules.
 
 import samplesize { Groups, Note, Plan, Problem, Study, max_count, plan, power, smallest_effect }
-import ./helpers { aimed, clustered, groups, higher, proportions, rates, ratio }
-
-const scores = Study { outcome: :means(standard_deviation: 10.0) }
+import ./helpers { aimed, clustered, groups, higher, proportions, rates, ratio, scores }
 
 fn expect_raised(found: Plan, sizes: Groups, expected: F64, note: Note) {
   expect found.groups == sizes and found.power.is_near(expected, 5e-6) and found.notes.has(note)

@@ -1,7 +1,7 @@
 // Studies of rare events, which have few counts to sum but a great many sizes to search.
 
 import samplesize { Study, max_count, plan, power, smallest_effect }
-import ./helpers { groups, proportions, rates, ratio }
+import ./helpers { RareKind, groups, lowest_terms, rates, ratio }
 
 test "a rate of one in a billion is planned without trying every size" {
   // The power depends only on the events, and a rate of one in a million takes 24,895,959.
@@ -9,11 +9,8 @@ test "a rate of one in a billion is planned without trying every size" {
   expect size == 24_895_958_230
 }
 
-// A proportion near 1 is as rare as one near 0, since what varies is how often it fails.
-type Kind = rate | proportion | proportion_near_one
-
 data Case {
-  kind: Kind,
+  kind: RareKind,
   rarer: Int where 0 <= it <= 2,
   gap: Int where 2 <= it <= 6,
   is_increase: Bool,
@@ -27,27 +24,20 @@ data Case {
 fn Case.at(self, period: F64) -> (Study, F64) {
   control = F64(if @is_increase { @rarer } else { @rarer + @gap }) / period
   change = F64(if @is_increase { @gap } else { -@gap }) / period
-  (base, difference) = match @kind {
-    :rate => (rates(control), change)
-    :proportion => (proportions(control), change)
-    :proportion_near_one => (proportions(1.0 - control), -change)
-  }
-
   study = Study {
-    ..base,
+    ..@kind.study(control),
     ratio: ratio(@control_share, @treatment_share),
     dropout: F64(@dropout_percent) / 100.0,
     target_power: F64(@target_percent) / 100.0,
   }
 
-  (study, difference)
+  (study, if @kind == :proportion_near_one { -change } else { change })
 }
 
 // Expects that the sizes just below the plan's fall short, as far down as this many steps.
 fn expect_first(study: Study, difference: F64, count: Int) {
   found = plan(study, difference, max_total: max_count).groups
-  divisor = study.ratio.control.gcd(study.ratio.treatment)
-  step = groups(study.ratio.control / divisor, study.ratio.treatment / divisor)
+  step = lowest_terms(study.ratio)
   steps = found.control / step.control
   for size in max(1, steps - count)..steps {
     expect power(study, difference, groups(size * step.control, size * step.treatment))

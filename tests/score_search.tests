@@ -1,13 +1,13 @@
 // Compares the search for a score test's size with trying every size, in studies that are large
 // enough for its bounds to matter, and on both sides of 10,000 observations.
 
-import samplesize { Aim, Study, max_count, plan, power }
-import ./helpers { aimed, groups, higher, lower, proportions, rates, ratio }
-
-type Kind = rate | proportion | proportion_near_one
+import samplesize { Aim, Ratio, Study, max_count, plan, power }
+import ./helpers {
+  Goal, RareKind, aimed, groups, higher, lower, lowest_terms, proportions, rates, ratio,
+}
 
 data Case {
-  kind: Kind,
+  kind: RareKind,
   // The control's value is halved this many times, so its events go from common to rare.
   halvings: Int where 0 <= it <= 12,
   // The margin would suit about this many thousands in each group.
@@ -22,15 +22,9 @@ data Case {
 // Returns the study and its difference. The ratio's large steps leave few enough sizes to try.
 fn Case.question(self, aim: Aim) -> (Study, F64) {
   rarer = F64(2).powi(-@halvings) * if @kind == :rate { 4.0 } else { 0.5 }
-  base = match @kind {
-    :rate => rates(rarer)
-    :proportion => proportions(rarer)
-    :proportion_near_one => proportions(1.0 - rarer)
-  }
-
   margin = min(0.9 * rarer, 3.0 * (rarer / F64(@thousands * 1000)).sqrt())
   study = Study {
-    ..aimed(base, aim, margin),
+    ..aimed(@kind.study(rarer), aim, margin),
     ratio: ratio(67, 64 * @treatment_share),
     dropout: F64(@dropout_percent) / 100.0,
     target_power: F64(@target_percent) / 100.0,
@@ -92,15 +86,9 @@ test "a target that's all but 1 is planned without trying every size" {
   expect 1_600_000_000 < plan(study, 0.0, max_total: max_count).groups.control < 1_700_000_000
 }
 
-table Goal   | aim: Aim {
-  not_lower  | higher
-  not_higher | lower
-  equivalent | Aim.equivalence
-}
-
 // These have so few events that one dip can be a third of the size.
 data RareCase {
-  kind: Kind,
+  kind: RareKind,
   goal: Goal,
   // These are in events for each 100,000 observations. The control has the margin's on top, if a
   // boundary would otherwise leave no room for it.
@@ -122,14 +110,8 @@ test "no score test is over 2% larger than a size that reaches the target and me
   has_room = case.goal == if case.kind == :proportion_near_one { :not_lower } else { :not_higher }
   margin = F64(case.margin) / 1e5
   rarer = F64(case.control) / 1e5 + if has_room { 0.0 } else { margin }
-  base = match case.kind {
-    :rate => rates(rarer)
-    :proportion => proportions(rarer)
-    :proportion_near_one => proportions(1.0 - rarer)
-  }
-
   study = Study {
-    ..aimed(base, case.goal.aim, margin),
+    ..aimed(case.kind.study(rarer), case.goal.aim, margin),
     ratio: ratio(case.control_share, case.treatment_share),
     dropout: F64(case.dropout_tenths) / 10.0,
     target_power: F64(case.target_percent) / 100.0,
@@ -139,8 +121,7 @@ test "no score test is over 2% larger than a size that reaches the target and me
   minimum = if case.has_minimum { case.minimum } else { 1 }
   found = plan(study, difference, 100_000, minimum) catch :unreachable(_) { return }
 
-  divisor = case.control_share.gcd(case.treatment_share)
-  (m, n) = (case.control_share / divisor, case.treatment_share / divisor)
+  Ratio { control: m, treatment: n } = lowest_terms(study.ratio)
   for size in 1..found.groups.control / m {
     is_much_smaller = 1.02 * F64(size * m) < F64(found.groups.control)
     left = size * min(m, n) * (10 - case.dropout_tenths) / 10

@@ -1,12 +1,12 @@
 // The smallest margin that a total can show.
 
-import samplesize { Aim, Study, power, smallest_margin }
-import ./helpers { aimed, clustered, groups, higher, lower, means, proportions, rates }
+import samplesize { Study, power, smallest_margin }
+import ./helpers { clustered, groups, higher, lower, proportions, rates, scores }
 
-const scores = Study { outcome: :means(standard_deviation: 10.0), aim: higher }
+const no_worse = Study { ..scores, aim: higher }
 
 test "the smallest margin comes with a whole plan, for the largest groups in the total" {
-  found = smallest_margin(scores, 201)
+  found = smallest_margin(no_worse, 201)
   expect found.margin is some(margin) and margin.is_near(3.98139, 1e-5)
   expect found.groups == groups(100, 100) and found.notes == [:rounded_down(1)]
   expect found.aim == higher and "{found}".contains("With a margin of 3.98139,")
@@ -26,12 +26,12 @@ test "a score test's power jumps past the target, and the margin in the text is 
 }
 
 test "a margin that the study already has makes no difference" {
-  expect smallest_margin(Study { ..scores, margin: 1.0 }, 200) == smallest_margin(scores, 200)
+  expect smallest_margin(Study { ..no_worse, margin: 1.0 }, 200) == smallest_margin(no_worse, 200)
 }
 
 test "a treatment that's clearly better has no smallest margin" {
   (study, difference) = each(
-    (scores, 10.0),
+    (no_worse, 10.0),
     (Study { ..proportions(0.5), aim: lower }, -0.4),
     (Study { ..rates(1.0), aim: higher }, 2.0),
     (Study { ..clustered(rates(2.0), 5, 0.1), aim: lower }, -1.5),
@@ -63,8 +63,8 @@ test "a likely false pass doesn't make a margin enough" {
 }
 
 test "a total is refused as it is for the smallest effect" {
-  expect smallest_margin(scores, 1) fails :unreachable(:no_room(_))
-  expect smallest_margin(scores, 3) fails :unreachable(:too_few(_))
+  expect smallest_margin(no_worse, 1) fails :unreachable(:no_room(_))
+  expect smallest_margin(no_worse, 3) fails :unreachable(:too_few(_))
   expect smallest_margin(Study { ..rates(1e11), aim: lower }, 100) fails :too_many_events
 
   low = Study { ..clustered(rates(2.0), 5, 0.1), aim: lower, target_power: 0.6 }

@@ -1,7 +1,7 @@
 // What the note on the approximation warns of, for clustered proportions and rates.
 
 import samplesize { Aim, Plan, Study, Warnings, plan, smallest_effect, smallest_margin }
-import ./helpers { aimed, clustered, groups, higher, lower, means, proportions, rates, ratio }
+import ./helpers { Kind, aimed, clustered, groups, lower, means, proportions, rates, ratio }
 
 const rough = "Exact tests don't hold for clusters, so the power is a normal approximation. "
   + "With few events it's rough, and a power under 70% can be much too high."
@@ -62,8 +62,6 @@ test "a study of a difference is warned only of its unequal groups" {
   found = each(plan(unequal, 0.4), smallest_effect(unequal, 56))
   expect "{found}".ends_with("{rough} {too_large}")
 }
-
-type Kind = mean | proportion | rate
 
 data Design {
   kind: Kind,
