@@ -1,8 +1,7 @@
 // Plans to detect a difference in proportions or rates that have only a few clusters.
 
-import random { Rng }
-import samplesize { Clusters, Direction, Plan, Study, Warnings, plan, power, smallest_effect }
-import ../chance/plain { plain_critical_t }
+import samplesize { Direction, Plan, Study, Warnings, plan, power, smallest_effect }
+import ./cluster_simulator { noise_by_clusters, power_by_clusters }
 import ./helpers { clustered, groups, lowest_terms, proportions, rates, ratio }
 
 const no_events = Study { ..clustered(rates(0.0), 10, 0.0), target_power: 0.95 }
@@ -63,80 +62,6 @@ test "at the usual level, the power is capped with 7 clusters in a group and not
   expect power(clustered(rates(1.0), 10, 0.05), 0.7, groups(size, size)).is_near(expected, 5e-6)
 }
 
-// Returns the chance that a cluster has at most each count of events, if its observations have this
-// mean. The count is gamma-Poisson for rates, and beta-binomial for proportions.
-fn cluster_counts(is_rate: Bool, clusters: Clusters, mean: F64) -> List<F64> {
-  size = F64(clusters.size)
-  if mean == 0.0 { return [1.0] }
-  if mean == 1.0 and not is_rate { return List.filled(clusters.size, 0.0) + [1.0] }
-
-  spread = clusters.correlation / (1.0 - clusters.correlation)
-  rate_reach = size * mean + 10.0 * (size * (mean + spread) * (1.0 + size * spread)).sqrt() + 20.0
-  most = if is_rate { rate_reach.to_int_clamped() } else { clusters.size }
-  var logs: List<F64> = [0.0]
-  for count in 0..most {
-    k = F64(count)
-    growth = if is_rate {
-      size * (mean + k * spread) / (1.0 + size * spread)
-    } else {
-      (size - k) * (mean + k * spread) / (1.0 - mean + (size - k - 1.0) * spread)
-    }
-
-    logs.push(logs[count] + (growth / (k + 1.0)).ln())
-  }
-
-  peak = logs.max() else panic("0 is always a count")
-  var at_most = List<F64>(), total = 0.0
-  for log in logs {
-    total += (log - peak).exp()
-    at_most.push(total)
-  }
-
-  at_most.map(weight => weight / total)
-}
-
-// Draws a group's clusters, and returns their mean count and their squares about it.
-fn draw_group(edit rng: Rng, at_most: [F64], clusters: Int) -> (F64, F64) {
-  var sum = 0, squares = 0
-  for _ in 0..clusters {
-    luck = rng.float()
-    count = at_most.partition_point(chance => chance <= luck)
-    sum += count
-    squares += count * count
-  }
-
-  (F64(sum) / F64(clusters), F64(squares * clusters - sum * sum) / F64(clusters))
-}
-
-const runs = 20_000
-
-// Runs the plan's t test on made-up clusters. A study of rates has to have an exposure of 1.
-fn detection_rate(study: Study, found: Plan) -> F64 {
-  clusters = study.clusters else panic("these studies are clustered")
-  (is_rate, control) = match study.outcome {
-    :rates(rate, _) => (true, rate)
-    :proportions(chance) => (false, chance)
-    :means(_) => panic("these studies are of counts")
-  }
-
-  control_counts = cluster_counts(is_rate, clusters, control)
-  treatment_counts = cluster_counts(is_rate, clusters, control + found.difference)
-  (m, n) = (found.groups.control / clusters.size, found.groups.treatment / clusters.size)
-  t = plain_critical_t(m + n - 2, found.one_sided_level)
-  var rng = random.new(1), detections = 0
-  for _ in 0..runs {
-    (x, control_squares) = draw_group(edit rng, control_counts, m)
-    (y, treatment_squares) = draw_group(edit rng, treatment_counts, n)
-    variance = (control_squares + treatment_squares) / F64(m + n - 2) * F64(m + n) / F64(m * n)
-    if (y - x) * found.difference.sign() > t * variance.sqrt() { detections += 1 }
-  }
-
-  F64(detections) / F64(runs)
-}
-
-// Returns four standard errors of that simulation.
-fn noise(chance: F64) -> F64 { 4.0 * (chance * (1.0 - chance) / F64(runs)).sqrt() }
-
 test "the simulation agrees with true powers that were worked out apart from it" {
   (study, difference, sizes, expected) = each(
     (no_events, 3.1, groups(20, 20), 0.93),
@@ -144,7 +69,7 @@ test "the simulation agrees with true powers that were worked out apart from it"
     (Study { ..clustered(proportions(0.02), 5, 0.0), alpha: 0.2 }, 0.28, groups(15, 15), 0.782),
   )
   tried = Plan { ..plan(study, difference), groups: sizes }
-  expect detection_rate(study, tried).is_near(expected, noise(expected))
+  expect power_by_clusters(study, tried).is_near(expected, noise_by_clusters(expected))
 }
 
 table Level | alpha: F64 {
@@ -170,7 +95,7 @@ table Correlation | value: F64 {
   extreme         | 0.9
 }
 
-data Trial {
+data SmallTrial {
   is_rate: Bool,
   control: Control,
   direction: Direction,
@@ -182,7 +107,7 @@ data Trial {
   target_percent: Int where 70 <= it <= 99,
 }
 
-fn Trial.study(self) -> Study {
+fn SmallTrial.study(self) -> Study {
   base = if @is_rate { rates(@control.rate) } else { proportions(@control.proportion) }
   Study {
     ..clustered(base, @cluster_size, @correlation.value),
@@ -194,11 +119,14 @@ fn Trial.study(self) -> Study {
 
 // The smallest effect leaves a plan no power to spare, so it's the hardest case for its groups.
 // README.md allows a miss of under a point.
-test "a plan with few clusters reaches its target, by the t test on those clusters" (trial: Trial) {
+test "a plan with few clusters reaches its target, by the t test on those clusters" (
+  trial: SmallTrial,
+) {
   study = trial.study()
   total = (trial.control_clusters + trial.treatment_clusters) * trial.cluster_size
   found = smallest_effect(study, total, trial.direction) catch :unreachable(_) { return }
-  expect detection_rate(study, found) > study.target_power - 0.01 - noise(study.target_power)
+  expect power_by_clusters(study, found)
+    > study.target_power - 0.01 - noise_by_clusters(study.target_power)
 
   // `plan` gives those groups too, except for 0 against 1, which even the smallest ones detect.
   is_certain = not trial.is_rate and found.difference.abs() == 1.0
@@ -216,7 +144,7 @@ test "whole counts can still cost a tiny plan part of a point" {
 
   found = plan(study, 0.476)
   expect found.groups == groups(6, 8) and found.power.is_near(0.701, 1e-4)
-  expect detection_rate(study, found).is_near(0.6962, noise(0.6962))
+  expect power_by_clusters(study, found).is_near(0.6962, noise_by_clusters(0.6962))
 }
 
 table Dropout | share: F64 {
@@ -228,7 +156,7 @@ table Dropout | share: F64 {
 
 // Both searches rely on this, for powers that can be a target.
 test "their power never falls from 70% as the groups or the effect grow" (
-  trial: Trial,
+  trial: SmallTrial,
   dropout: Dropout,
 ) {
   study = Study { ..trial.study(), dropout: dropout.share }
