@@ -24,7 +24,7 @@ test "Fisher's power agrees with trying every table" (
   expect fisher(low, high, level.alpha).actual.is_near(plain_fisher(low, high, level.alpha), 1e-11)
 }
 
-test "it agrees on groups whose tables leave out both tails" {
+test "Fisher's power is right for groups whose tables leave out both tails" {
   (low, high, alpha) = each(
     (arm(400, 0.4), arm(500, 0.5), 0.025),
     (arm(600, 0.2), arm(300, 0.7), 1e-45),
@@ -47,7 +47,7 @@ test "the Poisson test's power agrees with trying every pair" (
     .is_near(plain_poisson(low, high, level.alpha), 1e-11)
 }
 
-test "it agrees on rates whose tables leave out both tails" {
+test "the Poisson test's power is right for rates whose tables leave out both tails" {
   (low, high) = (arm(20, 9.0), arm(25, 11.0))
   expect poisson(high, low, 0.025).actual.is_near(plain_poisson(low, high, 0.025), 1e-10)
 }

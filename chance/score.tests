@@ -50,7 +50,7 @@ test "the score test's power agrees with trying every pair of counts" (case: Cas
   expect_plain_power(case.null(), case.control(), case.treatment(), case.level.alpha)
 }
 
-test "it agrees on groups whose tables leave out both tails" {
+test "the score test's power is right for groups whose tables leave out both tails" {
   null = each(Shape.all).at(0.12, can_recur: each(false, true))
   expect_plain_power(null, arm(300, 0.45), arm(400, 0.48), 0.025)
 }
@@ -114,7 +114,7 @@ test "each bound is above the power of all the groups that it covers" (
 }
 
 // These are where a search uses them: at sizes whose power is neither 0 nor 1.
-test "and in larger studies, with a margin of a few standard errors" (
+test "each bound holds in larger studies, with a margin of a few standard errors" (
   case: Case,
   scale: Few,
   errors: Few,
@@ -143,7 +143,7 @@ test "the counted bound stays close to a high power, over a run of several event
 }
 
 // Many more observations can have counts that the fewest have no room for.
-test "the counted bound covers a long run too" (case: Case, more_m: Few, more_n: Few) {
+test "the counted bound covers a long run of sizes" (case: Case, more_m: Few, more_n: Few) {
   (a, b) = (case.control().with_more(more_m), case.treatment().with_more(more_n))
   bound = counted_bound(case.null(), a, b, case.level.alpha)
   for (m, n) in [(a.fewest, b.most), (a.most, b.fewest), (a.most, b.most)] {

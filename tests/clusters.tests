@@ -82,7 +82,7 @@ test "a target under 70% is refused for clustered proportions" {
   expect power(Study { ..study, target_power: 0.3 }, 0.1, groups(22, 66)).is_near(0.30046, 5e-6)
 }
 
-test "it's refused for clustered rates too, with the limit, and not for clustered means" {
+test "a low target is refused for clustered rates, with the limit, and not for clustered means" {
   study = Study { ..clustered(rates(2.0), each(1, 5), 0.1), target_power: 0.5 }
   message = "{smallest_effect(study, 200)}" catch problem { "{problem}" }
   expect message.starts_with("the target power must") and message.contains("at least 0.7")
@@ -98,7 +98,7 @@ test "a one-sided level over 0.1 is refused for clustered counts, except by `pow
   expect power(study, 0.28, groups(10, 10)) succeeds
 }
 
-test "it's refused with a margin too, for rates, and on two sides" {
+test "a loose level is refused for clustered counts with a margin, on one side or two" {
   base = each(loose, Study { ..clustered(rates(2.0), 1, 0.1), sides: :one })
   study = each(Study { ..base, alpha: 0.11 }, Study { ..base, alpha: 0.21, sides: :two })
   expect plan(aimed(study, lower, 0.3), 0.0) fails :invalid(:alpha)

@@ -53,7 +53,7 @@ test "no shortfall up to twice the size is missed, where the dips are widest" {
   expect_every_shortfall(Study { ..proportions(0.5 - gap / 2.0), target_power }, gap)
 }
 
-test "nor is one missed for rates, with or without dropouts" {
+test "no shortfall is missed for rates, with or without dropouts" {
   study = Study {
     ..rates(each(0.05, 0.3)),
     ratio: ratio(1, each(1, 3)),
@@ -63,7 +63,7 @@ test "nor is one missed for rates, with or without dropouts" {
   expect_every_shortfall(study, each(-0.05, 0.15))
 }
 
-test "nor for a score test, whose dips are widest when events are rare" {
+test "no shortfall is missed for a score test, whose dips are widest when events are rare" {
   (base, margin) = each((proportions(0.5), 0.2), (proportions(0.9), 0.09), (rates(0.05), 0.045))
   study = Study {
     ..aimed(base, each(higher, lower, Aim.equivalence), margin),
@@ -74,7 +74,7 @@ test "nor for a score test, whose dips are widest when events are rare" {
   expect_every_shortfall(study, 0.0)
 }
 
-test "nor in a large study, where a dip can come after more than 20 sizes that reach the target" {
+test "no shortfall is missed in a large study, where a dip can come after over 20 good sizes" {
   study = proportions(0.495)
   found = smallest_effect(study, 2 * each(20_000, 20_040, 20_140, 20_160))
   sizes = List.filled_by(400, i => found.groups.control + i)

@@ -17,7 +17,7 @@ test "a planned study detects its difference as often as promised" {
     .is_near(found.power, noise_by_observations)
 }
 
-test "so do small clusters that dropouts leave uneven, by the weighted test" {
+test "small clusters that dropouts leave uneven have the promised power, by the weighted test" {
   (study, difference) = each(
     (Study { ..clustered(means, 2, 0.05), dropout: 0.6 }, 0.5),
     (Study { ..clustered(means, 4, 0.05), dropout: 0.3 }, 0.4),
@@ -150,7 +150,11 @@ test "a plan for clustered proportions with a margin reaches its target, or near
   expect_aim_kept(aimed(trial.study(), goal.aim, F64(margin) / 20.0), trial.difference())
 }
 
-test "so does one for correlated rates" (trial: RateTrial, goal: Goal, margin: Tenths) {
+test "a plan for correlated rates with a margin reaches its target, or nearly" (
+  trial: RateTrial,
+  goal: Goal,
+  margin: Tenths,
+) {
   expect_aim_kept(aimed(trial.study(), goal.aim, F64(margin) / 4.0), trial.difference())
 }
 
@@ -204,7 +208,7 @@ test "with a margin, clustered proportions can pass falsely at three times the l
 }
 
 // README.md gives this one too, as the reason that equal groups are warned.
-test "with a wide margin and a high correlation, equal groups can miss it by 10 points" {
+test "with a wide margin and a high correlation, equal groups can miss their target by 10 points" {
   study = aimed(clustered(proportions(0.1), 50, 0.8), lower, 0.8)
   expect power_by_observations(study, plan(study, 0.05), :precision)
     .is_near(0.7, noise_by_observations)

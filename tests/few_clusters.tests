@@ -38,11 +38,11 @@ test "groups that really fall short aren't planned, and their power is under the
 }
 
 // README.md gives this example. Summing over every outcome gives 93.00%.
-test "their power errs low" {
+test "the power of few clusters errs low" {
   expect power(no_events, 3.1, groups(20, 20)).is_near(0.9234, 5e-5)
 }
 
-test "their smallest effect is one that really reaches the target" {
+test "the smallest effect for few clusters is one that really reaches the target" {
   expect 3.62 <= smallest_effect(no_events, 40).difference <= 4.0
 }
 
@@ -62,7 +62,7 @@ test "at the usual level, the power is capped with 7 clusters in a group and not
   expect power(clustered(rates(1.0), 10, 0.05), 0.7, groups(size, size)).is_near(expected, 5e-6)
 }
 
-test "the simulation agrees with true powers that were worked out apart from it" {
+test "the cluster simulator agrees with true powers that were worked out apart from it" {
   (study, difference, sizes, expected) = each(
     (no_events, 3.1, groups(20, 20), 0.93),
     (Study { ..clustered(rates(3.0), 50, 0.05), alpha: 0.01 }, -2.9, groups(150, 100), 0.868),
@@ -155,7 +155,7 @@ table Dropout | share: F64 {
 }
 
 // Both searches rely on this, for powers that can be a target.
-test "their power never falls from 70% as the groups or the effect grow" (
+test "the power of few clusters never falls from 70% as the groups or the effect grow" (
   trial: SmallTrial,
   dropout: Dropout,
 ) {

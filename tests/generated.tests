@@ -291,13 +291,20 @@ test "a raised plan is the first size that meets the minimum and reaches the tar
   expect_first_with_minimum(case, plannable(case.study()), case.difference(), excess)
 }
 
-test "so is one with a margin" (case: Case, margin: Margin, inside: Inside, excess: Excess) {
+test "a raised plan with a margin is the first size that meets the minimum and the target" (
+  case: Case,
+  margin: Margin,
+  inside: Inside,
+  excess: Excess,
+) {
   study = case.with_margin(margin) else return
   expect_first_with_minimum(case, plannable(study), case.difference_inside(study, inside), excess)
 }
 
 // Few of those minimums land in a dip, so these are put there.
-test "so is one whose minimum is first met by a size that falls short" (case: Case) {
+test "a minimum that's first met in a dip gets the first size after it that reaches the target" (
+  case: Case,
+) {
   zigzagging = Case { ..case, kind: :proportion, has_clusters: false, total: 300 }
   (study, difference) = (zigzagging.study(), case.difference())
   usual = plan(study, difference, 300) catch :unreachable(_) { return }

@@ -92,7 +92,7 @@ test "a margin that isn't positive and finite is refused" {
   expect_bad_difference(study, 0.0, :margin)
 }
 
-test "so is one that puts a boundary at the end of its range, or past it" {
+test "a margin that puts a boundary at the end of its range, or past it, is refused" {
   study = each(
     aimed(proportions(0.95), :equivalence, 0.05),
     aimed(proportions(0.95), lower, 0.05),

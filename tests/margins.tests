@@ -25,7 +25,7 @@ test "a difference on or beyond a boundary is unreachable" {
   )
 }
 
-test "its power is the chance of a false pass, which a score test can put above its level" {
+test "the power at a boundary is the chance of a false pass, which can be over the level" {
   study = aimed(scores, higher, 5.0)
   expect plan(study, each(-5.0, -6.0)) fails :unreachable(:beyond_boundary(_))
   expect power(study, -5.0, groups(64, 64)).is_near(0.025, 5e-6)
@@ -63,7 +63,7 @@ test "the score test's zigzag is noted" {
   expect found.notes is [:zigzag(2, _, _)]
 }
 
-test "random dropouts are averaged with a margin too" {
+test "random dropouts are averaged for a plan with a margin" {
   study = Study { ..aimed(proportions(1.0), higher, 0.05), dropout: 0.1 }
   found = expect_plan(study, 0.0, groups(82, 82), 1.0, :proportion_score)
   expect found.average_power is some(average) and average.is_near(0.69713, 5e-6)
@@ -150,7 +150,7 @@ test "a hopeless margin is reported without trying every size" {
 
 fn each_of(study: Study, size: Int) -> F64 { power(study, 0.0, groups(size, size)) }
 
-test "a score test of up to 10,000 is the smallest, and only a larger one has the note" {
+test "a score test of up to 10,000 is the smallest, and only a larger one says that it may not be" {
   // These are the two sizes on either side of the limit, and the power is smooth for rates.
   (size, is_noted) = each((5000, false), (5001, true))
   base = aimed(rates(2.0), lower, 0.08)
@@ -159,13 +159,13 @@ test "a score test of up to 10,000 is the smallest, and only a larger one has th
   expect "{found}".contains("a slightly smaller study may exist") == is_noted
 }
 
-test "no other large plan has that note" {
+test "a large t test never says that a smaller study may exist" {
   study = each(scores, clustered(proportions(0.5), 2, 0.1))
   found = plan(aimed(study, :equivalence, 0.01), 0.0)
   expect found.groups.total() > 10_000 and not found.notes.has(:maybe_not_smallest)
 }
 
-test "a larger score test reaches the target where the next smaller size doesn't" {
+test "a score test of over 10,000 reaches the target where the next smaller size doesn't" {
   study = aimed(
     each(proportions(0.5), proportions(0.99), rates(0.03)),
     each(higher, Aim.equivalence),

@@ -50,7 +50,7 @@ test "the minimum is for what's left after dropouts" {
   expect found.analyzed == groups(12, 12) and plan(study, 0.0).analyzed == groups(9, 9)
 }
 
-test "proportions and rates are raised too" {
+test "plans for proportions and rates are raised to the minimum" {
   (study, difference, minimum, expected, was) = each(
     (proportions(0.2), 0.4, 50, 0.98197, 27),
     (rates(1.0), 1.0, 60, 0.99383, 25),
@@ -90,7 +90,7 @@ test "a minimum in a dip of the zigzag is passed, until the target is reached ag
   expect found.notes == [:raised(minimum, groups(102, 102))]
 }
 
-test "a limit in that dip is unreachable, though groups that meet the minimum fit" {
+test "a limit in the minimum's dip is unreachable, though groups that meet the minimum fit" {
   expect plan(proportions(0.4), 0.2, max_total: 215, minimum: 103) fails :unreachable(
     :minimum_limit(103, 215)
   )

@@ -128,7 +128,7 @@ test "every test is run at the study's own alpha and sides" {
   expect_model_power(each_test(), 0.5, groups(24, 36))
 }
 
-test "so is every test of a margin, on either side of each boundary" {
+test "every test of a margin is run at the study's alpha and sides, on either side of a boundary" {
   study = aimed(each_test(), each(higher, lower, Aim.equivalence), 0.19)
   expect_model_power(study, each(-0.2, 0.03, 0.2), groups(90, 120))
 }

@@ -7,7 +7,7 @@ test "sizes for means match the published tables" {
   expect plan(Study { ..means, target_power }, difference).groups == groups(size, size)
 }
 
-test "a one-sided test needs fewer" {
+test "a one-sided test needs fewer observations than a two-sided one" {
   expect plan(Study { ..means, sides: :one }, 0.5).groups == groups(51, 51)
 }
 

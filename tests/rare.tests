@@ -55,7 +55,9 @@ test "a plan for rare events is the first size that reaches the target" (case: C
   expect_first(study, difference, max_count)
 }
 
-test "so is one of over a million observations, where runs of sizes are skipped" (case: Case) {
+test "a plan of over a million observations is the first size, though runs of sizes are skipped" (
+  case: Case,
+) {
   // This ratio has thousands in each step, which leaves few enough sizes to try them all.
   (study, difference) = case.at(F64(1 << 21))
   coarse = ratio(case.control_share * 2000 + 1, case.treatment_share * 2000)

@@ -71,7 +71,7 @@ test "a large score test of rare events is at most 2% over the smallest" {
 }
 
 // Drawn cases found these two, whose first sizes were passed over.
-test "so is one with equal groups" {
+test "a large score test with equal groups is at most 2% over the smallest" {
   (base, target_power, dropout) =
     each((rates(0.00002), 0.94, 0.0), (proportions(0.00014), 0.5, 0.2))
   study = Study { ..aimed(base, lower, 0.0003), target_power, dropout }

@@ -12,7 +12,7 @@ test "the smallest margin comes with a whole plan, for the largest groups in the
   expect found.aim == higher and "{found}".contains("With a margin of 3.98139,")
 }
 
-test "for equivalence, it has to clear the expected difference and the other boundary" {
+test "the smallest margin for equivalence clears the expected difference and the other boundary" {
   found = smallest_margin(Study { ..scores, aim: :equivalence }, 201, difference: each(1.0, -1.0))
   expect "{found}".contains("With a margin of 5.03839,")
 }

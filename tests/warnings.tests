@@ -26,7 +26,7 @@ test "a trial that passes falsely at three times its level is warned" {
   expect [false_passes, too_high, too_large].all(warning => "{found}".contains(warning))
 }
 
-test "with equal groups it has the first two warnings only, and so has its smallest margin" {
+test "equal groups with a margin are warned only of false passes and of too high a power" {
   study = clustered(infections, 30, 0.05)
   found = plan(study, 0.0)
   expect found.groups == groups(570, 570) and found.power.is_near(0.80413, 5e-6)
