@@ -87,7 +87,7 @@ fn Study.plan_at(self, difference: F64, steps: Int, sizing: Sizing) -> Plan {
   }
 
   claim reports_average(self, result)
-  claim if not @is_uncountable(difference, result.groups) { has_true_curve(self, result) }
+  claim if steps * stride(self) <= @countable_total(difference) { has_true_curve(self, result) }
   claim reports_shortfalls(self, result) and notes_adjustments(self, result.notes)
   claim notes_sizing(sizing, result.notes)
   claim every note in result.notes {

@@ -20,7 +20,10 @@ fn Study.enough_steps(self, difference: F64, last: Int) -> Int? {
   require last >= 1
   proved require has_design(self)
 
-  claim if result is some(steps) { 1 <= steps <= last and @reaches(difference, steps) }
+  claim if result is some(steps) {
+    1 <= steps <= last and @chance(difference, @groups_at(steps)).actual >= @target_power
+  }
+
   claim if last * stride(self) <= max_count
       and are_shortcuts_sound(self, difference, last * stride(self)) {
     match result {
@@ -52,13 +55,16 @@ fn Study.nearly_fewest_steps(self, difference: F64, small: Int, last: Int) -> In
   require 0 <= small < last
   proved require has_design(self)
 
-  claim if result is some(steps) { 1 <= steps <= last and @reaches(difference, steps) }
+  claim if result is some(steps) {
+    1 <= steps <= last and @chance(difference, @groups_at(steps)).actual >= @target_power
+  }
+
   claim if last * stride(self) <= max_count
       and are_shortcuts_sound(self, difference, last * stride(self))
       and none_reaches(self, difference, (small + 1) * stride(self) - 1) {
     match result {
       some(steps) => none_reaches(self, difference, (steps * stride(self) * 100 - 1) / 102)
-        and (steps == 1 or not @reaches(difference, steps - 1))
+        and (steps == 1 or not (@chance(difference, @groups_at(steps - 1)).actual >= @target_power))
       none => none_reaches(self, difference, (last + 1) * stride(self) - 1)
     }
   }
@@ -91,7 +97,10 @@ fn Study.fewest_steps(self, difference: F64, last: Int, minimum: Int? = none) ->
   spec has_ceiling = searched <= max_count and is_ceiling_sound(self, difference, searched)
   spec has_bounds = searched <= max_count and are_bounds_sound(self, difference, searched)
 
-  claim if result is some(steps) { 1 <= steps <= last and @reaches(difference, steps) }
+  claim if result is some(steps) {
+    1 <= steps <= last and @chance(difference, @groups_at(steps)).actual >= @target_power
+  }
+
   claim if result is some(steps) and minimum is some(fewest) {
     leaves_enough(self, @groups_at(steps), fewest)
   }
