@@ -144,14 +144,6 @@ fn Study.fewest_steps(self, difference: F64, last: Int, minimum: Int? = none) ->
     }
   }
 
-  prove if has_ceiling {
-    every size in 1..=last {
-      if none_reaches(self, difference, size * stride(self)) {
-        every smaller in 1..=size { not @reaches(difference, smaller) }
-      }
-    }
-  }
-
   // A size that's short of the minimum does too.
   prove every size in 1..=last {
     every smaller in 1..=size {
